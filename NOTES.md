@@ -1,0 +1,20 @@
+# Notes
+
+## Open questions about the spec
+- **What does it mean to shrink?** Here every correlation moves toward 0 by the same percentage.
+  The nearest possible table would change some less and others more, and isn't looked for.
+- **Is a correlation beyond 1 or -1 a mistake in the file, or an impossible table?** Here it's an
+  impossible table, and gets weights like any other.
+- **Should a diagonal of 0.9999999999999999, or two halves that differ in the last digit, be
+  forgiven?** Floating-point programs write such tables. Here they're refused as unreadable, since
+  an exact verdict can't rest on a guess at what was meant.
+
+## Rules that must always hold
+1. My numbers are read exactly as I wrote them, or I'm told why they can't be.
+2. An impossible table is never accepted, however narrowly it fails.
+3. A possible table is never rejected, even if one variable is a combination of the others.
+4. Every rejection comes with whole-number weights whose variance is exactly the negative number
+   that's printed.
+5. The shrinkage that I'm told is enough, and one step less isn't.
+6. A suggested repair passes if I feed it back just as it was printed.
+7. A repair never strengthens a correlation or reverses its sign.
