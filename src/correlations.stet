@@ -1,0 +1,72 @@
+// A table of correlations, held as whole numbers that share a count of decimal places.
+import big { Integer }
+import ./decimals { Number }
+
+// The table is symmetric, so row i holds only its columns 0 to i.
+pub data Table { places: Size, rows: List<List<Integer>> }
+  where every i, row in rows { row.size == i + 1 }
+
+// Makes a table from rows 0 to n - 1 of its lower triangle, each of which ends on the diagonal.
+pub fn Table.of(triangle: [List<Number>]) -> Table {
+  var places: Size = 0
+  for row in triangle {
+    for number in row { places = max(places, number.places) }
+  }
+
+  rows = triangle.map(row => row.map(number => {
+    number.units.mul(decimals.power_of_ten(places - number.places))
+  }))
+
+  Table { places, rows }
+}
+
+// The number of variables.
+pub fn Table.size(self) -> Size { @rows.size }
+
+// The correlation of two variables, times 10^places.
+pub fn Table.at(self, i: Size, j: Size) -> read Integer {
+  require i < @size(), j < @size()
+
+  if j <= i { @rows[i][j] } else { @rows[j][i] }
+}
+
+// The variance of a weighted sum of standardized variables, times 10^places, by its definition.
+pub spec fn variance_of(table: Table, weights: [Integer]) -> Int {
+  require weights.size == table.size()
+
+  range_list(0, weights.size).sum(i => weights[i].value() * covariance_of(table, weights, i))
+}
+
+// The covariance of variable i with the weighted sum, times 10^places.
+pub spec fn covariance_of(table: Table, weights: [Integer], i: Int) -> Int {
+  require weights.size == table.size(), 0 <= i < table.size()
+
+  range_list(0, weights.size).sum(j => {
+    table.rows[max(i, j)][min(i, j)].value() * weights[j].value()
+  })
+}
+
+// The variance that the table implies for a weighted sum of its standardized variables.
+pub fn Table.variance(self, weights: [Integer]) -> Number {
+  require weights.size == @size()
+  claim result.places == @places and result.units.value() == variance_of(self, weights)
+
+  var total = Integer.from_int(0)
+  for i, weight in weights {
+    if not weight.is_zero() { total = total.add(weight.mul(@covariance(weights, i))) }
+  }
+
+  Number { units: total, places: @places }
+}
+
+fn Table.covariance(self, weights: [Integer], i: Size) -> Integer {
+  require weights.size == @size(), i < @size()
+  claim result.value() == covariance_of(self, weights, i)
+
+  var total = Integer.from_int(0)
+  for j, weight in weights {
+    if not weight.is_zero() { total = total.add(@at(i, j).mul(weight)) }
+  }
+
+  total
+}
