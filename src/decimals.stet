@@ -9,6 +9,8 @@ pub const max_exponent = 9999
 // The number `units / 10^places`.
 pub data Number { units: Integer, places: Size }
 
+pub fn Number.one() -> Number { Number { units: Integer.from_int(1), places: 0 } }
+
 pub fn power_of_ten(exponent: Size) -> Integer {
   claim result.value() == big.power(10, exponent)
 

@@ -1,0 +1,78 @@
+import ./samples { table_of }
+
+fn sample(names: List<Text>) -> Sheet { Sheet { names, table: table_of("1; 0.5 1; -0.25 0 1") } }
+
+fn problem_with(text: Str) -> Text {
+  _ = parse(text) catch e { return "{e}" }
+  "nothing"
+}
+
+test "reads a square or either triangle, with any separator" {
+  text = each(
+    "1,.5,-.25\n.5,1,0\n-.25,0,1\n",
+    "1\n.5,1\n-.25,0,1",
+    "1,,\n.5,1,\n-.25,0,1\n,,\n",
+    "1,.5,-.25\n,1,0\n,,1\n",
+    "1,.5\n,1\n-.25,0,1\n",
+    "1; .50 ;-.25\n5e-1;1.0;0\n-.25;-0;1\n",
+    "1\t.5\t-.25\n\t1\t0\n\t\t1\n",
+    "\n  1\n  .5   1\n\n -.25  0   1  \n \n",
+    "\u{feff}1\r\n.5,1\r\n-.25,0,1\r\n",
+  )
+
+  expect parse(text) == sample(["x1", "x2", "x3"])
+}
+
+test "reads names from the top, the side or both" {
+  text = each(
+    "a,b,c\n1\n.5,1\n-.25,0,1\n",
+    "a,1\nb,.5,1\nc,-.25,0,1\n",
+    ",a,b,c\na,1\nb,.5,1\nc,-.25,0,1\n",
+    "name,a,b,c\na,1,.5,-.25\nb,,1,0\nc,,,1\n",
+    "\"a\" \"b\" \"c\"\n\"a\" 1\n\"b\" .5 1\n\"c\" -.25 0 1\n",
+  )
+
+  expect parse(text) == sample(["a", "b", "c"])
+}
+
+test "names may be numbers under a blank corner, and may hold separators" {
+  expect parse(",0,1,2\n0,1\n1,.5,1\n2,-.25,0,1\n") == sample(["0", "1", "2"])
+  expect parse("a, b\t1\nc;d\t.5\t1\né,f\t-.25\t0\t1\n") == sample(["a, b", "c;d", "é,f"])
+}
+
+test "one variable is a table" {
+  expect parse(each("1", "x1\n1", "x1,1", ",x1\nx1,1"))
+    == Sheet { names: ["x1"], table: table_of("1") }
+}
+
+test "says what's wrong with the numbers" {
+  expect problem_with(each("", " \n", ",,\n", "a,b\n")) == "there's no table"
+  expect problem_with("1\n\nNaN,1") == "line 3: \"NaN\" can't be read as a number"
+  expect problem_with("1\n0,5;1") == "line 2: \"0,5\" can't be read as a number"
+  expect problem_with("1,0,0\n0,1,0") == "line 1: the row has 3 columns, but the table has 2 rows"
+  expect problem_with("1\n,1") == "line 2: the correlation of x2 and x1 is missing"
+  expect problem_with("1,0.5\n0.50001,1")
+    == "line 2: the correlation of x2 and x1 is 0.50001, but line 1 has 0.5"
+  expect problem_with(each("1\n0", "1\n0,0.99999999999999999999", "1\n0,10", "1\n0,0.1"))
+    == "line 2: the correlation of x2 with itself has to be exactly 1"
+  expect problem_with("1\n\"0,1") == "line 2: a quote isn't closed"
+}
+
+test "says what's wrong with the names" {
+  expect problem_with(",a,b\nb,1\na,0,1") == "line 2: expected the row for \"a\", but found \"b\""
+  expect problem_with(each("a,b,c,d\n1\n0,1", "a\n1\n0,1", ",a\na,1\nb,0,1"))
+    == "line 1: expected 2 names, one for each row below"
+  expect problem_with("a,a\n1\n0,1") == "two variables are named \"a\""
+  expect problem_with("a,1\n,0,1") == "variable 2 has no name"
+  expect problem_with("a,\"b\nc\"\n1\n0,1") == "the name of variable 2 has a control character"
+}
+
+test "damaged text is read or refused, without a panic" (changes: List<(u8, Ascii?)>) {
+  var bytes = copy ",a,\"b\",c\na,1,.5,\nb,5e-1,1,0\nc,-.25,0,1\n".bytes
+  for (position, byte) in changes.first_items(4) {
+    at = Int(position) % bytes.size
+    if byte is some(new_byte) { bytes[at] = new_byte } else { _ = bytes.remove(at) }
+  }
+
+  _ = problem_with(bytes.utf8_lossy())
+}
