@@ -1,5 +1,6 @@
 // Tables for the other tests to use.
 import big { Integer }
+import random
 import ./correlations { Table }
 import ./decimals
 
@@ -11,3 +12,63 @@ pub fn table_of(text: Str) -> Table {
 }
 
 pub fn integers(numbers: [Int]) -> List<Integer> { numbers.map(n => Integer.from_int(n)) }
+
+// Makes a table with these entries below its diagonal, in units of its last place.
+pub fn table_by(size: Size, places: Size, below: fn(Size, Size) -> Integer) -> Table {
+  rows = List.filled_by(size, i => List.filled_by(i + 1, j => {
+    if j == i { decimals.power_of_ten(places) } else { below(i, j) }
+  }))
+
+  Table { places, rows }
+}
+
+// Entries from -1 to 1. With `strength` near 100 percent, most large tables are impossible.
+pub fn random_table(seed: Int, size: Size, strength: Int) -> Table {
+  var rng = random.new(seed)
+  table_by(size, 2, (_, _) => Integer.from_int(rng.between(-strength, strength)))
+}
+
+// The correlations of unit vectors with `dimensions` coordinates, which are possible by
+// construction. Their rank is at most `dimensions`, which has to be at least 4.
+pub fn real_table(seed: Int, size: Size, dimensions: Size) -> Table {
+  shapes = [[10, 0, 0, 0], [6, 8, 0, 0], [5, 5, 5, 5], [7, 7, 1, 1], [9, 3, 3, 1]]
+  var rng = random.new(seed)
+  vectors = List.filled_by(size, _ => {
+    var vector = shapes[rng.below(shapes.size)].map(x => if rng.chance(0.5) { x } else { -x })
+    vector.grow_to(dimensions, 0)
+    rng.shuffle(edit vector)
+    vector
+  })
+
+  table_by(size, 2, (i, j) => {
+    var dot = 0
+    for d, x in vectors[i] { dot += x * vectors[j][d] }
+    Integer.from_int(dot)
+  })
+}
+
+// A model of what's possible, for small tables: no set of variables has a negative determinant.
+pub fn has_no_negative_minor(table: Table) -> Bool {
+  for members in 0..1 << table.size() {
+    var chosen = List<Size>()
+    for i in 0..table.size() {
+      if ((members >> i) & 1) == 1 { chosen.push(i) }
+    }
+
+    if determinant(table, chosen, chosen).negative { return false }
+  }
+
+  true
+}
+
+fn determinant(table: Table, rows: [Size], columns: [Size]) -> Integer {
+  top = rows.first() else return Integer.from_int(1)
+  var total = Integer.from_int(0)
+  for at, column in columns {
+    minor = determinant(table, rows[1..], columns.filter(other => other != column))
+    term = table.at(top, column).mul(minor)
+    total = if at % 2 == 0 { total.add(term) } else { total.sub(term) }
+  }
+
+  total
+}
