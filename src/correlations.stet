@@ -59,7 +59,8 @@ pub fn Table.variance(self, weights: [Integer]) -> Number {
   Number { units: total, places: @places }
 }
 
-fn Table.covariance(self, weights: [Integer], i: Size) -> Integer {
+// The covariance of variable i with a weighted sum, times 10^places.
+pub fn Table.covariance(self, weights: [Integer], i: Size) -> Integer {
   require weights.size == @size(), i < @size()
   claim result.value() == covariance_of(self, weights, i)
 
