@@ -1,0 +1,25 @@
+// The wording of each part of the output.
+import ./evidence { Evidence }
+
+pub fn possible(size: Size, rank: Size) -> Text {
+  verdict = "Possible: real data can have these correlations.\n"
+  if rank == size { return verdict }
+  verdict
+    + "The table is singular, with rank {rank} of {size}, "
+    + "so some variables are exact combinations of others.\n"
+}
+
+pub fn impossible(names: [Text], found: Evidence) -> Text {
+  require names.size == found.weights.size
+
+  weights = found.weights.map(weight => weight.decimal())
+  width = weights.map(weight => weight.size).max() else 0
+  var text = "Impossible: no real data has these correlations.\n\n"
+  text.add("Standardize these variables, multiply each by its weight, and add them up:\n")
+  for i, weight in weights {
+    if not found.weights[i].is_zero() { text.add("  {weight.pad_start(width)}  {names[i]}\n") }
+  }
+
+  text.add("The sum's variance would be exactly {found.variance}, which is below zero.\n")
+  text
+}
