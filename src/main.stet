@@ -8,6 +8,7 @@ import ./elimination
 import ./evidence
 import ./report
 import ./sheets { Sheet }
+import ./shrinking
 
 // Decides exactly whether a table of correlations is possible. It reads FILE or standard input, and
 // exits with 0 if the table is possible, 1 if it's impossible, and 2 if it can't be read.
@@ -28,6 +29,7 @@ fn read_sheet(file: cli.FileOrDash?) -> Sheet {
   sheets.parse(text)
 }
 
+// Each part is printed as soon as it's known, since the later ones take longer on a large table.
 fn check(sheet: Sheet) -> Outcome {
   match elimination.decide(sheet.table) {
     :possible(rank) => {
@@ -36,6 +38,7 @@ fn check(sheet: Sheet) -> Outcome {
     }
     :impossible(weights) => {
       io.write_stdout(report.impossible(sheet.names, evidence.simplest(sheet.table, weights)))
+      io.write_stdout(report.shrinkage(shrinking.least_needed(sheet.table)))
       :impossible
     }
   }

@@ -29,6 +29,8 @@ test "rejects an impossible table, with evidence" with scenarios {
       -1  gold
     The sum's variance would be exactly -1.8, which is below zero.
 
+    To pass, every correlation has to shrink toward 0 by 37.61%. 37.60% isn't enough.
+
     """
 
   with_tool(() => {

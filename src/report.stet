@@ -1,5 +1,6 @@
 // The wording of each part of the output.
 import ./evidence { Evidence }
+import ./shrinking { Shrinkage, percent }
 
 pub fn possible(size: Size, rank: Size) -> Text {
   verdict = "Possible: real data can have these correlations.\n"
@@ -22,4 +23,11 @@ pub fn impossible(names: [Text], found: Evidence) -> Text {
 
   text.add("The sum's variance would be exactly {found.variance}, which is below zero.\n")
   text
+}
+
+pub fn shrinkage(needed: Shrinkage) -> Text {
+  require needed > 0
+
+  "\nTo pass, every correlation has to shrink toward 0 by {percent(needed)}. "
+    + "{percent(needed - 1)} isn't enough.\n"
 }

@@ -1,0 +1,29 @@
+import ./samples { has_no_negative_minor, random_table, table_by, table_of }
+
+test "shrinks each correlation exactly, and leaves the diagonal" {
+  expect shrunk(table_of("1; .9 1; -.3 0 1"), 1111) == table_of("1; .80001 1; -.26667 0 1")
+}
+
+test "finds shrinkages that are known in closed form" {
+  expect percent(least_needed(table_of("1; .9 1; .9 -.9 1"))) == "44.45%"
+  expect percent(least_needed(table_of("1; 3 1"))) == "66.67%"
+}
+
+test "a shrinkage that lands exactly on a singular table is enough" {
+  expect percent(least_needed(table_of("1; -.625 1; -.625 -.625 1"))) == "20.00%"
+  expect percent(least_needed(table_by(21, 1, (_, _) => Integer.from_int(-1)))) == "50.00%"
+}
+
+test "the narrowest and the widest failures reach the ends of the range" {
+  expect least_needed(table_of("1; 1.000000000000000000000000001 1")) == 1
+  expect least_needed(table_of("1; 1e4 1")) == total - 1
+  expect least_needed(table_of(each("1; 10001 1", "1; -1e400 1; 1e400 1e400 1"))) == total
+}
+
+test "by determinants, the shrinkage is enough and one step less isn't" (seed: Int, size: u8) {
+  table = random_table(seed, 3 + size % 3, 110)
+  if has_no_negative_minor(table) { return }
+  needed = least_needed(table)
+  expect has_no_negative_minor(shrunk(table, needed))
+  expect not has_no_negative_minor(shrunk(table, needed - 1))
+}
