@@ -1,4 +1,4 @@
-// corrcheck [FILE]
+// corrcheck [--places N] [FILE]
 //
 // Reads a table of correlations, and says whether any real data could have them.
 import cli
@@ -6,15 +6,20 @@ import io
 import system
 import ./elimination
 import ./evidence
+import ./repairs
 import ./report
 import ./sheets { Sheet }
 import ./shrinking
 
 // Decides exactly whether a table of correlations is possible. It reads FILE or standard input, and
 // exits with 0 if the table is possible, 1 if it's impossible, and 2 if it can't be read.
-data Options { file: cli.FileOrDash? }
+data Options {
+  file: cli.FileOrDash?,
+  // decimal places in a repair (default: as many as the table needs, and at least 4)
+  places: Size?,
+}
 
-Options is cli.Cli { file as "FILE" }
+Options is cli.Cli { file as "FILE", places as "--places N" }
 
 table Outcome | exit_code: u8 {
   possible    | 0
@@ -30,7 +35,7 @@ fn read_sheet(file: cli.FileOrDash?) -> Sheet {
 }
 
 // Each part is printed as soon as it's known, since the later ones take longer on a large table.
-fn check(sheet: Sheet) -> Outcome {
+fn check(sheet: Sheet, places: Size) -> Outcome {
   match elimination.decide(sheet.table) {
     :possible(rank) => {
       io.write_stdout(report.possible(sheet.table.size(), rank))
@@ -38,7 +43,9 @@ fn check(sheet: Sheet) -> Outcome {
     }
     :impossible(weights) => {
       io.write_stdout(report.impossible(sheet.names, evidence.simplest(sheet.table, weights)))
-      io.write_stdout(report.shrinkage(shrinking.least_needed(sheet.table)))
+      needed = shrinking.least_needed(sheet.table)
+      io.write_stdout(report.shrinkage(needed))
+      io.write_stdout(report.repair(repairs.suggest(sheet, needed, places)))
       :impossible
     }
   }
@@ -52,6 +59,10 @@ fn stop(outcome: Outcome, message: Str) -> u8 {
 fn main() -> u8 {
   options = cli.read<Options>("corrcheck") catch e { return cli.report(e) }
   sheet = read_sheet(options.file) catch e { return stop(:unreadable, "{e}") }
-  outcome = check(sheet) catch e { return stop(:output_lost, "the output is incomplete: {e}") }
+  places = options.places else repairs.default_places(sheet.table)
+  outcome = check(sheet, places) catch e {
+    return stop(:output_lost, "the output is incomplete: {e}")
+  }
+
   outcome.exit_code
 }

@@ -19,7 +19,7 @@ test "accepts a possible table, and says if it's singular" with scenarios {
   })
 }
 
-test "rejects an impossible table, with evidence" with scenarios {
+test "rejects an impossible table, with evidence and a repair" with scenarios {
   expected = """
     Impossible: no real data has these correlations.
 
@@ -30,6 +30,12 @@ test "rejects an impossible table, with evidence" with scenarios {
     The sum's variance would be exactly -1.8, which is below zero.
 
     To pass, every correlation has to shrink toward 0 by 37.61%. 37.60% isn't enough.
+    Shrunk by 37.61% and rounded toward 0 at 4 places, this table passes exactly as printed:
+
+    ,stocks,bonds,gold
+    stocks,1.0000,0.5615,0.4991
+    bonds,0.5615,1.0000,-0.4367
+    gold,0.4991,-0.4367,1.0000
 
     """
 
@@ -48,6 +54,16 @@ test "a correlation beyond 1 is impossible, and other variables are left out" wi
   })
 }
 
+test "a repair is accepted when it's fed back" with scenarios {
+  with_tool(() => {
+    places = each(0, 1, 2, 30)
+    output = run_command("markets.csv --places {places}").stdout
+    (_, some(repair)) = output.cut_text("as printed:\n\n") else panic("there's no repair")
+    expect repair.contains(if places == 0 { "stocks,1," } else { "stocks,1.{"0".repeat(places)}," })
+    expect run_command("", input: repair) == CommandResult { stdout: possible }
+  })
+}
+
 fn refusal(message: Str) -> CommandResult {
   CommandResult { exit_code: 2, stderr: "corrcheck: {message}\n" }
 }
@@ -58,7 +74,7 @@ test "input that can't be read gets no verdict" with scenarios {
     expect run_command("latin1.csv") == refusal("the text isn't UTF-8")
     expect run_command("x") == refusal("\"x\": no such file or folder")
     expect run_command("", input: "1\nNA,1") == refusal("line 2: \"NA\" can't be read as a number")
-    expect run_command("--unknown").exit_code == 2
+    expect run_command(each("--unknown", "markets.csv --places -1")).exit_code == 2
     expect run_command("--help").stdout.contains("usage")
   })
 }

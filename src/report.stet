@@ -1,5 +1,6 @@
 // The wording of each part of the output.
 import ./evidence { Evidence }
+import ./repairs { Repair }
 import ./shrinking { Shrinkage, percent }
 
 pub fn possible(size: Size, rank: Size) -> Text {
@@ -30,4 +31,14 @@ pub fn shrinkage(needed: Shrinkage) -> Text {
 
   "\nTo pass, every correlation has to shrink toward 0 by {percent(needed)}. "
     + "{percent(needed - 1)} isn't enough.\n"
+}
+
+// The table comes last, after a blank line, so that it's easy to cut out.
+pub fn repair(found: Repair) -> Text {
+  claim result.ends_with(found.csv)
+
+  places = found.places.with_noun("place", "places")
+  "Shrunk by {percent(found.shrinkage)} and rounded toward 0 at {places}, "
+    + "this table passes exactly as printed:\n\n"
+    + found.csv
 }

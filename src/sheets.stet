@@ -1,4 +1,4 @@
-// Reads a table of correlations from text, in the layouts that spreadsheets, R and pandas write.
+// Reads a table of correlations in the layouts that spreadsheets, R and pandas use, and writes one.
 import csv
 import ./correlations { Table }
 import ./decimals { Number }
@@ -44,6 +44,21 @@ pub fn parse(text: Str) -> Sheet {
   if has_labels { check_labels(rows, names) }
   numbers = rows.map(row => numbers_in(row, if has_labels { 1 } else { 0 }, rows.size))
   Sheet { names, table: Table.of(lower_triangle(rows, numbers, names)) }
+}
+
+// Writes the whole square, with the names along its top and its side.
+pub fn to_csv(sheet: Sheet) -> Text {
+  var text = ""
+  csv.add_exact_row(edit text, [""] + sheet.names, ',', line_ending: :lf)
+  for i, name in sheet.names {
+    numbers = List.filled_by(sheet.names.size, j => {
+      Number { units: sheet.table.at(i, j), places: sheet.table.places }.text()
+    })
+
+    csv.add_exact_row(edit text, [name] + numbers, ',', line_ending: :lf)
+  }
+
+  text
 }
 
 // Names may hold any separator, but the last row ends in numbers, so its last one is the real one.

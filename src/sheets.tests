@@ -76,3 +76,11 @@ test "damaged text is read or refused, without a panic" (changes: List<(u8, Asci
 
   _ = problem_with(bytes.utf8_lossy())
 }
+
+test "what's written reads back the same, whatever the names" {
+  name = each("a", "1", "-0.5", "a,b", "a;b", "a b", "\"a\"", "é")
+  sheet = sample(if each(true, false) { [name, "y", "z"] } else { ["y", "z", name] })
+  expect parse(to_csv(sheet)) == sheet
+  alone = Sheet { names: [name], table: table_of("1") }
+  expect parse(to_csv(alone)) == alone
+}
