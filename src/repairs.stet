@@ -4,6 +4,7 @@ import big { Integer }
 import ./correlations { Table }
 import ./decimals
 import ./elimination
+import ./estimates
 import ./sheets { Sheet }
 import ./shrinking { Shrinkage, total }
 
@@ -16,10 +17,12 @@ pub fn default_places(table: Table) -> Size { max(table.places, least_default_pl
 
 // Starts from the shrinkage that's needed without rounding, and adds more until the text passes.
 pub fn suggest(sheet: Sheet, needed: Shrinkage, places: Size) -> Repair {
+  require needed > 0
   claim passes_as_printed(result.csv)
 
   var shrinkage = needed, stride = 1
   loop {
+    shrinkage = next_worth_trying(sheet.table, shrinkage, places)
     table = rounded(sheet.table, shrinkage, places)
     csv = sheets.to_csv(Sheet { names: copy sheet.names, table })
     if passes_as_printed(csv) { return Repair { shrinkage, places, csv } }
@@ -27,6 +30,15 @@ pub fn suggest(sheet: Sheet, needed: Shrinkage, places: Size) -> Repair {
     shrinkage = min(shrinkage + stride, total)
     stride *= 2
   }
+}
+
+// Skips the repairs that plainly fail, since each exact check takes a whole elimination.
+fn next_worth_trying(table: Table, from: Shrinkage, places: Size) -> Shrinkage {
+  require from > 0
+
+  shrinking.search(from - 1, from, shrinkage => {
+    estimates.looks_possible(rounded(table, shrinkage, places))
+  })
 }
 
 // Treats the text just as the command would if it were given it.

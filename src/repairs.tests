@@ -42,3 +42,9 @@ test "a printed repair is possible by determinants, and no correlation grows or 
     }
   }
 }
+
+test "a repair that only floats would pass isn't suggested" {
+  table = table_of("1; -.625 1; -.625 -.625000000000000000000000001 1")
+  expect estimates.looks_possible(rounded(table, 2000, 30))
+  expect suggest(Sheet { names: ["a", "b", "c"], table }, 2000, 30).shrinkage == 2001
+}

@@ -3,6 +3,8 @@ import big { Integer }
 import ./correlations { Table }
 import ./decimals { Number }
 import ./elimination
+import ./estimates
+import ./evidence
 
 // Shrinkage is counted in hundredths of a percent. This much leaves no correlation at all.
 pub const total = 10_000
@@ -30,19 +32,41 @@ pub fn least_needed(table: Table) -> Shrinkage {
   claim result == total or passes(table, result)
   claim result == 1 or not passes(table, result - 1)
 
-  var failing: Shrinkage = 0, passing: Shrinkage = total
-  while passing - failing > 1 {
-    invariant failing < passing
-    invariant passing == total or passes(table, passing)
-    invariant failing == 0 or not passes(table, failing)
+  // The guess is nearly always right, and then just one elimination is needed.
+  guess = search(0, 1, shrinkage => estimates.looks_possible(shrunk(table, shrinkage)))
+  search(0, guess, shrinkage => passes(table, shrinkage))
+}
 
-    middle = (failing + passing) / 2
-    if passes(table, middle) { passing = middle } else { failing = middle }
+// Finds a shrinkage above `too_little` that's enough, where one step less isn't. The two ends of
+// the range aren't tried. It tries the guess and its neighbors, and then bisects.
+pub fn search(
+  too_little: Shrinkage,
+  guess: Shrinkage,
+  is_enough: fn(Shrinkage) -> Bool,
+) -> Shrinkage {
+  require too_little < total
+
+  var failing = too_little, passing: Shrinkage = total
+  while passing - failing > 1 {
+    invariant too_little <= failing < passing
+    invariant passing == total or is_enough(passing)
+    invariant failing == too_little or not is_enough(failing)
+
+    near_guess = guess.clamp(failing + 1, passing - 1)
+    next = if (near_guess - guess).abs() <= 1 { near_guess } else { (failing + passing) / 2 }
+    if is_enough(next) { passing = next } else { failing = next }
   }
 
   passing
 }
 
+// Either way the answer is exact. Weights that check out just settle it sooner than eliminating.
 fn passes(table: Table, shrinkage: Shrinkage) -> Bool {
-  elimination.is_possible(shrunk(table, shrinkage))
+  candidate = shrunk(table, shrinkage)
+  if estimates.weights_against(candidate) is some(weights)
+      and evidence.check(candidate, weights) is not none {
+    return false
+  }
+
+  elimination.is_possible(candidate)
 }

@@ -27,3 +27,13 @@ test "by determinants, the shrinkage is enough and one step less isn't" (seed: I
   expect has_no_negative_minor(shrunk(table, needed))
   expect not has_no_negative_minor(shrunk(table, needed - 1))
 }
+
+test "a failure too narrow for floats still takes one more step" {
+  table = table_of("1; -.625 1; -.625 -.625000000000000000000000001 1")
+  expect estimates.looks_possible(shrunk(table, 2000))
+  expect least_needed(table) == 2001
+}
+
+test "the search finds the boundary from any guess" (guess: Shrinkage, boundary: Shrinkage) {
+  expect search(0, guess, shrinkage => shrinkage >= boundary) == max(boundary, 1)
+}
