@@ -61,6 +61,13 @@ fn rounded(table: Table, shrinkage: Shrinkage, places: Size) -> Table {
 fn weakened(units: Integer, old_unit: Integer, shrinkage: Shrinkage, new_unit: Integer) -> Integer {
   require old_unit.sign() > 0, new_unit.sign() > 0
 
+  claim big.is_rounded_quotient(
+    result.value(),
+    units.value() * new_unit.value() * (10_000 - shrinkage),
+    old_unit.value() * 10_000,
+    :down,
+  )
+
   // The new correlation lies between 0 and the old one.
   claim is_between_zero_and(result.value() * old_unit.value(), units.value() * new_unit.value())
 

@@ -18,6 +18,14 @@ pub fn percent(shrinkage: Shrinkage) -> Text {
 
 // Shrinks every correlation off the diagonal. The result has more places, so nothing is rounded.
 pub fn shrunk(table: Table, shrinkage: Shrinkage) -> Table {
+  claim result.size() == table.size() and result.places == table.places + 4
+  claim every i in 0..table.size() {
+    every j in 0..=i {
+      result.rows[i][j].value()
+        == table.rows[i][j].value() * (if i == j { 10_000 } else { 10_000 - shrinkage })
+    }
+  }
+
   rows = List.filled_by(table.size(), i => List.filled_by(i + 1, j => {
     table.at(i, j).mul_int(if i == j { total } else { total - shrinkage })
   }))
