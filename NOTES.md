@@ -18,3 +18,18 @@
 5. The shrinkage that I'm told is enough, and one step less isn't.
 6. A suggested repair passes if I feed it back just as it was printed.
 7. A repair never strengthens a correlation or reverses its sign.
+
+## Other rules
+- The evidence leaves out variables whose weight is 0. Its weights have no common factor, and the
+  first is positive. They're usually short, but needn't be the shortest or the fewest.
+- A possible table that's singular is reported with its rank.
+- A repair shrinks further than the stated minimum if rounding would undo it. It needn't use the
+  least shrinkage that would survive rounding.
+- Zeros at the end of a number don't count toward the places that a table needs.
+- Names have to be different, not blank, and free of control characters. Names down the side have
+  to match those along the top, in order.
+- Names that are numbers need a header that begins with a blank cell, and have to be down the side
+  too.
+- The separator is the last comma, semicolon or tab in the last line, or spaces if there's none.
+- Input is UTF-8. Blank rows are skipped, spaces around a cell are ignored, and a decimal comma is
+  refused.
