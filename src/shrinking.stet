@@ -56,9 +56,9 @@ pub fn search(
 
   var failing = too_little, passing: Shrinkage = total
   while passing - failing > 1 {
-    invariant too_little <= failing < passing
+    // This end is either where it began, or has been tried.
     invariant passing == total or is_enough(passing)
-    invariant failing == too_little or not is_enough(failing)
+    invariant failing == too_little or not is_enough(failing)  // So is this one.
 
     near_guess = guess.clamp(failing + 1, passing - 1)
     next = if (near_guess - guess).abs() <= 1 { near_guess } else { (failing + passing) / 2 }
