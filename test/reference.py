@@ -41,7 +41,8 @@ def rank_if_possible(table):
         if table[k][k] <= 0:
             return None
         rest = [i for i in range(len(table)) if i != k]
-        table = [[table[i][j] - table[i][k] * table[k][j] / table[k][k] for j in rest] for i in rest]
+        top = table[k]
+        table = [[table[i][j] - top[i] * top[j] / top[k] for j in rest] for i in rest]
         rank += 1
     return rank
 
@@ -75,7 +76,10 @@ def check_rejection(units, places, *arguments):
 def check_acceptance(units, places, rank):
     code, output = run(as_text(units, places))
     assert code == 0, output
-    assert (f"rank {rank} of {len(units)}," in output) if rank < len(units) else "rank" not in output
+    if rank < len(units):
+        assert f"rank {rank} of {len(units)}," in output
+    else:
+        assert "rank" not in output
 
 
 def check_fully(units, places, *arguments):
@@ -92,11 +96,15 @@ def check_fully(units, places, *arguments):
 def real_table(size, dimensions, nonzero, coordinate, places):
     """The dot products of unit vectors, each with `nonzero` coordinates of one magnitude."""
     assert nonzero * coordinate**2 == 10**places
-    vectors = [
-        {d: random.choice([-coordinate, coordinate]) for d in random.sample(range(dimensions), nonzero)}
-        for _ in range(size)
-    ]
-    return symmetric(size, lambda i, j: sum(x * vectors[j].get(d, 0) for d, x in vectors[i].items()))
+    vectors = []
+    for _ in range(size):
+        axes = random.sample(range(dimensions), nonzero)
+        vectors.append({axis: random.choice([-coordinate, coordinate]) for axis in axes})
+
+    def dot(i, j):
+        return sum(x * vectors[j].get(axis, 0) for axis, x in vectors[i].items())
+
+    return symmetric(size, dot)
 
 
 def nudged(units, extra_places):
