@@ -8,6 +8,8 @@ pub data Table { places: Size, rows: List<List<Integer>> }
 
 // Makes a table from rows 0 to n - 1 of its lower triangle, each of which ends on the diagonal.
 pub fn Table.of(triangle: [List<Number>]) -> Table {
+  require every i, row in triangle { row.size == i + 1 }
+
   var places: Size = 0
   for row in triangle {
     for number in row { places = max(places, number.places) }

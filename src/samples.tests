@@ -4,11 +4,18 @@ import random
 import ./correlations { Table }
 import ./decimals
 
+pub type BadSample = not_a_number | not_a_triangle
+
 // Reads a lower triangle such as "1; 0.5 1".
 pub fn table_of(text: Str) -> Table {
-  Table.of(text.split(';').map(row => row.words().map(word => {
-    decimals.parse(word) else panic("the sample has only numbers")
-  })))
+  triangle = text.split(';')
+    .map(row => row.words().map(word => { decimals.parse(word) else fail BadSample.not_a_number }))
+
+  for i, row in triangle {
+    if row.size != i + 1 { fail BadSample.not_a_triangle }
+  }
+
+  Table.of(triangle)
 }
 
 pub fn integers(numbers: [Int]) -> List<Integer> { numbers.map(n => Integer.from_int(n)) }
