@@ -1,0 +1,171 @@
+part of decimals
+
+spec fn signed(is_negative: Bool, magnitude: Int) -> Int {
+  if is_negative { -magnitude } else { magnitude }
+}
+
+// Cutting at a capital E, if there is one, finds the same number as cutting at the first of either.
+proof fn exponent_comes_last(text: [u8], mantissa: [u8], exponent_text: [u8]?) {
+  require (mantissa, exponent_text) == if text.has('E') { text.cut('E') } else { text.cut('e') }
+  claim if parsed_int(exponent_text else "0") is some(exponent)
+      and -9999 <= exponent <= 9999
+      and written_plainly(mantissa) is some(plain) {
+    written(text) == Exact { units: plain.units, places: plain.places - exponent }
+  } else {
+    written(text) is none
+  }
+
+  unfold written(text)
+  e = text.find_where(c => c == 'e' or c == 'E') else text.size
+  prove parsed_int("0") == 0
+  if e == mantissa.size {
+    prove mantissa == text[..e]
+  } else {
+    prove mantissa[e] == 'e'
+    has_no_letter(mantissa, e)
+    prove text[e + 1..][mantissa.size - e - 1] == 'E'
+    is_not_whole(text[e + 1..], mantissa.size - e - 1)
+  }
+}
+
+proof fn is_not_whole(text: [u8], at: Int) {
+  require 0 <= at < text.size, text[at] > '9'
+  claim parsed_int(text) is none
+
+  sign = Int(text.starts_with("-") or text.starts_with("+"))
+  prove text[sign..][at - sign] > '9'
+}
+
+proof fn has_no_letter(text: [u8], at: Int) {
+  require 0 <= at < text.size, text[at] > '9'
+  claim written_plainly(text) is none
+
+  unfold written_plainly(text)
+  (whole, after_point) = text.cut('.')
+  fraction = after_point else []
+  if at < whole.size {
+    is_not_whole(whole + fraction, at)
+  } else {
+    prove fraction[at - whole.size - 1] > '9'
+  }
+}
+
+// Taking off the sign before the point gives the same digits as doing it afterward.
+proof fn sign_comes_first(text: [u8], unsigned: [u8], digits: [u8]) {
+  spec fraction = unsigned.cut('.').1 else []
+
+  require unsigned == text[Int(text.starts_with("-") or text.starts_with("+"))..]
+  require digits == unsigned.cut('.').0 + fraction
+
+  claim if digits.size > 0 and are_digits(digits) {
+    written_plainly(text) == Exact {
+      units: signed(text.starts_with("-"), value_of_digits(digits, 10)),
+      places: fraction.size,
+    }
+  } else {
+    written_plainly(text) is none
+  }
+
+  unfold written_plainly(text)
+  sign = text[..text.size - unsigned.size]
+  whole = unsigned.cut('.').0
+  prove text.cut('.').0 == sign + whole
+  prove (text.cut('.').1 else []) == fraction
+  prove text.cut('.').0 + fraction == sign + digits
+  prove fraction == digits[whole.size..]
+  if are_digits(fraction) {
+    prove if sign.size == 0 and digits.size > 0 { digits[0] != '-' and digits[0] != '+' }
+    whole_number(sign, digits)
+  } else {
+    prove not are_digits(digits)
+  }
+}
+
+proof fn whole_number(sign: [u8], digits: [u8]) {
+  require sign == "-" or sign == "+" or sign == ""
+  require if sign.size == 0 and digits.size > 0 { digits[0] != '-' and digits[0] != '+' }
+  claim if digits.size > 0 and are_digits(digits) {
+    parsed_int(sign + digits) == signed(sign == "-", value_of_digits(digits, 10))
+  } else {
+    parsed_int(sign + digits) is none
+  }
+
+  prove (sign + digits)[sign.size..] == digits
+}
+
+proof fn trailing_zeros_scale(digits: [u8], size: Int) {
+  require 0 <= size <= digits.size, every i in size..digits.size { digits[i] == '0' }
+  decreases digits.size
+  claim value_of_digits(digits, 10)
+    == value_of_digits(digits[..size], 10) * big.power(10, digits.size - size)
+  claim are_digits(digits) == are_digits(digits[..size])
+
+  if size < digits.size { trailing_zeros_scale(digits[..digits.size - 1], size) }
+}
+
+proof fn powers_cancel(units: Int, zeros: Int, places: Int) {
+  require 0 <= zeros, places < zeros
+  claim is_same(
+    Exact { units: units * big.power(10, zeros), places },
+    Exact { units: units * big.power(10, zeros - places), places: 0 },
+  )
+
+  if places <= 0 {
+    big.exponents_add(10, zeros, -places)
+  } else {
+    big.exponents_add(10, zeros - places, places)
+  }
+}
+
+proof fn leading_zeros_add_nothing(count: Int, digits: [u8]) {
+  decreases (digits.size, max(count, 0))
+  claim value_of_digits(repeated_byte('0', count) + digits, 10) == value_of_digits(digits, 10)
+
+  if digits.size > 0 {
+    leading_zeros_add_nothing(count, digits[..digits.size - 1])
+  } else if count > 0 {
+    leading_zeros_add_nothing(count - 1, digits)
+  }
+}
+
+proof fn padding_keeps_value(n: Int, width: Int) {
+  require n >= 0
+  claim value_of_digits(decimal(n).pad_start(width, '0'), 10) == n
+  claim are_digits(decimal(n).pad_start(width, '0'))
+
+  decimal_back(n)
+  leading_zeros_add_nothing(width - decimal(n).char_count(), decimal(n))
+}
+
+proof fn reads_back(sign: [u8], digits: [u8], point: Int) {
+  spec text = if point == digits.size {
+    sign + digits
+  } else {
+    sign + digits[..point] + "." + digits[point..]
+  }
+
+  require sign == "-" or sign == "", are_digits(digits), 0 < point <= digits.size
+
+  claim written(text) == Exact {
+    units: signed(sign == "-", value_of_digits(digits, 10)),
+    places: digits.size - point,
+  }
+
+  prove every c in text { c <= '9' }
+  unfold written(text)
+  prove text[..text.size] == text
+  unfold written_plainly(text)
+  prove text.cut('.').0 == sign + digits[..point]
+  prove (text.cut('.').1 else []) == digits[point..]
+  prove sign + digits[..point] + digits[point..] == sign + digits
+  whole_number(sign, digits)
+}
+
+// These pin the definition of `written` to what a reader expects.
+pub proof fn examples() {
+  claim written("-0.25") == Exact { units: -25, places: 2 }
+  claim written("+.5") == Exact { units: 5, places: 1 }
+  claim written("2.5E-01") == Exact { units: 25, places: 2 }
+  claim written("12e3") == Exact { units: 12, places: -3 }
+  claim written("") is none and written("0,5") is none and written(".-5") is none
+}
