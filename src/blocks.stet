@@ -5,6 +5,9 @@
 // it, and hundreds of products of digits can be added up in 64 bits before anything has to be
 // carried.
 import big { Integer }
+import ./balanced { are_lowest, base, digit, is_below, is_digit, place, upper, value_of }
+
+part proofs/blocks
 
 pub const lanes = 16
 pub const digit_bits = 28
@@ -18,77 +21,184 @@ pub type Lane = Int where 0 <= it < lanes
 
 // `digits[d][lane]` is digit d of that lane's number. The last digits aren't zero in every lane.
 pub type Block { digits: List<[i32; lanes]> }
+  claim are_balanced(@digits)
+
+// The number that a lane holds.
+pub spec fn Block.value(self, lane: Lane) -> Int { value_of(in_lane(@digits, lane)) }
+
+spec fn in_lane(digits: [[i32; lanes]], lane: Lane) -> [Int] { digits.map(row => Int(row[lane])) }
+
+spec fn are_balanced(digits: [[i32; lanes]]) -> Bool {
+  every d in 0..digits.size {
+    every lane in 0..lanes { is_digit(digits[d][lane]) }
+  }
+}
+
+pub spec fn widened(digits: [i32]) -> [Int] { digits.map(x => Int(x)) }
 
 // How many digits are enough for any number whose magnitude is below 2^bits. The largest number
 // with n digits is a little under half of 2^(28 n), so it takes two spare bits.
-pub fn digits_for(bits: Int) -> Size { max(bits + 2, 0).ceil_div(digit_bits) }
+pub fn digits_for(bits: Int) -> Size {
+  claim bits + 2 <= result * digit_bits
+
+  max(bits + 2, 0).ceil_div(digit_bits)
+}
 
 // The lowest digits of a number, which give its value modulo 2^(28 count).
 pub fn low_digits(number: Integer, count: Size) -> List<i32> {
+  claim result.size == count and are_lowest(widened(result), number.value())
+
   limbs = number.magnitude.low_limbs(count * digit_bits / 64 + 2)
   sign = number.sign()
+  spec kept = sign * big.limbs_value(limbs)
   var digits = List.filled(count, i32(0)), carry = 0
   for d in 0..count {
-    (at, shift) = (d * digit_bits / 64, d * digit_bits % 64)
-    window = (limbs[at] >> shift) | ((limbs[at + 1] <<% 1) <<% (63 - shift))
-    value = sign * Int(window & digit_mask) + carry
+    invariant upper(kept, d) == sign * from_digit(limbs, d) + carry
+    invariant every e in 0..d { digits[e] == digit(kept, e) }
+
+    value = sign * read_digit(limbs, d) + carry
     carry = (value + half_base) >> digit_bits
     digits[d] = i32(value - (carry << digit_bits))
+  }
+
+  prove every d in 0..count { digit(kept, d) == digit(number.value(), d) } by {
+    low_limbs_keep_digits(number.magnitude.value(), sign, limbs, count, d)
   }
 
   digits
 }
 
+// The 28 bits of some limbs that make up digit d, before it's balanced.
+inline fn read_digit(limbs: [u64], d: Size) -> Int {
+  claim 0 <= result < base and from_digit(limbs, d) == result + base * from_digit(limbs, d + 1)
+
+  (at, shift) = (d * digit_bits / 64, d * digit_bits % 64)
+  window = (limbs[at] >> shift) | ((limbs[at + 1] <<% 1) <<% (63 - shift))
+  proof window_holds_digit(limbs, d, window)
+  Int(window & digit_mask)
+}
+
 // Any lanes that are left over hold zero.
 pub fn Block.of(numbers: [Integer]) -> Block {
   require numbers.size <= lanes
+  claim every lane in 0..numbers.size { result.value(lane) == numbers[lane].value() }
 
-  size = digits_for(numbers.map(number => number.magnitude.bit_length()).max() else 0)
-  var block = Block { digits: List.filled(size, [i32(0); lanes]) }
+  bits = numbers.map(number => number.magnitude.bit_length()).max() else 0
+  size = digits_for(bits)
+  var digits = List.filled(size, [i32(0); lanes])
   for lane, number in numbers {
-    for d, digit in low_digits(number, size) { block.digits[d][lane] = digit }
+    invariant are_balanced(digits)
+    invariant every done in 0..lane { are_lowest(in_lane(digits, done), numbers[done].value()) }
+
+    set_lane(edit digits, lane, low_digits(number, size))
   }
 
+  prove every lane in 0..numbers.size {
+    value_of(in_lane(digits, lane)) == numbers[lane].value()
+  } by {
+    big.power_of_two_is_monotonic(numbers[lane].magnitude.bit_length(), bits)
+    balanced.fits(numbers[lane].value(), bits, size)
+    balanced.value_of_lowest(in_lane(digits, lane), numbers[lane].value(), 0)
+  }
+
+  var block = Block { digits }
   block.trim()
   block
 }
 
-pub fn Block.get(self, lane: Lane) -> Integer {
-  is_negative = @is_negative(lane)
-  var limbs = List.filled(@digits.size * digit_bits / 64 + 2, u64(0)), carry = 0
-  for d, digits in @digits {
-    value = Int(digits[lane]) * (if is_negative { -1 } else { 1 }) + carry
-    carry = value >> digit_bits
-    digit = u64(value & digit_mask)
-    (at, shift) = (d * digit_bits / 64, d * digit_bits % 64)
-    limbs[at] |= digit <<% shift
-    limbs[at + 1] |= (digit >> 1) >> (63 - shift)
+fn set_lane(edit digits: [[i32; lanes]], lane: Lane, new_digits: [i32]) {
+  require new_digits.size == digits.size
+  claim every d in 0..digits.size {
+    every l in 0..lanes {
+      digits[d][l] == if l == lane { new_digits[d] } else { (old digits)[d][l] }
+    }
   }
 
+  for d, new_digit in new_digits { digits[d][lane] = new_digit }
+}
+
+pub fn Block.get(self, lane: Lane) -> Integer {
+  claim result.value() == @value(lane)
+
+  is_negative = @is_negative(lane)
+  sign = if is_negative { -1 } else { 1 }
+  var limbs = List.filled(@digits.size * digit_bits / 64 + 2, u64(0)), carry = 0
+  spec all = in_lane(@digits, lane)
+  proof big.value_of_zeros(limbs)
+  for d, digits in @digits {
+    invariant is_clear_from(limbs, d) and big.limbs_value(limbs) < place(d)
+    invariant big.limbs_value(limbs) + place(d) * carry == sign * value_of(all[..d])
+
+    value = Int(digits[lane]) * sign + carry
+    carry = value >> digit_bits
+    proof balanced.value_with_top(all[..d], all[d])
+    prove all[..d + 1] == all[..d] + [all[d]]
+    write_digit(edit limbs, d, u64(value & digit_mask))
+  }
+
+  proof balanced.value_is_small(all)
+  prove all[..all.size] == all
+  prove carry == 0
   Integer.from_sign_and_magnitude(is_negative, big.Nat.from_limbs(limbs))
+}
+
+// Puts 28 bits into some limbs as their digit d.
+inline fn write_digit(edit limbs: [u64], d: Size, bits: u64) {
+  proved require bits < base, is_clear_from(limbs, d)
+  claim is_clear_from(limbs, d + 1)
+  claim big.limbs_value(limbs) == big.limbs_value(old limbs) + place(d) * bits
+
+  (at, shift) = (d * digit_bits / 64, d * digit_bits % 64)
+  limbs[at] |= bits <<% shift
+  limbs[at + 1] |= (bits >> 1) >> (63 - shift)
+  proof digit_is_written(old limbs, limbs, d, bits)
 }
 
 // A number has the sign of its highest digit that isn't zero.
 pub fn Block.is_negative(self, lane: Lane) -> Bool {
-  @digits.last_where(digits => digits[lane] != 0) is some(top) and top[lane] < 0
+  claim result == (@value(lane) < 0)
+
+  top = @digits.find_last_where(digits => digits[lane] != 0)
+  proof top_digit_gives_sign(in_lane(@digits, lane), top else -1)
+  top is some(d) and @digits[d][lane] < 0
 }
 
 // Every lane's magnitude is below 2 to this power.
 pub fn Block.bit_bound(self) -> Size {
+  claim every lane in 0..lanes { is_below(@value(lane), result) }
+
   top = @digits.last() else return 0
   var largest = 0
-  for digit in top { largest = max(largest, Int(digit).abs()) }
-  (@digits.size - 1) * digit_bits + u64(largest).bit_width()
+  for top_digit in top { largest = max(largest, Int(top_digit).abs()) }
+  width = u64(largest).bit_width()
+  prove every lane in 0..lanes {
+    is_below(@value(lane), (@digits.size - 1) * digit_bits + width)
+  } by {
+    top_digit_gives_bound(in_lane(@digits, lane), width)
+  }
+
+  (@digits.size - 1) * digit_bits + width
 }
 
 // Sets every lane after `last` to zero.
 pub fn Block.clear_after(edit self, last: Lane) {
+  claim every lane in 0..=last { @value(lane) == (old self).value(lane) }
+
   for edit digits in @digits { digits[last + 1..].fill(0) }
+  prove every lane in 0..=last { in_lane(@digits, lane) == in_lane(old @digits, lane) }
   @trim()
 }
 
 fn Block.trim(edit self) {
-  while @digits.last() is some(top) and top == [i32(0); lanes] { _ = @digits.pop() }
+  claim every lane in 0..lanes { @value(lane) == (old self).value(lane) }
+
+  var size = @digits.size
+  while size > 0 and @digits[size - 1] == [i32(0); lanes] { size -= 1 }
+  @digits.truncate(size)
+  prove every lane in 0..lanes { @value(lane) == (old self).value(lane) } by {
+    balanced.value_without_zeros(in_lane(old @digits, lane), size)
+    prove in_lane(@digits, lane) == in_lane(old @digits, lane)[..size]
+  }
 }
 
 // A block that's ready to be multiplied. Its digits are as wide as their products, which makes the
