@@ -7,6 +7,10 @@ pub const base = 1 << 28
 
 pub spec fn is_digit(digit: Int) -> Bool { -base <= 2 * digit < base }
 
+pub spec fn are_digits(digits: [Int]) -> Bool {
+  every x in digits { is_digit(x) }
+}
+
 pub spec fn value_of(digits: [Int]) -> Int {
   if digits.size == 0 { 0 } else { digits[0] + base * value_of(digits[1..]) }
 }
@@ -35,6 +39,13 @@ pub spec fn are_lowest(digits: [Int], x: Int) -> Bool {
   every d in 0..digits.size { digits[d] == digit(x, d) }
 }
 
+// The number that's written with just the digits `from..to` of x.
+pub spec fn middle(x: Int, from: Int, to: Int) -> Int {
+  opaque
+
+  upper(x, from) - place(to - from) * upper(x, to)
+}
+
 // Whether |x| < 2^bits. If `bits` isn't positive, only 0 is.
 pub spec fn is_below(x: Int, bits: Int) -> Bool { -big.power(2, bits) < x < big.power(2, bits) }
 
@@ -51,7 +62,7 @@ pub proof fn place_is_power(d: Int) {
 
 // A list of digits is the only way to write its value.
 pub proof fn digits_of_value(digits: [Int], d: Int) {
-  require d >= 0, every x in digits { is_digit(x) }
+  require d >= 0, are_digits(digits)
   claim upper(value_of(digits), d) == value_of(digits[min(d, digits.size)..])
   claim digit(value_of(digits), d) == (digits.get(d) else 0)
 
@@ -66,6 +77,26 @@ pub proof fn value_of_lowest(digits: [Int], x: Int, from: Int) {
     == value_of(digits[from..]) + place(digits.size - from) * upper(x, digits.size)
 
   if from < digits.size { value_of_lowest(digits, x, from + 1) }
+}
+
+pub proof fn are_lowest_of_value(digits: [Int], lowest: [Int]) {
+  require are_digits(digits), every d in 0..lowest.size { lowest[d] == (digits.get(d) else 0) }
+  claim are_lowest(lowest, value_of(digits))
+
+  prove every d in 0..lowest.size { lowest[d] == digit(value_of(digits), d) } by {
+    digits_of_value(digits, d)
+  }
+}
+
+pub proof fn value_of_middle(digits: [Int], x: Int, from: Int) {
+  require from >= 0, every d in 0..digits.size { digits[d] == digit(x, from + d) }
+  claim value_of(digits) == middle(x, from, from + digits.size)
+
+  unfold middle(x, from, from + digits.size)
+  if digits.size > 0 {
+    value_of_middle(digits[1..], x, from + 1)
+    unfold middle(x, from + 1, from + digits.size)
+  }
 }
 
 // Adding a multiple of the weight of digit `count` changes no digit below that one.
@@ -94,7 +125,7 @@ pub proof fn digits_move_up(x: Int, count: Int, d: Int) {
 
 // Any digits are worth less than the weight of the next one.
 pub proof fn value_is_small(digits: [Int]) {
-  require every x in digits { is_digit(x) }
+  require are_digits(digits)
   claim -place(digits.size) < value_of(digits) < place(digits.size)
 
   if digits.size > 0 { value_is_small(digits[1..]) }

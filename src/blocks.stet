@@ -7,7 +7,7 @@
 import big { Integer }
 import ./balanced { are_lowest, base, digit, is_below, is_digit, place, upper, value_of }
 
-part proofs/blocks
+part proofs/blocks, proofs/products
 
 pub const lanes = 16
 pub const digit_bits = 28
@@ -16,6 +16,10 @@ const digit_mask = (1 << digit_bits) - 1
 
 // Each term is two products of at most 2^54, so this many terms come to at most 2^62.
 const terms_between_carries = 128
+
+// A column's carry grows with its length, and is only proved to fit up to here. An operand this
+// long would take 512 GB.
+const max_product_digits = 1 << 32
 
 pub type Lane = Int where 0 <= it < lanes
 
@@ -204,33 +208,82 @@ fn Block.trim(edit self) {
 // A block that's ready to be multiplied. Its digits are as wide as their products, which makes the
 // inner loop half as fast again as widening them there would.
 pub type Operand { digits: List<[Int; lanes]> }
+  claim are_wide_balanced(@digits)
 
-pub fn Operand.new(size: Size) -> Operand { Operand { digits: List.filled(size, [0; lanes]) } }
+pub spec fn Operand.size(self) -> Int { @digits.size }
+
+// The digits that a lane holds.
+pub spec fn Operand.lane(self, lane: Lane) -> [Int] { in_wide_lane(@digits, lane) }
+
+spec fn in_wide_lane(digits: [[Int; lanes]], lane: Lane) -> [Int] { digits.map(row => row[lane]) }
+
+spec fn are_wide_balanced(digits: [[Int; lanes]]) -> Bool {
+  every d in 0..digits.size {
+    every lane in 0..lanes { is_digit(digits[d][lane]) }
+  }
+}
+
+pub fn Operand.new(size: Size) -> Operand {
+  claim result.size() == size
+
+  Operand { digits: List.filled(size, [0; lanes]) }
+}
 
 // Takes as many of the block's lowest digits as the operand has room for.
 pub simd fn Operand.load(edit self, block: Block) {
+  claim @size() == (old self).size()
+  claim every lane in 0..lanes { are_lowest(@lane(lane), block.value(lane)) }
+
   shared = min(@digits.size, block.digits.size)
   for d in 0..shared {
     for lane in 0..lanes { @digits[d][lane] = Int(block.digits[d][lane]) }
   }
 
   @digits[shared..].fill([0; lanes])
+  prove every lane in 0..lanes { are_lowest(@lane(lane), block.value(lane)) } by {
+    balanced.are_lowest_of_value(in_lane(block.digits, lane), in_wide_lane(@digits, lane))
+  }
+}
+
+// `p * a + q * b`, for four lists of digits.
+pub spec fn products(p: [Int], a: [Int], q: [Int], b: [Int]) -> Int {
+  value_of(p) * value_of(a) + value_of(q) * value_of(b)
 }
 
 // Sets each lane to the lowest digits of `p * a + q * b`, less the very lowest `dropped` of them.
 // The factors p and q are the same for every lane. No higher digit is ever worked out.
 pub fn Block.set_to_products(edit self, p: [i32], a: Operand, q: [i32], b: Operand, dropped: Size) {
-  require dropped <= p.size
+  require a.digits.size == p.size, q.size == p.size, b.digits.size == p.size, dropped <= p.size
+  proved require balanced.are_digits(widened(p)), balanced.are_digits(widened(q))
+  claim every lane in 0..lanes {
+    @value(lane) == balanced.middle(
+      products(widened(p), a.lane(lane), widened(q), b.lane(lane)),
+      dropped,
+      p.size,
+    )
+  }
 
   @digits.truncate(p.size - dropped)
   @digits.grow_to(p.size - dropped, [i32(0); lanes])
   add_products(p, a.digits, q, b.digits, dropped, edit @digits)
+  prove every lane in 0..lanes {
+    value_of(in_lane(@digits, lane)) == balanced.middle(
+      products(widened(p), a.lane(lane), widened(q), b.lane(lane)),
+      dropped,
+      p.size,
+    )
+  } by {
+    balanced.value_of_middle(
+      in_lane(@digits, lane),
+      products(widened(p), a.lane(lane), widened(q), b.lane(lane)),
+      dropped,
+    )
+  }
+
   @trim()
 }
 
-// Nearly all of the program's time is spent here. Nothing overflows (see `terms_between_carries`),
-// and the wrapping operators only keep tests for it out of the loop. `i32.wrap` changes no digit,
-// but lets the compiler use a 32-bit multiplication.
+// Nearly all of the program's time is spent here. It's long multiplication, a column at a time.
 simd fn add_products(
   p: [i32],
   a: [[Int; lanes]],
@@ -239,30 +292,125 @@ simd fn add_products(
   dropped: Size,
   edit out: [[i32; lanes]],
 ) {
+  spec inputs = Inputs { p, a, q, b }
   require a.size == p.size, q.size == p.size, b.size == p.size, dropped + out.size == p.size
+  require p.size <= max_product_digits
+  proved require inputs.are_valid()
+  claim every d in 0..out.size {
+    every lane in 0..lanes { out[d][lane] == digit(inputs.total(lane), dropped + d) }
+  }
 
   var carry = [0; lanes]
-  for column in 0..p.size {
-    var sum = copy carry
-    carry = [0; lanes]
-    for start in 0..column + 1 by terms_between_carries {
-      for d in start..min(start + terms_between_carries, column + 1) {
-        (p_digit, q_digit) = (Int(p[column - d]), Int(q[column - d]))
-        for lane in 0..lanes {
-          sum[lane] =
-            sum[lane] +% p_digit * Int(i32.wrap(a[d][lane])) +% q_digit * Int(i32.wrap(b[d][lane]))
-        }
-      }
+  prove every lane in 0..lanes { inputs.pending(lane, 0) == inputs.total(lane) } by {
+    unfold inputs.pending(lane, 0)
+  }
 
-      for lane in 0..lanes {
-        excess = (sum[lane] +% half_base) >> digit_bits
-        carry[lane] = carry[lane] +% excess
-        sum[lane] = sum[lane] -% (excess <<% digit_bits)
-      }
+  for column in 0..p.size {
+    invariant every lane in 0..lanes { carry[lane].abs() <= 1 << 61 }
+    invariant every lane in 0..lanes {
+      upper(inputs.total(lane), column) == carry[lane] + inputs.pending(lane, column)
+    }
+
+    invariant every d in 0..column - dropped {
+      every lane in 0..lanes { out[d][lane] == digit(inputs.total(lane), dropped + d) }
+    }
+
+    spec carried_in = carry
+    sum = add_column(p, a, q, b, column, edit carry)
+    prove every lane in 0..lanes {
+      sum[lane] == digit(inputs.total(lane), column)
+        and upper(inputs.total(lane), column + 1) == carry[lane] + inputs.pending(lane, column + 1)
+    } by {
+      column_gives_digit(inputs, lane, column, carried_in[lane], sum[lane], carry[lane])
     }
 
     if column >= dropped {
       for lane in 0..lanes { out[column - dropped][lane] = i32.wrap(sum[lane]) }
     }
+  }
+}
+
+// Adds a column's terms to the carry, and splits the sum into a digit and the next carry.
+inline fn add_column(
+  p: [i32],
+  a: [[Int; lanes]],
+  q: [i32],
+  b: [[Int; lanes]],
+  column: Size,
+  edit carry: [Int; lanes],
+) -> [Int; lanes] {
+  spec inputs = Inputs { p, a, q, b }
+  proved require inputs.are_valid(), column < p.size <= max_product_digits
+  proved require every lane in 0..lanes { carry[lane].abs() <= 1 << 61 }
+  claim every lane in 0..lanes { is_digit(result[lane]) and carry[lane].abs() <= 1 << 61 }
+  claim every lane in 0..lanes {
+    result[lane] + base * carry[lane] == (old carry)[lane] + inputs.terms(lane, column, column + 1)
+  }
+
+  var sum = copy carry
+  carry = [0; lanes]
+  var start = 0
+  while start <= column {
+    invariant 0 <= start <= column + terms_between_carries
+    invariant every lane in 0..lanes {
+      sum[lane].abs() <= 1 << 61
+        and (start == 0 or is_digit(sum[lane]))
+        and carry[lane].abs() <= start * base
+    }
+
+    invariant every lane in 0..lanes {
+      sum[lane] + base * carry[lane]
+        == (old carry)[lane] + inputs.terms(lane, column, min(start, column + 1))
+    }
+
+    for d in start..min(start + terms_between_carries, column + 1) {
+      invariant every lane in 0..lanes { sum[lane].abs() <= (1 << 61) + (d - start) * (1 << 55) }
+      invariant every lane in 0..lanes {
+        sum[lane] + base * carry[lane] == (old carry)[lane] + inputs.terms(lane, column, d)
+      }
+
+      add_terms(edit sum, Int(p[column - d]), a[d], Int(q[column - d]), b[d])
+    }
+
+    carry_out(edit sum, edit carry)
+    start += terms_between_carries
+  }
+
+  sum
+}
+
+// The claims here and below show that nothing overflows, so the wrapping operators only keep tests
+// for it out of the loop. `i32.wrap` changes no digit, but lets the compiler use a 32-bit
+// multiplication.
+inline fn add_terms(edit sum: [Int; lanes], p: Int, a: [Int; lanes], q: Int, b: [Int; lanes]) {
+  proved require is_digit(p), is_digit(q)
+  proved require every lane in 0..lanes {
+    is_digit(a[lane]) and is_digit(b[lane]) and sum[lane].abs() <= 3 << 61
+  }
+
+  claim every lane in 0..lanes { sum[lane] == (old sum)[lane] + p * a[lane] + q * b[lane] }
+  claim every lane in 0..lanes { (sum[lane] - (old sum)[lane]).abs() <= 1 << 55 }
+
+  for lane in 0..lanes {
+    sum[lane] = sum[lane] +% p *% Int(i32.wrap(a[lane])) +% q *% Int(i32.wrap(b[lane]))
+  }
+}
+
+// Moves all but a digit of each sum into its carry.
+inline fn carry_out(edit sum: [Int; lanes], edit carry: [Int; lanes]) {
+  proved require every lane in 0..lanes {
+    sum[lane].abs() <= 3 << 61 and carry[lane].abs() <= 1 << 61
+  }
+
+  claim every lane in 0..lanes {
+    is_digit(sum[lane])
+      and sum[lane] + base * carry[lane] == (old sum)[lane] + base * (old carry)[lane]
+      and (carry[lane] - (old carry)[lane]).abs() <= 1 << 35
+  }
+
+  for lane in 0..lanes {
+    excess = (sum[lane] +% half_base) >> digit_bits
+    carry[lane] = carry[lane] +% excess
+    sum[lane] = sum[lane] -% (excess <<% digit_bits)
   }
 }

@@ -131,7 +131,7 @@ proof fn digit_spans_two_limbs(before: u64, bits: u64, shift: Int, low: u64, hig
 
 // `top` is the position of the highest digit that isn't zero, or -1 if there's none.
 proof fn top_digit_gives_sign(digits: [Int], top: Int) {
-  require -1 <= top < digits.size, every x in digits { is_digit(x) }
+  require -1 <= top < digits.size, balanced.are_digits(digits)
   require top == -1 or digits[top] != 0, every d in top + 1..digits.size { digits[d] == 0 }
   claim (value_of(digits) < 0) == (top >= 0 and digits[top] < 0)
 
@@ -146,7 +146,7 @@ proof fn top_digit_gives_sign(digits: [Int], top: Int) {
 proof fn top_digit_gives_bound(digits: [Int], width: Int) {
   spec top = digits.size - 1
 
-  require top >= 0, every x in digits { is_digit(x) }
+  require top >= 0, balanced.are_digits(digits)
   require 0 <= width <= 64, -(1 << width) < digits[top] < 1 << width
 
   claim is_below(value_of(digits), 28 * top + width)
