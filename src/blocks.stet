@@ -215,6 +215,11 @@ pub spec fn Operand.size(self) -> Int { @digits.size }
 // The digits that a lane holds.
 pub spec fn Operand.lane(self, lane: Lane) -> [Int] { in_wide_lane(@digits, lane) }
 
+// Whether each lane has the lowest `size` digits of the block's.
+pub spec fn Operand.is_low_part_of(self, block: Block, size: Int) -> Bool {
+  @size() == size and every lane in 0..lanes { are_lowest(@lane(lane), block.value(lane)) }
+}
+
 spec fn in_wide_lane(digits: [[Int; lanes]], lane: Lane) -> [Int] { digits.map(row => row[lane]) }
 
 spec fn are_wide_balanced(digits: [[Int; lanes]]) -> Bool {
@@ -229,10 +234,17 @@ pub fn Operand.new(size: Size) -> Operand {
   Operand { digits: List.filled(size, [0; lanes]) }
 }
 
+pub fn Operand.of(block: Block, size: Size) -> Operand {
+  claim result.is_low_part_of(block, size)
+
+  var operand = Operand.new(size)
+  operand.load(block)
+  operand
+}
+
 // Takes as many of the block's lowest digits as the operand has room for.
 pub simd fn Operand.load(edit self, block: Block) {
-  claim @size() == (old self).size()
-  claim every lane in 0..lanes { are_lowest(@lane(lane), block.value(lane)) }
+  claim @is_low_part_of(block, (old self).size())
 
   shared = min(@digits.size, block.digits.size)
   for d in 0..shared {
