@@ -32,6 +32,11 @@ pub fn Table.at(self, i: Size, j: Size) -> read Integer {
   if j <= i { @rows[i][j] } else { @rows[j][i] }
 }
 
+// The same, for claims. It's 0 outside the table.
+pub spec fn Table.entry(self, i: Int, j: Int) -> Int {
+  if min(i, j) >= 0 and max(i, j) < @size() { @rows[max(i, j)][min(i, j)].value() } else { 0 }
+}
+
 // The variance of a weighted sum of standardized variables, times 10^places, by its definition.
 pub spec fn variance_of(table: Table, weights: [Integer]) -> Int {
   require weights.size == table.size()
