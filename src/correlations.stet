@@ -44,6 +44,26 @@ pub spec fn variance_of(table: Table, weights: [Integer]) -> Int {
   range_list(0, weights.size).sum(i => weights[i].value() * covariance_of(table, weights, i))
 }
 
+// What it means for a table to be possible: no weighted sum has a negative variance. Any fractions
+// can be scaled up to whole numbers, so whole weights are all that need trying.
+pub spec fn is_semidefinite(table: Table) -> Bool {
+  opaque
+
+  every weights: List<Integer> {
+    weights.size != table.size() or variance_of(table, weights) >= 0
+  }
+}
+
+// Whether the weights have a negative variance.
+pub spec fn are_against(weights: [Integer], table: Table) -> Bool {
+  weights.size == table.size() and variance_of(table, weights) < 0
+}
+
+pub proof fn weights_refute(weights: List<Integer>, table: Table) {
+  require are_against(weights, table)
+  claim not is_semidefinite(table)
+}
+
 // The covariance of variable i with the weighted sum, times 10^places.
 pub spec fn covariance_of(table: Table, weights: [Integer], i: Int) -> Int {
   require weights.size == table.size(), 0 <= i < table.size()
