@@ -19,7 +19,7 @@ const terms_between_carries = 128
 
 // A column's carry grows with its length, and is only proved to fit up to here. An operand this
 // long would take 512 GB.
-const max_product_digits = 1 << 32
+pub const max_product_digits = 1 << 32
 
 pub type Lane = Int where 0 <= it < lanes
 
@@ -43,6 +43,7 @@ pub spec fn widened(digits: [i32]) -> [Int] { digits.map(x => Int(x)) }
 // How many digits are enough for any number whose magnitude is below 2^bits. The largest number
 // with n digits is a little under half of 2^(28 n), so it takes two spare bits.
 pub fn digits_for(bits: Int) -> Size {
+  proved require bits <= 1 << 58
   claim bits + 2 <= result * digit_bits
 
   max(bits + 2, 0).ceil_div(digit_bits)

@@ -23,6 +23,10 @@ pub fn decide(table: Table) -> Verdict {
   claim (result is :possible(_)) == is_semidefinite(table)
   claim if result is :impossible(weights) { are_against(weights, table) }
 
+  // It always reaches a verdict, unless its numbers outgrow any memory.
+  claim never panics except [triangles.numbers_are_too_long, "deep recursion"]
+  claim terminates
+
   var triangle = Triangle.new(table.rows), divisor = Integer.from_int(1), rank: Size = 0
   proof start(table, triangle)
   for k in reverse 0..table.size() {

@@ -90,17 +90,7 @@ pub fn Triangle.eliminate(edit self, k: Size, divisor: Integer) {
 
   pivot_row = @row(k)
   step = Step.new(@rows[k], pivot_row[k], divisor, @numerator_bits(k, pivot_row[k]))
-  spec before = @rows
-  @rows[..k].parallel_each((i, edit row) => {
-    invariant @rows.size == before.size
-    invariant every done in 0..i {
-      step.gives(@rows[done], before[done], done, pivot_row[done].value())
-    }
-
-    invariant every later in i..before.size { @rows[later] == before[later] }
-
-    step.apply(edit row, i, pivot_row[i])
-  })
+  step.apply_to_all(edit @rows[..k], pivot_row)
 }
 
 // What all the rows of one step share.
@@ -119,6 +109,7 @@ type Step {
 
 fn Step.new(pivot_row: [Block], pivot: Integer, divisor: Integer, numerator_bits: Int) -> Step {
   require divisor.sign() > 0
+  proved require 0 <= numerator_bits <= 1 << 58
   claim result.pivot == pivot and result.pivot_row == pivot_row
   claim result.reciprocal.divisor == divisor and result.reciprocal.numerator_bits == numerator_bits
 
@@ -140,6 +131,22 @@ spec fn Step.gives(self, row: [Block], before: [Block], i: Int, in_pivot_row: In
       @pivot.value() * in_row(before, j) - in_pivot_row * in_row(@pivot_row, j),
     )
   }
+}
+
+fn Step.apply_to_all(self, edit rows: [List<Block>], pivot_row: [Integer]) {
+  proved require rows.size < pivot_row.size, rows.size / lanes < @pivot_row.size
+  proved require every i, row in rows { row.size == i / lanes + 1 }
+  claim every i in 0..rows.size { @gives(rows[i], (old rows)[i], i, pivot_row[i].value()) }
+
+  rows.parallel_each((i, edit row) => {
+    invariant every done in 0..i {
+      @gives(rows[done], (old rows)[done], done, pivot_row[done].value())
+    }
+
+    invariant every later in i..rows.size { rows[later] == (old rows)[later] }
+
+    @apply(edit row, i, pivot_row[i])
+  })
 }
 
 fn Step.apply(self, edit row: [Block], i: Size, in_pivot_row: Integer) {
@@ -180,6 +187,7 @@ fn Step.apply(self, edit row: [Block], i: Size, in_pivot_row: Integer) {
 // Every numerator in the step that eliminates k has a magnitude below 2 to this power.
 fn Triangle.numerator_bits(self, k: Size, pivot: Integer) -> Int {
   proved require k < @size(), pivot.value() == @at(k, k)
+  claim 0 <= result <= 1 << 58
   claim every i in 0..k {
     every j in 0..=i { is_below(@numerator(k, i, j), result) }
   }
@@ -232,18 +240,20 @@ type Reciprocal {
 }
   claim @divisor.value() > 0
   claim big.is_congruent(@divisor.value() * @factor.value(), place(@dropped), place(@size))
-  claim @dropped <= @size
+  claim @dropped <= @size <= blocks.max_product_digits
   claim @numerator_bits - (big.bit_size(@divisor.value()) - 1) + 2
     <= (@size - @dropped) * digit_bits
 
 fn Reciprocal.new(divisor: Integer, numerator_bits: Int) -> Reciprocal {
   require divisor.sign() > 0
+  proved require 0 <= numerator_bits <= 1 << 58
   claim result.divisor == divisor and result.numerator_bits == numerator_bits
 
   quotient_bits = numerator_bits - (divisor.magnitude.bit_length() - 1)
   twos = count_twos(divisor.magnitude)
   dropped = twos.ceil_div(digit_bits)
   size = dropped + blocks.digits_for(quotient_bits)
+  if size > blocks.max_product_digits { numbers_are_too_long() }
   odd = divisor.magnitude.shr(twos).to_integer()
   inverse = inverse_of_odd(odd, size * digit_bits)
   proof inverse_leaves_zeros(divisor.value(), twos, odd.value(), inverse.value(), dropped, size)
@@ -255,6 +265,8 @@ fn Reciprocal.new(divisor: Integer, numerator_bits: Int) -> Reciprocal {
     numerator_bits: proof_only(numerator_bits),
   }
 }
+
+pub fn numbers_are_too_long() -> never { panic("the elimination's numbers are too long") }
 
 // Whether `quotient` is right, provided that the numerator is one that this was made for.
 spec fn Reciprocal.divides(self, quotient: Int, numerator: Int) -> Bool {
@@ -277,14 +289,22 @@ fn Reciprocal.times(self, number: Integer) -> List<i32> {
 // This and `low_bits` stand in for `trailing_zeros` and `bit_and`, whose results aren't proved.
 fn count_twos(number: big.Nat) -> Size {
   proved require number.value() > 0
+  claim result < number.bit_length()
   claim number.value() % big.power(2, result) == 0
     and number.value() / big.power(2, result) % 2 == 1
 
   var twos: Size = 0
   while not number.has_bit(twos) {
-    invariant number.value() % big.power(2, twos) == 0
+    invariant number.value() % big.power(2, twos) == 0 and twos < number.bit_length()
+    decreases number.bit_length() - twos
 
-    proof one_more_two(number.value(), big.power(2, twos))
+    proof {
+      one_more_two(number.value(), big.power(2, twos))
+      if twos + 1 >= number.bit_length() {
+        big.power_of_two_is_monotonic(number.bit_length(), twos + 1)
+      }
+    }
+
     twos += 1
   }
 

@@ -169,3 +169,11 @@ pub proof fn examples() {
   claim written("12e3") == Exact { units: 12, places: -3 }
   claim written("") is none and written("0,5") is none and written(".-5") is none
 }
+
+pub proof fn is_below_power_of_ten(n: Int, digits: Int) {
+  require n >= 0, decimal(n).size <= digits
+  decreases n
+  claim n < big.power(10, digits)
+
+  if n >= 10 { is_below_power_of_ten(n / 10, digits - 1) }
+}
