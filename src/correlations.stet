@@ -1,6 +1,6 @@
 // A table of correlations, held as whole numbers that share a count of decimal places.
 import big { Integer }
-import ./decimals { Number }
+import ./decimals { Exact, Number }
 
 // The table is symmetric, so row i holds only its columns 0 to i.
 pub data Table { places: Size, rows: List<List<Integer>> }
@@ -10,9 +10,18 @@ pub data Table { places: Size, rows: List<List<Integer>> }
 pub fn Table.of(triangle: [List<Number>]) -> Table {
   require every i, row in triangle { row.size == i + 1 }
 
+  claim result.size() == triangle.size
+  claim every i in 0..triangle.size {
+    every j in 0..=i { decimals.is_same(triangle[i][j].exact(), result.exact(i, j)) }
+  }
+
   var places: Size = 0
-  for row in triangle {
-    for number in row { places = max(places, number.places) }
+  for i, row in triangle {
+    invariant every done in 0..i {
+      every number in triangle[done] { number.places <= places }
+    }
+
+    places = max(places, row.map(number => number.places).max() else 0)
   }
 
   rows = triangle.map(row => row.map(number => {
@@ -35,6 +44,15 @@ pub fn Table.at(self, i: Size, j: Size) -> read Integer {
 // The same, for claims. It's 0 outside the table.
 pub spec fn Table.entry(self, i: Int, j: Int) -> Int {
   if min(i, j) >= 0 and max(i, j) < @size() { @rows[max(i, j)][min(i, j)].value() } else { 0 }
+}
+
+// The correlation of two variables.
+pub spec fn Table.exact(self, i: Int, j: Int) -> Exact {
+  Exact { units: @entry(i, j), places: @places }
+}
+
+pub spec fn Table.has_unit_diagonal(self) -> Bool {
+  every i in 0..@size() { @entry(i, i) == big.power(10, @places) }
 }
 
 // The variance of a weighted sum of standardized variables, times 10^places, by its definition.

@@ -1,7 +1,11 @@
 // Reads a table of correlations in the layouts that spreadsheets, R and pandas use, and writes one.
+import big
 import csv
 import ./correlations { Table }
-import ./decimals { Number }
+import ./decimals { Number, spells, written }
+import ./grids { Grid, grid_of }
+
+part proofs/sheets
 
 // A table and the names of its variables.
 pub data Sheet { names: List<Text>, table: Table } where names.size == table.size()
@@ -21,19 +25,31 @@ data Row { line: Size, cells: List<Text> } where cells.size > 0
 fn Row.error(self, reason: Text) -> Unreadable { Unreadable { line: @line, reason } }
 
 pub fn parse(text: Str) -> Sheet {
-  var rows = split_rows(text)
-  header = if rows.first() is some(first) and is_header(first) {
-    some(rows.remove(0))
-  } else {
-    none
+  // The numbers and names are exactly those that were written.
+  claim if succeeds {
+    grid_of(text).holds(result.table) and grid_of(text).has_names(result.names)
   }
 
-  if rows.is_empty() { fail Unreadable { line: none, reason: "there's no table" } }
+  claim if succeeds { result.table.has_unit_diagonal() }
 
-  has_corner = header is some(top) and top.cells.size == rows.size + 1
+  sheet_of(split_rows(text))
+}
+
+fn sheet_of(all_rows: [Row]) -> Sheet {
+  spec grid = as_grid(all_rows)
+  claim if succeeds { grid.holds(result.table) and grid.has_names(result.names) }
+  claim if succeeds { result.table.has_unit_diagonal() }
+
+  has_header = all_rows.first() is some(first) and is_header(first)
+  rows = all_rows[Int(has_header)..]
+  if rows.is_empty() { fail Unreadable { line: none, reason: "there's no table" } }
+  prove grid.top() == Int(has_header) and grid.size() == rows.size
+
+  has_corner = has_header and all_rows[0].cells.size == rows.size + 1
   has_labels = has_corner or is_name(rows[0].cells[0])
-  names = if header is some(top) {
-    names_in_header(top, has_corner, rows.size)
+  prove grid.has_corner() == has_corner and grid.left() == Int(has_labels)
+  names = if has_header {
+    names_in_header(all_rows[0], has_corner, rows.size)
   } else if has_labels {
     rows.map(row => row.cells[0])
   } else {
@@ -42,8 +58,16 @@ pub fn parse(text: Str) -> Sheet {
 
   check_names(names)
   if has_labels { check_labels(rows, names) }
-  numbers = rows.map(row => numbers_in(row, if has_labels { 1 } else { 0 }, rows.size))
-  Sheet { names, table: Table.of(lower_triangle(rows, numbers, names)) }
+  prove grid.has_names(names)
+  numbers = rows.map(row => numbers_in(row, Int(has_labels), rows.size))
+  prove every i in 0..rows.size {
+    are_read_from(numbers[i], rows[i], Int(has_labels), rows.size)
+  }
+
+  triangle = lower_triangle(rows, numbers, names)
+  table = Table.of(triangle)
+  proof table_is_read(all_rows, numbers, triangle, table)
+  Sheet { names, table }
 }
 
 // Writes the whole square, with the names along its top and its side.
@@ -63,8 +87,10 @@ pub fn to_csv(sheet: Sheet) -> Text {
 
 // Names may hold any separator, but the last row ends in numbers, so its last one is the real one.
 fn find_separator(text: Str) -> csv.Separator {
-  (first_lines, last_line) = text.trim().cut_last('\n')
-  for byte in reverse (last_line else first_lines).bytes {
+  claim result == grids.separator_of(text)
+
+  for byte in reverse text.trim().bytes {
+    if byte == '\n' { break }
     if byte == ',' { return ',' }
     if byte == ';' { return ';' }
     if byte == '\t' { return '\t' }
@@ -74,25 +100,50 @@ fn find_separator(text: Str) -> csv.Separator {
 }
 
 fn split_rows(text: Str) -> List<Row> {
+  claim if succeeds { as_grid(result) == grid_of(text) }
+
   separator = find_separator(text)
   var reader = csv.reader(text, separator), rows = List<Row>()
-  while reader.next() catch e {
-    fail Unreadable { line: e.line, reason: "{e.kind.message()}" }
-  } {
-    var cells: List<Text> = reader.row.map(cell => "{cell.trim()}")
-    if separator == ' ' { cells.retain(cell => not cell.is_empty()) }
-    while cells.last() is some(last) and last.is_empty() { _ = cells.pop() }
+  loop {
+    invariant reader.separator_byte() == separator and not reader.is_exact()
+    invariant as_grid(rows).rows
+        + grids.tidy_rows(csv.table_of(reader.remaining(), separator), separator)
+      == grid_of(text).rows
+
+    spec unread = reader.remaining()
+    has_row = reader.next() catch e {
+      fail Unreadable { line: e.line, reason: "{e.kind.message()}" }
+    }
+
+    proof csv.table_splits_at_first_record(reader.row, unread, separator)
+    if not has_row { return rows }
+
+    cells = tidy_cells(reader.row, separator)
+    proof one_more_row(rows, reader.row, cells, unread, reader.remaining(), separator)
     if not cells.is_empty() { rows.push(Row { line: reader.line, cells }) }
   }
-
-  rows
 }
 
-fn is_name(cell: Str) -> Bool { not cell.is_empty() and decimals.parse(cell) is none }
+fn tidy_cells(row: [Text], separator: csv.Separator) -> List<Text> {
+  claim as_bytes(result) == grids.tidy_row(as_bytes(row), separator)
+
+  var cells: List<Text> = row.map(cell => "{cell.trim()}")
+  prove as_bytes(cells) == as_bytes(row).map(cell => cell.trim())
+  if separator == ' ' { return cells.filter(cell => not cell.is_empty()) }
+  cells.truncate((cells.find_last_where(cell => not cell.is_empty()) else -1) + 1)
+  cells
+}
+
+fn is_name(cell: Str) -> Bool {
+  claim result == (cell != "" and written(cell) is none)
+
+  not cell.is_empty() and decimals.parse(cell) is none
+}
 
 // The first row of numbers begins with its 1 on the diagonal, or with a name and then that 1.
 fn is_header(row: Row) -> Bool {
-  row.cells[0].is_empty() or row.cells.first_items(2).all(cell => is_name(cell))
+  row.cells[0].is_empty()
+    or is_name(row.cells[0]) and (row.cells.size == 1 or is_name(row.cells[1]))
 }
 
 fn names_in_header(header: Row, has_corner: Bool, row_count: Size) -> List<Text> {
@@ -124,6 +175,11 @@ fn check_names(names: [Text]) {
 }
 
 fn check_labels(rows: [Row], names: [Text]) {
+  require names.size == rows.size
+  claim if succeeds {
+    every i in 0..rows.size { rows[i].cells[0] == names[i] }
+  }
+
   for i, row in rows {
     if row.cells[0] != names[i] {
       fail row.error("expected the row for \"{names[i]}\", but found \"{row.cells[0]}\"")
@@ -133,6 +189,9 @@ fn check_labels(rows: [Row], names: [Text]) {
 
 // Returns a row's numbers from its cell `start` on, with none for each blank.
 fn numbers_in(row: Row, start: Size, row_count: Size) -> List<Number?> {
+  require start <= row.cells.size
+  claim if succeeds { are_read_from(result, row, start, row_count) }
+
   numbers = row.cells[start..].map(cell => {
     if is_name(cell) { fail row.error("\"{cell}\" can't be read as a number") }
     decimals.parse(cell)
@@ -148,35 +207,46 @@ fn numbers_in(row: Row, start: Size, row_count: Size) -> List<Number?> {
 
 // Each correlation may be below the diagonal, above it, or the same in both places.
 fn lower_triangle(rows: [Row], numbers: [List<Number?>], names: [Text]) -> List<List<Number>> {
-  var triangle = List<List<Number>>()
-  for i, row in rows {
-    diagonal = number_at(numbers, i, i)
-    if diagonal != Number.one() {
-      fail row.error("the correlation of {names[i]} with itself has to be exactly 1")
-    }
-
-    var entries = List<Number>()
-    for j in 0..i {
-      (below, above) = (number_at(numbers, i, j), number_at(numbers, j, i))
-      if below is some(here) and above is some(there) and here != there {
-        pair = "{names[i]} and {names[j]}"
-        fail row.error("the correlation of {pair} is {here}, but line {rows[j].line} has {there}")
-      }
-
-      entry = (below else above)
-        else fail row.error("the correlation of {names[i]} and {names[j]} is missing")
-
-      entries.push(entry)
-    }
-
-    entries.push(Number.one())
-    triangle.push(entries)
+  claim if succeeds {
+    result.size == rows.size and every i in 0..rows.size { is_lower_row(result[i], numbers, i) }
   }
 
+  var triangle = List<List<Number>>()
+  for i in 0..rows.size { triangle.push(lower_row(rows, numbers, names, i)) }
   triangle
+}
+
+fn lower_row(rows: [Row], numbers: [List<Number?>], names: [Text], i: Size) -> List<Number> {
+  claim if succeeds { is_lower_row(result, numbers, i) }
+
+  row = rows[i]
+  if number_at(numbers, i, i) != Number.one() {
+    fail row.error("the correlation of {names[i]} with itself has to be exactly 1")
+  }
+
+  var entries = List<Number>()
+  for j in 0..i {
+    invariant entries.size == j and every done in 0..j { is_given(entries[done], numbers, i, done) }
+
+    (below, above) = (number_at(numbers, i, j), number_at(numbers, j, i))
+    if below is some(here) and above is some(there) and here != there {
+      pair = "{names[i]} and {names[j]}"
+      fail row.error("the correlation of {pair} is {here}, but line {rows[j].line} has {there}")
+    }
+
+    entry = (below else above)
+      else fail row.error("the correlation of {names[i]} and {names[j]} is missing")
+
+    entries.push(entry)
+  }
+
+  entries.push(Number.one())
+  entries
 }
 
 // A row may stop short, and the rest of it is then blank.
 fn number_at(numbers: [List<Number?>], row: Size, column: Size) -> Number? {
+  claim result == found_at(numbers, row, column)
+
   if column < numbers[row].size { numbers[row][column] } else { none }
 }

@@ -177,3 +177,41 @@ pub proof fn is_below_power_of_ten(n: Int, digits: Int) {
 
   if n >= 10 { is_below_power_of_ten(n / 10, digits - 1) }
 }
+
+// Two numbers can be compared at any count of places that holds both.
+pub proof fn compare_at(a: Exact, b: Exact, places: Int) {
+  require a.places <= places, b.places <= places
+  claim is_same(a, b)
+    == (a.units * big.power(10, places - a.places) == b.units * big.power(10, places - b.places))
+
+  if a.places <= b.places {
+    big.exponents_add(10, b.places - a.places, places - b.places)
+    factor_cancels(
+      a.units * big.power(10, b.places - a.places),
+      b.units,
+      big.power(10, places - b.places),
+    )
+  } else {
+    big.exponents_add(10, a.places - b.places, places - a.places)
+    factor_cancels(
+      a.units,
+      b.units * big.power(10, a.places - b.places),
+      big.power(10, places - a.places),
+    )
+  }
+}
+
+proof fn factor_cancels(x: Int, y: Int, factor: Int) {
+  require factor > 0
+  claim (x * factor == y * factor) == (x == y)
+}
+
+pub proof fn same_is_transitive(a: Exact, b: Exact, c: Exact) {
+  require is_same(a, b), is_same(b, c)
+  claim is_same(a, c)
+
+  places = max(a.places, max(b.places, c.places))
+  compare_at(a, b, places)
+  compare_at(b, c, places)
+  compare_at(a, c, places)
+}

@@ -1,0 +1,92 @@
+// What the text of a sheet says, cell by cell, for the claims in sheets.stet. Nothing here is
+// compiled.
+import csv
+import ./correlations { Table }
+import ./decimals { spells, written }
+
+// The rows that aren't blank. Their cells are trimmed, and the last cell of each isn't blank.
+pub spec data Grid { rows: List<List<List<u8>>> }
+
+// `csv.table_of` is the library's definition of CSV.
+pub spec fn grid_of(text: [u8]) -> Grid {
+  separator = separator_of(text)
+  Grid { rows: tidy_rows(csv.table_of(csv.without_bom(text, true), separator), separator) }
+}
+
+// The last comma, semicolon or tab in the last line, or else a space.
+pub spec fn separator_of(text: [u8]) -> u8 {
+  lines = text.trim()
+  at = lines.find_last_where(c => c == ',' or c == ';' or c == '\t' or c == '\n') else return ' '
+  if lines[at] == '\n' { ' ' } else { lines[at] }
+}
+
+pub spec fn tidy_rows(rows: [List<List<u8>>], separator: u8) -> [List<List<u8>>] {
+  rows.map(row => tidy_row(row, separator)).filter(row => row.size > 0)
+}
+
+pub spec fn tidy_row(row: [List<u8>], separator: u8) -> [List<u8>] {
+  cells = row.map(cell => cell.trim())
+  if separator == ' ' { return cells.filter(cell => cell.size > 0) }
+  cells[..(cells.find_last_where(cell => cell.size > 0) else -1) + 1]
+}
+
+// It's blank outside the grid.
+pub spec fn Grid.cell(self, row: Int, column: Int) -> [u8] {
+  if 0 <= row < @rows.size and 0 <= column < @rows[row].size { @rows[row][column] } else { [] }
+}
+
+// How many rows of names are above the numbers. A row that begins with a number, or with a name and
+// a number, is never taken for one.
+pub spec fn Grid.top(self) -> Int {
+  is_header = @cell(0, 0) == ""
+    or written(@cell(0, 0)) is none
+      and (@rows[0].size == 1 or @cell(0, 1) != "" and written(@cell(0, 1)) is none)
+
+  Int(is_header)
+}
+
+// The number of variables.
+pub spec fn Grid.size(self) -> Int { @rows.size - @top() }
+
+// Whether the header has one more cell than there are variables.
+pub spec fn Grid.has_corner(self) -> Bool {
+  @top() == 1 and @rows.size > 0 and @rows[0].size == @size() + 1
+}
+
+// How many columns of names are beside the numbers.
+pub spec fn Grid.left(self) -> Int {
+  Int(@has_corner() or @cell(@top(), 0) != "" and written(@cell(@top(), 0)) is none)
+}
+
+// The cell in variable i's row and variable j's column.
+pub spec fn Grid.number(self, i: Int, j: Int) -> [u8] { @cell(@top() + i, @left() + j) }
+
+pub spec fn Grid.name(self, i: Int) -> [u8] {
+  if @top() == 1 {
+    @cell(0, Int(@has_corner()) + i)
+  } else if @left() == 1 {
+    @cell(i, 0)
+  } else {
+    "x" + signed_decimal(i + 1)
+  }
+}
+
+// Whether the table is exactly what the grid says. No number is changed, left out or made up.
+pub spec fn Grid.holds(self, table: Table) -> Bool {
+  table.size() == @size() and every i in 0..@size() {
+    @rows[@top() + i].size <= @left() + @size() and every j in 0..@size() {
+      if @number(i, j) == "" {
+        @number(j, i) != ""
+      } else {
+        spells(@number(i, j), table.exact(i, j))
+      }
+    }
+  }
+}
+
+// Whether these are the variables' names, and any down the side agree with those along the top.
+pub spec fn Grid.has_names(self, names: [Text]) -> Bool {
+  names.size == @size() and every i in 0..names.size {
+    names[i] == @name(i) and (@left() == 0 or names[i] == @cell(@top() + i, 0))
+  }
+}
