@@ -36,6 +36,8 @@ fn read_sheet(file: cli.FileOrDash?) -> Sheet {
 
 // Each part is printed as soon as it's known, since the later ones take longer on a large table.
 fn check(sheet: Sheet, places: Size) -> Outcome {
+  proved require sheet.table.has_unit_diagonal()
+
   match elimination.decide(sheet.table) {
     :possible(rank) => {
       io.write_stdout(report.possible(sheet.table.size(), rank))

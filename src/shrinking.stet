@@ -1,10 +1,12 @@
 // Finds how far a table's correlations have to shrink toward 0 before it's possible.
 import big { Integer }
-import ./correlations { Table }
+import ./correlations { Table, is_semidefinite, variance_of }
 import ./decimals { Number }
 import ./elimination
 import ./estimates
 import ./evidence
+
+part proofs/shrinking
 
 // Shrinkage is counted in hundredths of a percent. This much leaves no correlation at all.
 pub const total = 10_000
@@ -16,15 +18,46 @@ pub fn percent(shrinkage: Shrinkage) -> Text {
   "{Number { units: Integer.from_int(shrinkage), places: 2 }}%"
 }
 
-// Shrinks every correlation off the diagonal. The result has more places, so nothing is rounded.
-pub fn shrunk(table: Table, shrinkage: Shrinkage) -> Table {
-  claim result.size() == table.size() and result.places == table.places + 4
-  claim every i in 0..table.size() {
-    every j in 0..=i {
-      result.rows[i][j].value()
-        == table.rows[i][j].value() * (if i == j { 10_000 } else { 10_000 - shrinkage })
+// Whether `smaller` is the table with every correlation off the diagonal shrunk by exactly this
+// much.
+pub spec fn is_shrunk(smaller: Table, table: Table, shrinkage: Int) -> Bool {
+  smaller.size() == table.size()
+    and smaller.places == table.places + 4
+    and every i in 0..table.size() {
+      every j in 0..=i {
+        smaller.rows[i][j].value()
+          == table.rows[i][j].value() * (if i == j { 10_000 } else { 10_000 - shrinkage })
+      }
     }
+}
+
+// Whether the table is possible once it's shrunk by this many hundredths of a percent. What's left
+// is a blend of the table and the one with no correlations, and so are its variances.
+pub spec fn is_enough_for(table: Table, shrinkage: Int) -> Bool {
+  opaque
+
+  every weights: List<Integer> {
+    weights.size != table.size() or blended(table, weights, shrinkage) >= 0
   }
+}
+
+pub spec fn blended(table: Table, weights: [Integer], shrinkage: Int) -> Int {
+  require weights.size == table.size()
+
+  (10_000 - shrinkage) * variance_of(table, weights)
+    + shrinkage * uncorrelated(table, weights, weights.size)
+}
+
+// The variance that the first `count` terms would have if they had no correlations.
+pub spec fn uncorrelated(table: Table, weights: [Integer], count: Int) -> Int {
+  require count <= weights.size
+
+  range_list(0, count).sum(i => table.entry(i, i) * weights[i].value() * weights[i].value())
+}
+
+// The result has more places, so nothing is rounded.
+pub fn shrunk(table: Table, shrinkage: Shrinkage) -> Table {
+  claim is_shrunk(result, table, shrinkage)
 
   rows = List.filled_by(table.size(), i => List.filled_by(i + 1, j => {
     table.at(i, j).mul_int(if i == j { total } else { total - shrinkage })
@@ -33,16 +66,19 @@ pub fn shrunk(table: Table, shrinkage: Shrinkage) -> Table {
   Table { places: table.places + total_places, rows }
 }
 
-// The least shrinkage that makes an impossible table possible. Any more does too, since a blend of
-// two possible tables is possible, and the table with no correlations is one.
+// The least shrinkage that makes an impossible table possible.
 pub fn least_needed(table: Table) -> Shrinkage {
+  proved require table.has_unit_diagonal(), not is_semidefinite(table)
   claim result > 0
-  claim result == total or passes(table, result)
-  claim result == 1 or not passes(table, result - 1)
+
+  // This much is enough, and so is any more, but no less is.
+  claim every shrinkage in 0..=10_000 { is_enough_for(table, shrinkage) == (shrinkage >= result) }
 
   // The guess is nearly always right, and then just one elimination is needed.
   guess = search(0, 1, shrinkage => estimates.looks_possible(shrunk(table, shrinkage)))
-  search(0, guess, shrinkage => passes(table, shrinkage))
+  needed = search(0, guess, shrinkage => passes(table, shrinkage))
+  proof boundary_is_least(table, needed)
+  needed
 }
 
 // Finds a shrinkage above `too_little` that's enough, where one step less isn't. The two ends of
@@ -70,9 +106,13 @@ pub fn search(
 
 // Either way the answer is exact. Weights that check out just settle it sooner than eliminating.
 fn passes(table: Table, shrinkage: Shrinkage) -> Bool {
+  claim result == is_enough_for(table, shrinkage)
+
   candidate = shrunk(table, shrinkage)
+  proof enough_means_possible(candidate, table, shrinkage)
   if estimates.weights_against(candidate) is some(weights)
       and evidence.check(candidate, weights) is not none {
+    proof correlations.weights_refute(weights, candidate)
     return false
   }
 

@@ -1,0 +1,127 @@
+// Why one boundary separates the shrinkages that are enough from those that aren't.
+part of shrinking
+
+// `is_enough_for` says just what its comment does.
+pub proof fn enough_means_possible(smaller: Table, table: Table, shrinkage: Int) {
+  require is_shrunk(smaller, table, shrinkage)
+  claim is_semidefinite(smaller) == is_enough_for(table, shrinkage)
+
+  unfold is_semidefinite(smaller)
+  unfold is_enough_for(table, shrinkage)
+  prove every weights: List<Integer> {
+    weights.size != table.size()
+      or variance_of(smaller, weights) == blended(table, weights, shrinkage)
+  } by {
+    variance_is_blended(smaller, table, shrinkage, weights, weights.size)
+  }
+}
+
+proof fn variance_is_blended(
+  smaller: Table,
+  table: Table,
+  shrinkage: Int,
+  weights: [Integer],
+  count: Int,
+) {
+  require is_shrunk(smaller, table, shrinkage),
+    weights.size == table.size(),
+    0 <= count <= weights.size
+  claim range_list(0, count)
+      .sum(i => weights[i].value() * correlations.covariance_of(smaller, weights, i))
+    == (10_000 - shrinkage) * range_list(0, count)
+        .sum(i => weights[i].value() * correlations.covariance_of(table, weights, i))
+      + shrinkage * uncorrelated(table, weights, count)
+
+  if count > 0 {
+    variance_is_blended(smaller, table, shrinkage, weights, count - 1)
+    covariance_is_blended(smaller, table, shrinkage, weights, count - 1, weights.size)
+  }
+}
+
+proof fn covariance_is_blended(
+  smaller: Table,
+  table: Table,
+  shrinkage: Int,
+  weights: [Integer],
+  i: Int,
+  count: Int,
+) {
+  require is_shrunk(smaller, table, shrinkage), weights.size == table.size()
+  require 0 <= i < weights.size, 0 <= count <= weights.size
+  claim range_list(0, count)
+      .sum(j => smaller.rows[max(i, j)][min(i, j)].value() * weights[j].value())
+    == (10_000 - shrinkage) * range_list(0, count)
+        .sum(j => table.rows[max(i, j)][min(i, j)].value() * weights[j].value())
+      + if i < count { shrinkage * table.entry(i, i) * weights[i].value() } else { 0 }
+
+  if count > 0 {
+    j = count - 1
+    covariance_is_blended(smaller, table, shrinkage, weights, i, j)
+    prove smaller.rows[max(i, j)][min(i, j)].value()
+      == table.rows[max(i, j)][min(i, j)].value()
+        * (if i == j { 10_000 } else { 10_000 - shrinkage })
+  }
+}
+
+proof fn uncorrelated_is_not_negative(table: Table, weights: [Integer], count: Int) {
+  require table.has_unit_diagonal(), weights.size == table.size(), 0 <= count <= weights.size
+  claim uncorrelated(table, weights, count) >= 0
+
+  if count > 0 {
+    uncorrelated_is_not_negative(table, weights, count - 1)
+    weight = weights[count - 1].value()
+    mul_nonnegative(table.entry(count - 1, count - 1), weight * weight)
+  }
+}
+
+proof fn more_is_enough(table: Table, shrinkage: Int, more: Int) {
+  require table.has_unit_diagonal(), 0 <= shrinkage <= more <= 10_000
+  require more == 10_000 or is_enough_for(table, shrinkage)
+  claim is_enough_for(table, more)
+
+  unfold is_enough_for(table, shrinkage)
+  unfold is_enough_for(table, more)
+  prove every weights: List<Integer> {
+    weights.size != table.size() or blended(table, weights, more) >= 0
+  } by {
+    uncorrelated_is_not_negative(table, weights, weights.size)
+    blend_stays(
+      variance_of(table, weights),
+      uncorrelated(table, weights, weights.size),
+      shrinkage,
+      more,
+    )
+  }
+}
+
+proof fn blend_stays(variance: Int, alone: Int, shrinkage: Int, more: Int) {
+  require alone >= 0, 0 <= shrinkage <= more <= 10_000
+  require more == 10_000 or (10_000 - shrinkage) * variance + shrinkage * alone >= 0
+  claim (10_000 - more) * variance + more * alone >= 0
+
+  mul_monotonic(shrinkage, more, alone)
+  if variance < 0 { mul_monotonic(shrinkage, more, -variance) }
+}
+
+proof fn boundary_is_least(table: Table, needed: Int) {
+  require table.has_unit_diagonal(), not is_semidefinite(table), 0 < needed <= 10_000
+  require needed == 10_000 or is_enough_for(table, needed)
+  require needed == 1 or not is_enough_for(table, needed - 1)
+  claim every shrinkage in 0..=10_000 { is_enough_for(table, shrinkage) == (shrinkage >= needed) }
+
+  prove not is_enough_for(table, 0) by {
+    unfold is_semidefinite(table)
+    unfold is_enough_for(table, 0)
+  }
+
+  prove every shrinkage in 0..=10_000 {
+    is_enough_for(table, shrinkage) == (shrinkage >= needed)
+  } by {
+    if shrinkage >= needed {
+      more_is_enough(table, needed, needed)
+      more_is_enough(table, needed, shrinkage)
+    } else if is_enough_for(table, shrinkage) {
+      more_is_enough(table, shrinkage, needed - 1)
+    }
+  }
+}
