@@ -18,6 +18,9 @@ pub spec data Exact { units: Int, places: Int }
 
 pub spec fn Number.exact(self) -> Exact { Exact { units: @units.value(), places: @places } }
 
+// Whether it has the fewest places that hold it.
+pub spec fn Number.is_shortest(self) -> Bool { @places == 0 or @units.value() % 10 != 0 }
+
 // Whether the two are the same number. The one with fewer places is scaled up to match the other.
 pub spec fn is_same(a: Exact, b: Exact) -> Bool {
   if a.places <= b.places {
@@ -68,7 +71,8 @@ pub fn power_of_ten(exponent: Size) -> Integer {
 pub fn parse(text: Str) -> Number? {
   // Every number is read, exactly, and nothing else is.
   claim (result is not none) == (written(text) is not none)
-  claim if result is some(number) { spells(text, number.exact()) }
+  claim if result is some(number) { spells(text, number.exact()) and number.is_shortest() }
+  claim never panics except ["deep recursion"]
 
   (mantissa, exponent_text) = if text.has('E') { text.cut('E') } else { text.cut('e') }
   proof exponent_comes_last(text, mantissa, exponent_text)
@@ -88,6 +92,7 @@ pub fn parse(text: Str) -> Number? {
 fn of_digits(is_negative: Bool, all_digits: Str, all_places: Int) -> Number? {
   spec units = signed(is_negative, value_of_digits(all_digits, 10))
   claim (result is not none) == are_digits(all_digits)
+  claim if result is some(number) { number.is_shortest() }
   claim if result is some(number) { is_same(Exact { units, places: all_places }, number.exact()) }
 
   var size = all_digits.size

@@ -1,8 +1,10 @@
 // What the text of a sheet says, cell by cell, for the claims in sheets.stet. Nothing here is
 // compiled.
 import csv
+import system
 import ./correlations { Table }
-import ./decimals { spells, written }
+import ./decimals { Exact, is_same, spells, written }
+import ./sheets
 
 // The rows that aren't blank. Their cells are trimmed, and the last cell of each isn't blank.
 pub spec data Grid { rows: List<List<List<u8>>> }
@@ -88,5 +90,64 @@ pub spec fn Grid.holds(self, table: Table) -> Bool {
 pub spec fn Grid.has_names(self, names: [Text]) -> Bool {
   names.size == @size() and every i in 0..names.size {
     names[i] == @name(i) and (@left() == 0 or names[i] == @cell(@top() + i, 0))
+  }
+}
+
+// Whether the text is a table of correlations, as README.md and NOTES.md describe one.
+pub spec fn is_readable(text: [u8]) -> Bool {
+  csv.is_table(csv.without_bom(text, true), separator_of(text), system.no_limit)
+    and grid_of(text).is_well_formed()
+}
+
+pub spec fn Grid.is_well_formed(self) -> Bool {
+  @size() > 0
+    and @has_full_header()
+    and are_usable(@names())
+    and @has_matching_labels()
+    and (every i in 0..@size() { @has_only_numbers(i) })
+    and every i in 0..@size() { @has_correlations(i) }
+}
+
+// A header has a name for each variable.
+pub spec fn Grid.has_full_header(self) -> Bool {
+  @top() == 0 or @has_corner() or @cell(0, 0) != "" and @rows[0].size == @size()
+}
+
+pub spec fn Grid.names(self) -> [List<u8>] { range_list(0, @size()).map(i => @name(i)) }
+
+pub spec fn are_usable(names: [List<u8>]) -> Bool {
+  every i in 0..names.size {
+    names[i] != "" and is_printable(names[i]) and every j in 0..i { names[j] != names[i] }
+  }
+}
+
+pub spec fn is_printable(name: [u8]) -> Bool {
+  opaque
+
+  name.size <= Size.max_items() and is_utf8(name) and not sheets.has_control_character(name)
+}
+
+pub spec fn Grid.has_matching_labels(self) -> Bool {
+  @left() == 0 or every i in 0..@size() { @cell(@top() + i, 0) == @name(i) }
+}
+
+// Variable i's row is no wider than the table, and each cell is blank or a number.
+pub spec fn Grid.has_only_numbers(self, i: Int) -> Bool {
+  0 <= i < @size()
+    and @rows[@top() + i].size <= @left() + @size()
+    and every j in 0..@size() { @number(i, j) == "" or written(@number(i, j)) is not none }
+}
+
+// Variable i has a correlation of 1 with itself, and just one with each earlier variable.
+pub spec fn Grid.has_correlations(self, i: Int) -> Bool {
+  spells(@number(i, i), Exact { units: 1, places: 0 })
+    and every j in 0..i { agree(written(@number(i, j)), written(@number(j, i))) }
+}
+
+pub spec fn agree(below: Exact?, above: Exact?) -> Bool {
+  if below is some(here) and above is some(there) {
+    is_same(here, there)
+  } else {
+    below is not none or above is not none
   }
 }

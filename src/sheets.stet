@@ -1,6 +1,7 @@
 // Reads a table of correlations in the layouts that spreadsheets, R and pandas use, and writes one.
 import big
 import csv
+import system
 import ./correlations { Table }
 import ./decimals { Number, spells, written }
 import ./grids { Grid, grid_of }
@@ -32,6 +33,11 @@ pub fn parse(text: Str) -> Sheet {
 
   claim if succeeds { result.table.has_unit_diagonal() }
 
+  // Every table is read, and anything else is refused with a reason.
+  claim succeeds == grids.is_readable(text)
+  claim never panics except ["deep recursion"]
+  claim terminates
+
   sheet_of(split_rows(text))
 }
 
@@ -39,6 +45,7 @@ fn sheet_of(all_rows: [Row]) -> Sheet {
   spec grid = as_grid(all_rows)
   claim if succeeds { grid.holds(result.table) and grid.has_names(result.names) }
   claim if succeeds { result.table.has_unit_diagonal() }
+  claim succeeds == grid.is_well_formed()
 
   has_header = all_rows.first() is some(first) and is_header(first)
   rows = all_rows[Int(has_header)..]
@@ -56,12 +63,23 @@ fn sheet_of(all_rows: [Row]) -> Sheet {
     List.filled_by(rows.size, i => "x{i + 1}")
   }
 
+  prove grid.has_full_header() and as_bytes(names) == grid.names()
   check_names(names)
   if has_labels { check_labels(rows, names) }
   prove grid.has_names(names)
+  prove every i in 0..rows.size {
+    has_only_numbers(rows[i], Int(has_labels), rows.size) == grid.has_only_numbers(i)
+  } by {
+    row_has_only_numbers(all_rows, i)
+  }
+
   numbers = rows.map(row => numbers_in(row, Int(has_labels), rows.size))
   prove every i in 0..rows.size {
     are_read_from(numbers[i], rows[i], Int(has_labels), rows.size)
+  }
+
+  prove every i in 0..rows.size { has_lower_row(numbers, i) == grid.has_correlations(i) } by {
+    row_has_correlations(all_rows, numbers, i)
   }
 
   triangle = lower_triangle(rows, numbers, names)
@@ -100,12 +118,19 @@ fn find_separator(text: Str) -> csv.Separator {
 }
 
 fn split_rows(text: Str) -> List<Row> {
+  spec body = csv.without_bom(text, true)
+  claim succeeds == csv.is_table(body, grids.separator_of(text), system.no_limit)
   claim if succeeds { as_grid(result) == grid_of(text) }
 
   separator = find_separator(text)
   var reader = csv.reader(text, separator), rows = List<Row>()
   loop {
     invariant reader.separator_byte() == separator and not reader.is_exact()
+    invariant reader.names.size == 0
+      and reader.max_cells == system.no_limit
+      and not reader.has_failed()
+    invariant csv.is_table(reader.remaining(), separator, system.no_limit)
+      == csv.is_table(body, separator, system.no_limit)
     invariant as_grid(rows).rows
         + grids.tidy_rows(csv.table_of(reader.remaining(), separator), separator)
       == grid_of(text).rows
@@ -157,11 +182,17 @@ fn names_in_header(header: Row, has_corner: Bool, row_count: Size) -> List<Text>
 
 // Names are printed beside the weights, so each has to be safe to print and mean one variable.
 fn check_names(names: [Text]) {
+  claim succeeds == grids.are_usable(as_bytes(names))
+
   var seen = Set<Text>()
   for i, name in names {
+    invariant grids.are_usable(as_bytes(names[..i]))
+    invariant seen.keys() == names[..i]
+
+    proof unfold grids.is_printable(name)
     problem = if name.is_empty() {
       "variable {i + 1} has no name"
-    } else if name.chars.any(char => char.is_unsafe_to_print()) {
+    } else if has_control_character(name) {
       "the name of variable {i + 1} has a control character"
     } else if seen.has(name) {
       "two variables are named \"{name}\""
@@ -174,11 +205,13 @@ fn check_names(names: [Text]) {
   }
 }
 
+pub fn has_control_character(name: Str) -> Bool {
+  name.chars.any(char => char.is_unsafe_to_print())
+}
+
 fn check_labels(rows: [Row], names: [Text]) {
   require names.size == rows.size
-  claim if succeeds {
-    every i in 0..rows.size { rows[i].cells[0] == names[i] }
-  }
+  claim succeeds == every i in 0..rows.size { rows[i].cells[0] == names[i] }
 
   for i, row in rows {
     if row.cells[0] != names[i] {
@@ -190,6 +223,7 @@ fn check_labels(rows: [Row], names: [Text]) {
 // Returns a row's numbers from its cell `start` on, with none for each blank.
 fn numbers_in(row: Row, start: Size, row_count: Size) -> List<Number?> {
   require start <= row.cells.size
+  claim succeeds == has_only_numbers(row, start, row_count)
   claim if succeeds { are_read_from(result, row, start, row_count) }
 
   numbers = row.cells[start..].map(cell => {
@@ -207,6 +241,8 @@ fn numbers_in(row: Row, start: Size, row_count: Size) -> List<Number?> {
 
 // Each correlation may be below the diagonal, above it, or the same in both places.
 fn lower_triangle(rows: [Row], numbers: [List<Number?>], names: [Text]) -> List<List<Number>> {
+  proved require names.size == rows.size, numbers.size == rows.size
+  claim succeeds == every i in 0..rows.size { has_lower_row(numbers, i) }
   claim if succeeds {
     result.size == rows.size and every i in 0..rows.size { is_lower_row(result[i], numbers, i) }
   }
@@ -217,6 +253,8 @@ fn lower_triangle(rows: [Row], numbers: [List<Number?>], names: [Text]) -> List<
 }
 
 fn lower_row(rows: [Row], numbers: [List<Number?>], names: [Text], i: Size) -> List<Number> {
+  proved require i < rows.size, names.size == rows.size, numbers.size == rows.size
+  claim succeeds == has_lower_row(numbers, i)
   claim if succeeds { is_lower_row(result, numbers, i) }
 
   row = rows[i]
@@ -246,6 +284,7 @@ fn lower_row(rows: [Row], numbers: [List<Number?>], names: [Text], i: Size) -> L
 
 // A row may stop short, and the rest of it is then blank.
 fn number_at(numbers: [List<Number?>], row: Size, column: Size) -> Number? {
+  proved require row < numbers.size
   claim result == found_at(numbers, row, column)
 
   if column < numbers[row].size { numbers[row][column] } else { none }

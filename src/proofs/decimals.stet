@@ -215,3 +215,23 @@ pub proof fn same_is_transitive(a: Exact, b: Exact, c: Exact) {
   compare_at(b, c, places)
   compare_at(a, c, places)
 }
+
+// So `==` tells whether two texts spell the same number.
+pub proof fn same_when_equal(a: Exact, x: Number, b: Exact, y: Number) {
+  require is_same(a, x.exact()), x.is_shortest(), is_same(b, y.exact()), y.is_shortest()
+  claim is_same(a, b) == (x == y)
+
+  if x == y {
+    same_is_transitive(a, x.exact(), b)
+  } else if is_same(a, b) {
+    same_is_transitive(x.exact(), a, b)
+    same_is_transitive(x.exact(), b, y.exact())
+    if x.places < y.places {
+      prove y.units.value() == 10 * (x.units.value() * big.power(10, y.places - x.places - 1))
+    } else if x.places > y.places {
+      prove x.units.value() == 10 * (y.units.value() * big.power(10, x.places - y.places - 1))
+    } else {
+      x.units.equals_by_value(y.units)
+    }
+  }
+}

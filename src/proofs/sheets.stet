@@ -31,7 +31,9 @@ proof fn one_more_row(
 spec fn are_read_from(numbers: [Number?], row: Row, start: Int, most: Int) -> Bool {
   start >= 0 and numbers.size == row.cells.size - start <= most and every j in 0..numbers.size {
     if numbers[j] is some(number) {
-      row.cells[start + j] != "" and spells(row.cells[start + j], number.exact())
+      row.cells[start + j] != ""
+        and spells(row.cells[start + j], number.exact())
+        and number.is_shortest()
     } else {
       row.cells[start + j] == ""
     }
@@ -112,8 +114,71 @@ proof fn cell_is_read(rows: [Row], numbers: [List<Number?>], i: Int, j: Int) {
   require are_read_from(numbers[i], rows[grid.top() + i], grid.left(), grid.size())
 
   claim if found_at(numbers, i, j) is some(number) {
-    grid.number(i, j) != "" and spells(grid.number(i, j), number.exact())
+    grid.number(i, j) != "" and spells(grid.number(i, j), number.exact()) and number.is_shortest()
   } else {
     grid.number(i, j) == ""
+  }
+}
+
+// ## What's refused
+
+spec fn has_only_numbers(row: Row, start: Int, most: Int) -> Bool {
+  start >= 0
+    and row.cells.size - start <= most
+    and every j in start..row.cells.size { row.cells[j] == "" or written(row.cells[j]) is not none }
+}
+
+proof fn row_has_only_numbers(rows: [Row], i: Int) {
+  spec grid = as_grid(rows)
+
+  require 0 <= i < grid.size()
+
+  claim has_only_numbers(rows[grid.top() + i], grid.left(), grid.size()) == grid.has_only_numbers(i)
+
+  cells = rows[grid.top() + i].cells
+  prove every j in grid.left()..cells.size { cells[j] == grid.number(i, j - grid.left()) }
+}
+
+spec fn has_lower_row(numbers: [List<Number?>], i: Int) -> Bool {
+  found_at(numbers, i, i) == Number.one() and every j in 0..i { has_one_value(numbers, i, j) }
+}
+
+spec fn has_one_value(numbers: [List<Number?>], i: Int, j: Int) -> Bool {
+  (below, above) = (found_at(numbers, i, j), found_at(numbers, j, i))
+  if below is none or above is none {
+    below is not none or above is not none
+  } else {
+    below == above
+  }
+}
+
+proof fn row_has_correlations(rows: [Row], numbers: [List<Number?>], i: Int) {
+  spec grid = as_grid(rows)
+
+  require 0 <= i < numbers.size == grid.size()
+  require every r in 0..numbers.size {
+    are_read_from(numbers[r], rows[grid.top() + r], grid.left(), grid.size())
+  }
+
+  claim has_lower_row(numbers, i) == grid.has_correlations(i)
+
+  prove written("") is none
+  cell_is_read(rows, numbers, i, i)
+  if found_at(numbers, i, i) is some(number) and written(grid.number(i, i)) is some(exact) {
+    decimals.same_when_equal(exact, number, decimals.Exact { units: 1, places: 0 }, Number.one())
+  }
+
+  prove every j in 0..i {
+    has_one_value(numbers, i, j)
+      == grids.agree(written(grid.number(i, j)), written(grid.number(j, i)))
+  } by {
+    cell_is_read(rows, numbers, i, j)
+    cell_is_read(rows, numbers, j, i)
+    if found_at(numbers, i, j) is some(below)
+        and written(grid.number(i, j)) is some(here)
+        and found_at(numbers, j, i) is some(above)
+        and written(grid.number(j, i)) is some(there) {
+      decimals.same_when_equal(here, below, there, above)
+    }
   }
 }
