@@ -56,6 +56,11 @@ pub spec fn are_digits(text: [u8]) -> Bool {
   every c in text { '0' <= c <= '9' }
 }
 
+// Whether the text has only digits, minus signs and points.
+pub spec fn is_plain(text: [u8]) -> Bool {
+  text.size > 0 and every c in text { '0' <= c <= '9' or c == '-' or c == '.' }
+}
+
 // Whether the text stands for exactly this number.
 pub spec fn spells(text: [u8], number: Exact) -> Bool {
   written(text) is some(exact) and is_same(exact, number)
@@ -111,7 +116,7 @@ fn of_digits(is_negative: Bool, all_digits: Str, all_places: Int) -> Number? {
 // Writes every place, including any zeros at the end.
 pub Number is Shown {
   fn text(self) -> Text {
-    claim written(result) == @exact()
+    claim written(result) == @exact() and is_plain(result)
 
     sign = if @units.negative { "-" } else { "" }
     digits = @units.magnitude.decimal().pad_start(@places + 1, '0')

@@ -93,6 +93,18 @@ pub spec fn Grid.has_names(self, names: [Text]) -> Bool {
   }
 }
 
+// Whether the grid has these names along its top and side, and every correlation with exactly the
+// table's places.
+pub spec fn Grid.shows(self, names: [Text], table: Table) -> Bool {
+  @top() == 1
+    and @left() == 1
+    and @has_names(names)
+    and table.size() == @size()
+    and every i in 0..@size() {
+      every j in 0..@size() { written(@number(i, j)) == table.exact(i, j) }
+    }
+}
+
 // Whether the text is a table of correlations, as README.md and NOTES.md describe one.
 pub spec fn is_readable(text: [u8]) -> Bool {
   csv.is_table(csv.without_bom(text, true), separator_of(text), system.no_limit)

@@ -36,7 +36,7 @@ fn read_sheet(file: cli.FileOrDash?) -> Sheet {
 
 // Each part is printed as soon as it's known, since the later ones take longer on a large table.
 fn check(sheet: Sheet, places: Size) -> Outcome {
-  proved require sheet.table.has_unit_diagonal()
+  proved require sheet.is_valid()
 
   match elimination.decide(sheet.table) {
     :possible(rank) => {

@@ -18,6 +18,7 @@ pub fn default_places(table: Table) -> Size { max(table.places, least_default_pl
 // Starts from the shrinkage that's needed without rounding, and adds more until the text passes.
 pub fn suggest(sheet: Sheet, needed: Shrinkage, places: Size) -> Repair {
   require needed > 0
+  proved require sheet.is_valid()
   claim passes_as_printed(result.csv)
 
   var shrinkage = needed, stride = 1
@@ -48,6 +49,8 @@ pub fn passes_as_printed(csv: Str) -> Bool {
 }
 
 fn rounded(table: Table, shrinkage: Shrinkage, places: Size) -> Table {
+  claim result.size() == table.size() and result.places == places and result.has_unit_diagonal()
+
   old_unit = decimals.power_of_ten(table.places)
   new_unit = decimals.power_of_ten(places)
   rows = List.filled_by(table.size(), i => List.filled_by(i + 1, j => {

@@ -6,10 +6,18 @@ import ./correlations { Table }
 import ./decimals { Number, spells, written }
 import ./grids { Grid, grid_of }
 
-part proofs/sheets
+part proofs/sheets, proofs/writing
 
 // A table and the names of its variables.
 pub data Sheet { names: List<Text>, table: Table } where names.size == table.size()
+
+// What's true of every sheet that's been read.
+pub spec fn Sheet.is_valid(self) -> Bool {
+  @names.size > 0
+    and grids.are_usable(@names)
+    and (every name in @names { name.bytes.trim() == name })
+    and @table.has_unit_diagonal()
+}
 
 // Why the text isn't a table of correlations.
 pub data Unreadable { line: Size?, reason: Text }
@@ -31,14 +39,20 @@ pub fn parse(text: Str) -> Sheet {
     grid_of(text).holds(result.table) and grid_of(text).has_names(result.names)
   }
 
-  claim if succeeds { result.table.has_unit_diagonal() }
+  claim if succeeds { result.is_valid() }
 
   // Every table is read, and anything else is refused with a reason.
   claim succeeds == grids.is_readable(text)
   claim never panics except ["deep recursion"]
   claim terminates
 
-  sheet_of(split_rows(text))
+  sheet = sheet_of(split_rows(text))
+  prove as_bytes(sheet.names) == grid_of(text).names()
+  prove every i in 0..sheet.names.size { sheet.names[i].bytes.trim() == sheet.names[i] } by {
+    name_is_trimmed(text, i)
+  }
+
+  sheet
 }
 
 fn sheet_of(all_rows: [Row]) -> Sheet {
@@ -90,17 +104,38 @@ fn sheet_of(all_rows: [Row]) -> Sheet {
 
 // Writes the whole square, with the names along its top and its side.
 pub fn to_csv(sheet: Sheet) -> Text {
-  var text = ""
-  csv.add_exact_row(edit text, [""] + sheet.names, ',', line_ending: :lf)
-  for i, name in sheet.names {
-    numbers = List.filled_by(sheet.names.size, j => {
-      Number { units: sheet.table.at(i, j), places: sheet.table.places }.text()
-    })
+  proved require sheet.is_valid()
 
-    csv.add_exact_row(edit text, [name] + numbers, ',', line_ending: :lf)
+  // The text can be read, and has just the sheet's names and numbers.
+  claim grids.is_readable(result) and grid_of(result).shows(sheet.names, sheet.table)
+
+  var text = ""
+  spec var lines: List<List<Text>> = [[""] + sheet.names]
+  csv.add_exact_row(edit text, [""] + sheet.names, ',', line_ending: :lf)
+  prove text == joined(lines)
+  for i in 0..sheet.names.size {
+    invariant text == joined(lines) and lines.size == i + 1 and lines[0] == [""] + sheet.names
+    invariant every done in 0..i { is_line_of(lines[done + 1], sheet, done) }
+
+    line = line_of(sheet, i)
+    csv.add_exact_row(edit text, line, ',', line_ending: :lf)
+    proof one_more_line(lines, line)
+    spec lines = lines + [line]
   }
 
+  proof sheet_reads_back(sheet, lines)
   text
+}
+
+fn line_of(sheet: Sheet, i: Size) -> List<Text> {
+  require i < sheet.names.size
+  claim is_line_of(result, sheet, i)
+
+  numbers = List.filled_by(sheet.names.size, j => {
+    Number { units: sheet.table.at(i, j), places: sheet.table.places }.text()
+  })
+
+  [sheet.names[i]] + numbers
 }
 
 // Names may hold any separator, but the last row ends in numbers, so its last one is the real one.
