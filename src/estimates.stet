@@ -33,6 +33,9 @@ pub fn weights_against(table: Table) -> List<Integer>? {
 data Factor { rows: List<List<F64>>, breakdown: List<F64>? }
 
 fn cholesky_rows(table: Table) -> Factor {
+  claim every i, row in result.rows { row.size == i + 1 }
+  claim if result.breakdown is some(row) { row.size == result.rows.size < table.size() }
+
   unit = decimals.power_of_ten(table.places)
   var rows = List<List<F64>>()
   for i in 0..table.size() {

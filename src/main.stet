@@ -4,12 +4,15 @@
 import cli
 import io
 import system
+import ./correlations { is_semidefinite }
 import ./elimination
 import ./evidence
+import ./grids { grid_of }
 import ./repairs
 import ./report
 import ./sheets { Sheet }
 import ./shrinking
+import ./triangles
 
 // Decides exactly whether a table of correlations is possible. It reads FILE or standard input, and
 // exits with 0 if the table is possible, 1 if it's impossible, and 2 if it can't be read.
@@ -29,14 +32,45 @@ table Outcome | exit_code: u8 {
 }
 
 fn read_sheet(file: cli.FileOrDash?) -> Sheet {
+  claim if succeeds {
+    result.is_valid() and any io.Reader.read_all(_) returned bytes {
+      grid_of(bytes).holds(result.table) and grid_of(bytes).has_names(result.names)
+    }
+  }
+
+  claim every io.Reader.read_all(_) returned bytes {
+    succeeds == (is_utf8(bytes) and grids.is_readable(bytes))
+  }
+
   bytes = io.reader_or_stdin(file?.path()).read_all()
   text = bytes.utf8() else fail sheets.Unreadable { line: none, reason: "the text isn't UTF-8" }
   sheets.parse(text)
 }
 
-// Each part is printed as soon as it's known, since the later ones take longer on a large table.
 fn check(sheet: Sheet, places: Size) -> Outcome {
   proved require sheet.is_valid()
+  claim if succeeds {
+    result == if is_semidefinite(sheet.table) { :possible } else { :impossible }
+  }
+
+  claim if succeeds and result is :possible {
+    io.printed() is some(page) and page.starts_with("Possible: ")
+  }
+
+  // A rejection prints its evidence, the least shrinkage and a repair, and nothing else.
+  claim if succeeds and result is :impossible {
+    last evidence.simplest returned found
+      and evidence.refutes(found, sheet.table)
+      and last shrinking.least_needed returned needed
+      and needed > 0
+      and shrinking.is_least_for(sheet.table, needed)
+      and last repairs.suggest returned repair
+      and repair.is_right_for(sheet, needed, places)
+      and io.printed()
+        == report.impossible(sheet.names, found) + report.shrinkage(needed) + report.repair(repair)
+  }
+
+  claim never panics except [triangles.numbers_are_too_long, "deep recursion"]
 
   match elimination.decide(sheet.table) {
     :possible(rank) => {
@@ -44,6 +78,8 @@ fn check(sheet: Sheet, places: Size) -> Outcome {
       :possible
     }
     :impossible(weights) => {
+      // Each part is printed as soon as it's known, since the later ones take longer on a large
+      // table.
       io.write_stdout(report.impossible(sheet.names, evidence.simplest(sheet.table, weights)))
       needed = shrinking.least_needed(sheet.table)
       io.write_stdout(report.shrinkage(needed))
@@ -59,6 +95,21 @@ fn stop(outcome: Outcome, message: Str) -> u8 {
 }
 
 fn main() -> u8 {
+  // The table that's checked is the one that was read, and the exit code is its verdict.
+  claim before check(sheet, _) { last read_sheet returned read and identical(read, sheet) }
+  claim check.calls.size <= 1
+  claim every read_sheet(_) returned sheet {
+    if check failed {
+      result == 3
+    } else {
+      result == if is_semidefinite(sheet.table) { 0 } else { 1 }
+    }
+  }
+
+  claim if read_sheet failed { result == 2 }
+  claim never panics except [triangles.numbers_are_too_long, "deep recursion"]
+  claim never uses Stdout except [check, cli.read, cli.report]
+
   options = cli.read<Options>("corrcheck") catch e { return cli.report(e) }
   sheet = read_sheet(options.file) catch e { return stop(:unreadable, "{e}") }
   places = options.places else repairs.default_places(sheet.table)

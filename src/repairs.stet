@@ -19,6 +19,18 @@ pub data Repair { shrinkage: Shrinkage, places: Size, csv: Text }
 
 pub fn default_places(table: Table) -> Size { max(table.places, least_default_places) }
 
+// Whether the repair passes if it's fed back, is what it says it is, and strengthens nothing.
+pub spec fn Repair.is_right_for(self, sheet: Sheet, needed: Shrinkage, places: Size) -> Bool {
+  opaque
+
+  (sheets.parse(@csv) catch _ { none }) is some(read_back)
+    and is_semidefinite(read_back.table)
+    and @shrinkage >= needed
+    and @places == places
+    and @is_made_from(sheet)
+    and @only_weakens(sheet.table)
+}
+
 // Whether the repair's text has the sheet's names, and each of its correlations shrunk and rounded
 // just as the repair says.
 pub spec fn Repair.is_made_from(self, sheet: Sheet) -> Bool {
@@ -65,9 +77,7 @@ pub spec fn is_weaker(printed: Exact, given: Exact) -> Bool {
 pub fn suggest(sheet: Sheet, needed: Shrinkage, places: Size) -> Repair {
   require needed > 0
   proved require sheet.is_valid()
-  claim is_semidefinite(sheets.parse(result.csv).table)
-  claim result.is_made_from(sheet) and result.places == places and result.shrinkage >= needed
-  claim result.only_weakens(sheet.table)
+  claim result.is_right_for(sheet, needed, places)
 
   // There's always a repair, if only the table with no correlations.
   claim never panics except [triangles.numbers_are_too_long, "deep recursion"]

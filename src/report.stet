@@ -1,9 +1,14 @@
-// The wording of each part of the output.
+// The wording of each part of the output. The claims spell out a rejection's whole text, so that
+// nothing can be printed in place of what was proved. `Number.text` and `percent` are proved to
+// write their numbers exactly.
+import big { Integer }
 import ./evidence { Evidence }
 import ./repairs { Repair }
 import ./shrinking { Shrinkage, percent }
 
 pub fn possible(size: Size, rank: Size) -> Text {
+  claim result.starts_with("Possible: ")
+
   verdict = "Possible: real data can have these correlations.\n"
   if rank == size { return verdict }
   verdict
@@ -11,23 +16,57 @@ pub fn possible(size: Size, rank: Size) -> Text {
     + "so some variables are exact combinations of others.\n"
 }
 
+const impossible_heading = "Impossible: no real data has these correlations.\n\n"
+  + "Standardize these variables, multiply each by its weight, and add them up:\n"
+
 pub fn impossible(names: [Text], found: Evidence) -> Text {
   require names.size == found.weights.size
+  claim result
+    == impossible_heading
+      + weight_lines(names, found.weights, widest(found.weights), names.size)
+      + "The sum's variance would be exactly "
+      + found.variance.text()
+      + ", which is below zero.\n"
 
-  weights = found.weights.map(weight => weight.decimal())
-  width = weights.map(weight => weight.size).max() else 0
-  var text = "Impossible: no real data has these correlations.\n\n"
-  text.add("Standardize these variables, multiply each by its weight, and add them up:\n")
-  for i, weight in weights {
-    if not found.weights[i].is_zero() { text.add("  {weight.pad_start(width)}  {names[i]}\n") }
+  width = widest(found.weights)
+  var text: Text = impossible_heading
+  for i, weight in found.weights {
+    invariant text == impossible_heading + weight_lines(names, found.weights, width, i)
+
+    if not weight.is_zero() {
+      text.add("  {weight.decimal().pad_start(width)}  {names[i]}\n")
+    }
   }
 
-  text.add("The sum's variance would be exactly {found.variance}, which is below zero.\n")
+  text.add("The sum's variance would be exactly {found.variance.text()}, which is below zero.\n")
   text
 }
 
+// A line for each of the first `count` variables whose weight isn't 0, with that weight and its
+// name.
+spec fn weight_lines(names: [Text], weights: [Integer], width: Int, count: Int) -> [u8] {
+  require count <= names.size, count <= weights.size
+
+  range_list(0, count).flat_map(i => {
+    weight = weights[i].value()
+    if weight == 0 {
+      ""
+    } else {
+      "  " + signed_decimal(weight).pad_start(width, ' ') + "  " + names[i] + "\n"
+    }
+  })
+}
+
+fn widest(weights: [Integer]) -> Size { weights.map(weight => weight.decimal().size).max() else 0 }
+
 pub fn shrinkage(needed: Shrinkage) -> Text {
   require needed > 0
+  claim result
+    == "\nTo pass, every correlation has to shrink toward 0 by "
+      + percent(needed)
+      + ". "
+      + percent(needed - 1)
+      + " isn't enough.\n"
 
   "\nTo pass, every correlation has to shrink toward 0 by {percent(needed)}. "
     + "{percent(needed - 1)} isn't enough.\n"
@@ -35,7 +74,14 @@ pub fn shrinkage(needed: Shrinkage) -> Text {
 
 // The table comes last, after a blank line, so that it's easy to cut out.
 pub fn repair(found: Repair) -> Text {
-  claim result.ends_with(found.csv)
+  claim result
+    == "Shrunk by "
+      + percent(found.shrinkage)
+      + " and rounded toward 0 at "
+      + decimal_with_commas(found.places)
+      + (if found.places == 1 { " place" } else { " places" })
+      + ", this table passes exactly as printed:\n\n"
+      + found.csv
 
   places = found.places.with_noun("place", "places")
   "Shrunk by {percent(found.shrinkage)} and rounded toward 0 at {places}, "

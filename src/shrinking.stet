@@ -15,7 +15,13 @@ const total_places = 4
 pub type Shrinkage = Int where 0 <= it <= total
 
 pub fn percent(shrinkage: Shrinkage) -> Text {
-  "{Number { units: Integer.from_int(shrinkage), places: 2 }}%"
+  claim result.ends_with("%")
+  claim decimals.written(result.bytes[..result.size - 1])
+    == decimals.Exact { units: shrinkage, places: 2 }
+
+  digits = Number { units: Integer.from_int(shrinkage), places: 2 }.text()
+  prove (digits + "%")[..digits.size] == digits
+  digits + "%"
 }
 
 // Whether `smaller` is the table with every correlation off the diagonal shrunk by exactly this
@@ -41,6 +47,11 @@ pub spec fn is_enough_for(table: Table, shrinkage: Int) -> Bool {
   }
 }
 
+// Whether this much is enough, and so is any more, but no less is.
+pub spec fn is_least_for(table: Table, needed: Int) -> Bool {
+  every shrinkage in 0..=10_000 { is_enough_for(table, shrinkage) == (shrinkage >= needed) }
+}
+
 pub spec fn blended(table: Table, weights: [Integer], shrinkage: Int) -> Int {
   require weights.size == table.size()
 
@@ -57,6 +68,7 @@ pub spec fn uncorrelated(table: Table, weights: [Integer], count: Int) -> Int {
 
 // The result has more places, so nothing is rounded.
 pub fn shrunk(table: Table, shrinkage: Shrinkage) -> Table {
+  proved require table.places <= 1 << 54
   claim is_shrunk(result, table, shrinkage)
 
   rows = List.filled_by(table.size(), i => List.filled_by(i + 1, j => {
@@ -68,11 +80,10 @@ pub fn shrunk(table: Table, shrinkage: Shrinkage) -> Table {
 
 // The least shrinkage that makes an impossible table possible.
 pub fn least_needed(table: Table) -> Shrinkage {
-  proved require table.has_unit_diagonal(), not is_semidefinite(table)
-  claim result > 0
+  proved require table.size() > 0, table.has_unit_diagonal(), not is_semidefinite(table)
+  claim result > 0 and is_least_for(table, result)
 
-  // This much is enough, and so is any more, but no less is.
-  claim every shrinkage in 0..=10_000 { is_enough_for(table, shrinkage) == (shrinkage >= result) }
+  proof places_fit_in_memory(table)
 
   // The guess is nearly always right, and then just one elimination is needed.
   guess = search(0, 1, shrinkage => estimates.looks_possible(shrunk(table, shrinkage)))
@@ -106,6 +117,7 @@ pub fn search(
 
 // Either way the answer is exact. Weights that check out just settle it sooner than eliminating.
 fn passes(table: Table, shrinkage: Shrinkage) -> Bool {
+  proved require table.places <= 1 << 54
   claim result == is_enough_for(table, shrinkage)
 
   candidate = shrunk(table, shrinkage)

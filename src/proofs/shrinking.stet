@@ -107,7 +107,7 @@ proof fn boundary_is_least(table: Table, needed: Int) {
   require table.has_unit_diagonal(), not is_semidefinite(table), 0 < needed <= 10_000
   require needed == 10_000 or is_enough_for(table, needed)
   require needed == 1 or not is_enough_for(table, needed - 1)
-  claim every shrinkage in 0..=10_000 { is_enough_for(table, shrinkage) == (shrinkage >= needed) }
+  claim is_least_for(table, needed)
 
   prove not is_enough_for(table, 0) by {
     unfold is_semidefinite(table)
@@ -125,3 +125,16 @@ proof fn boundary_is_least(table: Table, needed: Int) {
     }
   }
 }
+
+// The diagonal holds 10^places, so four more places can't overflow.
+proof fn places_fit_in_memory(table: Table) {
+  require table.size() > 0, table.has_unit_diagonal()
+  claim table.places <= 1 << 54
+
+  bits = table.rows[0][0].magnitude.bit_length()
+  prove table.entry(0, 0) == big.power(10, table.places)
+  ten_outgrows_two(table.places)
+  if bits <= table.places { big.power_of_two_is_monotonic(bits, table.places) }
+}
+
+proof fn ten_outgrows_two(n: Int) { claim big.power(2, n) <= big.power(10, n) }
