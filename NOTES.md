@@ -30,6 +30,7 @@
   to match those along the top, in order.
 - Names that are numbers need a header that begins with a blank cell, and have to be down the side
   too.
-- The separator is the last comma, semicolon or tab in the last line, or spaces if there's none.
+- The separator is the last comma, semicolon or tab in the last line that isn't inside quotes, or
+  spaces if there's none. So between spaces, a last name with a comma in it has to be quoted.
 - Input is UTF-8. Blank rows are skipped, spaces around a cell are ignored, and a decimal comma is
   refused.

@@ -15,11 +15,16 @@ pub spec fn grid_of(text: [u8]) -> Grid {
   Grid { rows: tidy_rows(csv.table_of(csv.without_bom(text, true), separator), separator) }
 }
 
-// The last comma, semicolon or tab in the last line, or else a space.
-pub spec fn separator_of(text: [u8]) -> u8 {
-  lines = text.trim()
-  at = lines.find_last_where(c => c == ',' or c == ';' or c == '\t' or c == '\n') else return ' '
-  if lines[at] == '\n' { ' ' } else { lines[at] }
+// The last comma, semicolon or tab in the last line that isn't inside quotes, or else a space.
+pub spec fn separator_of(text: [u8]) -> u8 { last_separator(text.trim(), false) }
+
+pub spec fn last_separator(text: [u8], is_quoted: Bool) -> u8 {
+  claim result == ',' or result == ';' or result == '\t' or result == ' '
+
+  byte = text.last() else return ' '
+  if byte == '\n' { return ' ' }
+  if not is_quoted and (byte == ',' or byte == ';' or byte == '\t') { return byte }
+  last_separator(text[..text.size - 1], is_quoted != (byte == '"'))
 }
 
 pub spec fn tidy_rows(rows: [List<List<u8>>], separator: u8) -> [List<List<u8>>] {

@@ -139,11 +139,18 @@ fn line_of(sheet: Sheet, i: Size) -> List<Text> {
 }
 
 // Names may hold any separator, but the last row ends in numbers, so its last one is the real one.
+// Between spaces, though, the only comma may be in a quoted name.
 fn find_separator(text: Str) -> csv.Separator {
   claim result == grids.separator_of(text)
 
-  for byte in reverse text.trim().bytes {
+  bytes = text.trim().bytes
+  var is_quoted = false
+  for at, byte in reverse bytes {
+    invariant grids.last_separator(bytes[..at], is_quoted) == grids.separator_of(text)
+
     if byte == '\n' { break }
+    if byte == '"' { is_quoted = not is_quoted }
+    if is_quoted { continue }
     if byte == ',' { return ',' }
     if byte == ';' { return ';' }
     if byte == '\t' { return '\t' }

@@ -40,6 +40,13 @@ test "names may be numbers under a blank corner, and may hold separators" {
   expect parse("a, b\t1\nc;d\t.5\t1\né,f\t-.25\t0\t1\n") == sample(["a, b", "c;d", "é,f"])
 }
 
+test "a separator inside quotes isn't taken for the table's" {
+  name = each("GDP, real", "a;b")
+  text = "\"a\" \"b\" \"{name}\"\n\"a\" 1\n\"b\" .5 1\n\"{name}\" -.25 0 1\n"
+  expect parse(text) == sample(["a", "b", name])
+  expect parse("\"1\"\n\".5\";\"1\"\n\"-.25\";\"0\";\"1\"\n") == sample(["x1", "x2", "x3"])
+}
+
 test "one variable is a table" {
   expect parse(each("1", "x1\n1", "x1,1", ",x1\nx1,1"))
     == Sheet { names: ["x1"], table: table_of("1") }
@@ -63,6 +70,7 @@ test "says what's wrong with the names" {
   expect problem_with(each("a,b,c,d\n1\n0,1", "a\n1\n0,1", ",a\na,1\nb,0,1"))
     == "line 1: expected 2 names, one for each row below"
   expect problem_with("a,a\n1\n0,1") == "two variables are named \"a\""
+  expect problem_with("x 1\na,b 0 1") == "line 2: expected the row for \"x 1\", but found \"a\""
   expect problem_with("a,1\n,0,1") == "variable 2 has no name"
   expect problem_with("a,\"b\nc\"\n1\n0,1") == "the name of variable 2 has a control character"
 }

@@ -101,8 +101,19 @@ proof fn separator_is_comma(front: [u8], number: [u8]) {
   prove spaces_back(text, 0, text.size - 1) == text.size - 1
   prove spaces_back(text, 0, text.size) == text.size - 1
   prove text.trim() == front + "," + number
-  prove text.trim()[front.size] == ','
-  prove every at in front.size + 1..text.size - 1 { '-' <= text.trim()[at] <= '9' }
+  number_follows_comma(front, number)
+}
+
+proof fn number_follows_comma(front: [u8], number: [u8]) {
+  require every c in number { '-' <= c <= '9' }
+  decreases number.size
+  claim grids.last_separator(front + "," + number, false) == ','
+
+  if number.size > 0 {
+    shorter = number[..number.size - 1]
+    number_follows_comma(front, shorter)
+    prove (front + "," + number)[..front.size + number.size] == front + "," + shorter
+  }
 }
 
 proof fn ends_with_number(lines: [List<Text>]) {
