@@ -1,5 +1,8 @@
 #!/usr/bin/env python3
 """Checks every statement that the built program prints against Python's own fractions."""
+import csv
+import io
+import math
 import os
 import random
 import re
@@ -29,8 +32,46 @@ def symmetric(size, below):
     return [[lower[max(i, j)][min(i, j)] for j in range(size)] for i in range(size)]
 
 
-def as_text(units, places):
-    return "".join(",".join(f"{x}e-{places}" for x in row) + "\n" for row in units)
+def spelled(units, places):
+    """One of the many ways to write units / 10^places."""
+    exponent = random.choice([0, 0, random.randint(-30, 30)])
+    zeros = max(random.choice([0, 0, 3]), -(places + exponent))
+    places += exponent + zeros
+    digits = str(abs(units) * 10**zeros).zfill(places + random.randint(0, 2))
+    point = len(digits) - places
+    sign = "-" if units < 0 else random.choice(["", "", "+"])
+    fraction = "." + digits[point:] if places else random.choice(["", "."])
+    suffix = random.choice([f"e{exponent}", f"E{exponent:+03}"]) if exponent else ""
+    return sign + digits[:point] + fraction + suffix
+
+
+def laid_out(units, places):
+    """The table in a random layout, and the names that its variables should get."""
+    size = len(units)
+    separator = random.choice(",;\t ")
+    shape = random.choice(["square", "lower"] + (["upper"] if separator != " " else []))
+    rows = [
+        [
+            "" if j < i and shape == "upper" else spelled(x, places)
+            for j, x in enumerate(row[: i + 1] if shape == "lower" else row)
+        ]
+        for i, row in enumerate(units)
+    ]
+
+    has_top, has_side = random.choice([False, True]), random.choice([False, True])
+    names = [random.choice(["v", "a b", "a,b", "é;", 'the "x"']) + str(i) for i in range(size)]
+    if has_side:
+        rows = [[name] + row for name, row in zip(names, rows)]
+    if has_top:
+        rows.insert(0, random.choice([[], [""], ["name"]]) + names if has_side else names)
+
+    text = io.StringIO()
+    ending = random.choice(["\n", "\r\n"])
+    # Between spaces, a last name with a comma or a semicolon has to be quoted (see NOTES.md).
+    needs_quotes = separator == " " and has_side and any(c in names[-1] for c in ",;")
+    quoting = csv.QUOTE_ALL if needs_quotes or random.random() < 0.3 else csv.QUOTE_MINIMAL
+    csv.writer(text, delimiter=separator, lineterminator=ending, quoting=quoting).writerows(rows)
+    return text.getvalue(), names if has_top or has_side else [f"x{i + 1}" for i in range(size)]
 
 
 def rank_if_possible(table):
@@ -52,20 +93,33 @@ def shrunk(table, percent):
     return [[x if i == j else x * keep for j, x in enumerate(row)] for i, row in enumerate(table)]
 
 
+def default_places(units, places):
+    """As many as the table needs, and at least 4."""
+    while places > 4 and all(x % 10 == 0 for row in units for x in row):
+        units, places = [[x // 10 for x in row] for row in units], places - 1
+    return max(places, 4)
+
+
 def check_rejection(units, places, *arguments):
     """Checks all that needs no elimination, and returns the output's parts and the repair."""
-    code, output = run(as_text(units, places), *arguments)
+    text, names = laid_out(units, places)
+    code, output = run(text, *arguments)
     assert code == 1, output
     parts = REJECTION.fullmatch(output)
 
-    lines = [line.split() for line in parts["weights"].splitlines()]
-    weights = {int(name[1:]) - 1: int(weight) for weight, name in lines}
+    lines = [line.split(maxsplit=1) for line in parts["weights"].splitlines()]
+    weights = {names.index(name): int(weight) for weight, name in lines}
+    assert len(weights) == len(lines) and 0 not in weights.values()
+    assert math.gcd(*weights.values()) == 1 and weights[min(weights)] > 0
     variance = sum(v * w * units[i][j] for i, v in weights.items() for j, w in weights.items())
     assert Fraction(variance, 10**places) == Fraction(parts["variance"]) < 0
     assert Fraction(parts["enough"]) - Fraction(parts["too_little"]) == Fraction(1, 100)
 
-    rows = [line.split(",")[1:] for line in parts["repair"].splitlines()[1:]]
-    repair = [[Fraction(cell) for cell in row] for row in rows]
+    header, *rows = csv.reader(io.StringIO(parts["repair"]))
+    assert header == [""] + names and [row[0] for row in rows] == names
+    repair = [[Fraction(cell) for cell in row[1:]] for row in rows]
+    asked = int(arguments[1]) if arguments else default_places(units, places)
+    assert int(parts["places"]) == asked
     unit = 10 ** int(parts["places"])
     exact = shrunk([[Fraction(x, 10**places) for x in row] for row in units], parts["used"])
     assert repair == [[Fraction(int(x * unit), unit) for x in row] for row in exact]
@@ -74,7 +128,7 @@ def check_rejection(units, places, *arguments):
 
 
 def check_acceptance(units, places, rank):
-    code, output = run(as_text(units, places))
+    code, output = run(laid_out(units, places)[0])
     assert code == 0, output
     if rank < len(units):
         assert f"rank {rank} of {len(units)}," in output
