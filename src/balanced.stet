@@ -56,7 +56,6 @@ pub proof fn place_is_power(d: Int) {
   if d > 0 {
     place_is_power(d - 1)
     big.exponents_add(2, 28, 28 * (d - 1))
-    big.power_of_two_is_shift(28)
   }
 }
 
@@ -92,11 +91,7 @@ pub proof fn value_of_middle(digits: [Int], x: Int, from: Int) {
   require from >= 0, every d in 0..digits.size { digits[d] == digit(x, from + d) }
   claim value_of(digits) == middle(x, from, from + digits.size)
 
-  unfold middle(x, from, from + digits.size)
-  if digits.size > 0 {
-    value_of_middle(digits[1..], x, from + 1)
-    unfold middle(x, from + 1, from + digits.size)
-  }
+  if digits.size > 0 { value_of_middle(digits[1..], x, from + 1) }
 }
 
 // Adding a multiple of the weight of digit `count` changes no digit below that one.
@@ -108,19 +103,12 @@ pub proof fn multiple_leaves_lowest(x: Int, times: Int, count: Int, d: Int) {
   if d > 0 { multiple_leaves_lowest(x, times, count, d - 1) }
 }
 
-pub proof fn zero_has_no_digits(d: Int) { claim upper(0, d) == 0 }
-
 // Multiplying by the weight of digit `count` moves every digit up by that many.
 pub proof fn digits_move_up(x: Int, count: Int, d: Int) {
   require 0 <= count, 0 <= d
   claim upper(place(count) * x, count + d) == upper(x, d)
 
-  if d > 0 {
-    digits_move_up(x, count, d - 1)
-  } else {
-    multiple_leaves_lowest(0, x, count, count)
-    zero_has_no_digits(count)
-  }
+  if d > 0 { digits_move_up(x, count, d - 1) } else { multiple_leaves_lowest(0, x, count, count) }
 }
 
 // Any digits are worth less than the weight of the next one.
@@ -134,10 +122,7 @@ pub proof fn value_is_small(digits: [Int]) {
 pub proof fn value_with_top(digits: [Int], top: Int) {
   claim value_of(digits + [top]) == value_of(digits) + place(digits.size) * top
 
-  if digits.size > 0 {
-    value_with_top(digits[1..], top)
-    prove (digits + [top])[1..] == digits[1..] + [top]
-  }
+  if digits.size > 0 { value_with_top(digits[1..], top) }
 }
 
 // Zeros at the top don't change a number.
@@ -154,12 +139,9 @@ pub proof fn fits(x: Int, bits: Int, count: Int) {
   require is_below(x, bits), count >= 0, bits + 2 <= 28 * count
   claim upper(x, count) == 0
 
-  if bits <= 0 {
-    zero_has_no_digits(count)
-  } else {
+  if bits > 0 {
     place_is_power(count)
     big.power_of_two_is_monotonic(bits + 2, 28 * count)
-    prove big.power(2, bits + 2) == 4 * big.power(2, bits)
     upper_shrinks(x, count, count - 1)
   }
 }
@@ -168,8 +150,5 @@ proof fn upper_shrinks(x: Int, count: Int, d: Int) {
   require 0 <= d < count, -place(count) <= 4 * x <= place(count)
   claim -place(count - d) <= 4 * upper(x, d) <= place(count - d)
 
-  if d > 0 {
-    upper_shrinks(x, count, d - 1)
-    prove place(count - d) == base * place(count - d - 1)
-  }
+  if d > 0 { upper_shrinks(x, count, d - 1) }
 }

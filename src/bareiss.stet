@@ -78,12 +78,7 @@ pub proof fn first_stage(table: Table, i: Int, j: Int) {
   one_term(n, j, c => table.entry(i, c) * item(residual(table, n, j), c))
 }
 
-pub proof fn first_divisor(table: Table) {
-  claim divisor_at(table, table.size()) == 1
-
-  unfold divisor_at(table, table.size())
-  unfold minor(table, [], columns(table, []))
-}
+pub proof fn first_divisor(table: Table) { claim divisor_at(table, table.size()) == 1 }
 
 pub proof fn next_stage(table: Table, k: Int) {
   require 0 <= k < table.size()
@@ -94,10 +89,6 @@ pub proof fn next_stage(table: Table, k: Int) {
     eliminated(table, k) == [k] + eliminated(table, k + 1)
       and divisor_at(table, k) == pivot_of(table, k)
   }
-
-  unfold entry_at(table, k + 1, k, k)
-  unfold divisor_at(table, k)
-  unfold divisor_at(table, k + 1)
 }
 
 proof fn divisor_is_not_zero(table: Table, k: Int) {
@@ -105,12 +96,7 @@ proof fn divisor_is_not_zero(table: Table, k: Int) {
   decreases table.size() - k
   claim divisor_at(table, k) != 0
 
-  if k == table.size() {
-    first_divisor(table)
-  } else {
-    divisor_is_not_zero(table, k + 1)
-    next_stage(table, k)
-  }
+  if k < table.size() { divisor_is_not_zero(table, k + 1) }
 }
 
 pub proof fn skipping_changes_nothing(table: Table, k: Int, i: Int, j: Int) {
@@ -118,16 +104,12 @@ pub proof fn skipping_changes_nothing(table: Table, k: Int, i: Int, j: Int) {
   claim entry_at(table, k, i, j) == entry_at(table, k + 1, i, j)
 
   next_stage(table, k)
-  unfold entry_at(table, k, i, j)
-  unfold entry_at(table, k + 1, i, j)
 }
 
 pub proof fn entry_is_covariance(table: Table, k: Int, i: Int, j: Int) {
   claim entry_at(table, k, i, j) == covariance(table, residual(table, k, j), i)
 
   signs = columns(table, [j] + eliminated(table, k))
-  unfold entry_at(table, k, i, j)
-  unfold residual(table, k, j)
   determinants.expand(table, i, eliminated(table, k), signs)
   sum_same(
     range_list(0, table.size()),
@@ -140,7 +122,6 @@ pub proof fn eliminated_entry_is_zero(table: Table, k: Int, s: Int, j: Int) {
   require eliminated(table, k).has(s)
   claim entry_at(table, k, s, j) == 0
 
-  unfold entry_at(table, k, s, j)
   determinants.repeated_row(
     table,
     s,
@@ -155,8 +136,6 @@ pub proof fn residual_weight(table: Table, k: Int, j: Int, c: Int) {
   claim if c == j { item(residual(table, k, j), c) == divisor_at(table, k) }
   claim c == j or eliminated(table, k).has(c) or item(residual(table, k, j), c) == 0
 
-  unfold residual(table, k, j)
-  unfold divisor_at(table, k)
   prove without(columns(table, [j] + eliminated(table, k)), j)
     == columns(table, eliminated(table, k))
 }
@@ -223,7 +202,6 @@ proof fn covariance_is_symmetric(table: Table, x: [Int], y: [Int]) {
     item(y, j) * covariance(table, x, j)
       == all.sum(i => item(x, i) * (table.entry(i, j) * item(y, j)))
   } by {
-    prove every i in all { table.entry(i, j) == table.entry(j, i) }
     sum_scaled(
       all,
       item(y, j),
@@ -276,7 +254,6 @@ pub proof fn step_is_exact(table: Table, k: Int, i: Int, j: Int) {
   prove item(residual(table, k, i), k) == -entry_at(table, k + 1, k, i)
 
   old_residual_with_new(table, k, i, j)
-  entries_are_symmetric(table, k, i, j)
 }
 
 proof fn old_residual_with_new(table: Table, k: Int, i: Int, j: Int) {

@@ -129,7 +129,6 @@ pub fn Block.get(self, lane: Lane) -> Integer {
   sign = if is_negative { -1 } else { 1 }
   var limbs = List.filled(@digits.size * digit_bits / 64 + 2, u64(0)), carry = 0
   spec all = in_lane(@digits, lane)
-  proof big.value_of_zeros(limbs)
   for d, digits in @digits {
     invariant is_clear_from(limbs, d) and big.limbs_value(limbs) < place(d)
     invariant big.limbs_value(limbs) + place(d) * carry == sign * value_of(all[..d])
@@ -141,8 +140,6 @@ pub fn Block.get(self, lane: Lane) -> Integer {
     write_digit(edit limbs, d, u64(value & digit_mask))
   }
 
-  proof balanced.value_is_small(all)
-  prove all[..all.size] == all
   prove carry == 0
   Integer.from_sign_and_magnitude(is_negative, big.Nat.from_limbs(limbs))
 }
@@ -190,7 +187,6 @@ pub fn Block.clear_after(edit self, last: Lane) {
   claim every lane in 0..=last { @value(lane) == (old self).value(lane) }
 
   for edit digits in @digits { digits[last + 1..].fill(0) }
-  prove every lane in 0..=last { in_lane(@digits, lane) == in_lane(old @digits, lane) }
   @trim()
 }
 
@@ -314,18 +310,12 @@ simd fn add_products(
   }
 
   var carry = [0; lanes]
-  prove every lane in 0..lanes { inputs.pending(lane, 0) == inputs.total(lane) } by {
-    unfold inputs.pending(lane, 0)
-  }
+  prove every lane in 0..lanes { inputs.pending(lane, 0) == inputs.total(lane) }
 
   for column in 0..p.size {
-    invariant every lane in 0..lanes { carry[lane].abs() <= 1 << 61 }
+    // The digits that are still to come are those of the carry plus the remaining columns.
     invariant every lane in 0..lanes {
       upper(inputs.total(lane), column) == carry[lane] + inputs.pending(lane, column)
-    }
-
-    invariant every d in 0..column - dropped {
-      every lane in 0..lanes { out[d][lane] == digit(inputs.total(lane), dropped + d) }
     }
 
     spec carried_in = carry
@@ -364,7 +354,6 @@ inline fn add_column(
   carry = [0; lanes]
   var start = 0
   while start <= column {
-    invariant 0 <= start <= column + terms_between_carries
     invariant every lane in 0..lanes {
       sum[lane].abs() <= 1 << 61
         and (start == 0 or is_digit(sum[lane]))

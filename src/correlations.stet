@@ -77,11 +77,6 @@ pub spec fn are_against(weights: [Integer], table: Table) -> Bool {
   weights.size == table.size() and variance_of(table, weights) < 0
 }
 
-pub proof fn weights_refute(weights: List<Integer>, table: Table) {
-  require are_against(weights, table)
-  claim not is_semidefinite(table)
-}
-
 // The covariance of variable i with the weighted sum, times 10^places.
 pub spec fn covariance_of(table: Table, weights: [Integer], i: Int) -> Int {
   require weights.size == table.size(), 0 <= i < table.size()

@@ -34,9 +34,6 @@ pub spec fn item(numbers: [Int], i: Int) -> Int {
 pub proof fn expand(table: Table, row: Int, rows: [Int], signs: [Int]) {
   claim minor(table, [row] + rows, signs)
     == range_list(0, table.size()).sum(c => table.entry(row, c) * cofactor(table, rows, signs, c))
-
-  unfold minor(table, [row] + rows, signs)
-  prove ([row] + rows)[1..] == rows
 }
 
 // A determinant that has the same row twice is 0.
@@ -46,7 +43,6 @@ pub proof fn repeated_row(table: Table, row: Int, rows: [Int], signs: [Int]) {
   claim minor(table, [row] + rows, signs) == 0
 
   (next, rest) = (rows[0], rows[1..])
-  prove rows == [next] + rest
   swap_rows(table, row, next, rest, signs)
   if next != row {
     expand(table, next, [row] + rest, signs)
@@ -137,7 +133,6 @@ proof fn swap_term(table: Table, a: Int, b: Int, rows: [Int], signs: [Int], c: I
   claim term(table, a, b, rows, signs, c, e) == -term(table, b, a, rows, signs, e, c)
 
   unfold term(table, a, b, rows, signs, c, e)
-  unfold term(table, b, a, rows, signs, e, c)
   prove without(without(signs, c), e) == without(without(signs, e), c)
   prove item(signs, c) * item(without(signs, c), e) == -item(signs, e) * item(without(signs, e), c)
 }

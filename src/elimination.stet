@@ -30,12 +30,14 @@ pub fn decide(table: Table) -> Verdict {
   var triangle = Triangle.new(table.rows), divisor = Integer.from_int(1), rank: Size = 0
   proof start(table, triangle)
   for k in reverse 0..table.size() {
-    invariant is_at_stage(triangle, table, k) and passes_down_to(table, k)
-    invariant divisor.value() == divisor_at(table, k)
+    // The triangle and the divisor are the determinants that bareiss.stet describes, and every
+    // variable so far has had a positive pivot or a row of zeros.
+    invariant is_at_stage(triangle, table, k)
+      and divisor.value() == divisor_at(table, k)
+      and passes_down_to(table, k)
 
     if weights_for_remainder(triangle, k, proof_only(table)) is some(remaining) {
       weights = back_substitute(triangle, remaining, divisor, table)
-      proof correlations.weights_refute(weights, table)
       return :impossible(weights)
     }
 

@@ -20,7 +20,6 @@ pub fn percent(shrinkage: Shrinkage) -> Text {
     == decimals.Exact { units: shrinkage, places: 2 }
 
   digits = Number { units: Integer.from_int(shrinkage), places: 2 }.text()
-  prove (digits + "%")[..digits.size] == digits
   digits + "%"
 }
 
@@ -124,7 +123,6 @@ fn passes(table: Table, shrinkage: Shrinkage) -> Bool {
   proof enough_means_possible(candidate, table, shrinkage)
   if estimates.weights_against(candidate) is some(weights)
       and evidence.check(candidate, weights) is not none {
-    proof correlations.weights_refute(weights, candidate)
     return false
   }
 

@@ -138,15 +138,7 @@ fn Step.apply_to_all(self, edit rows: [List<Block>], pivot_row: [Integer]) {
   proved require every i, row in rows { row.size == i / lanes + 1 }
   claim every i in 0..rows.size { @gives(rows[i], (old rows)[i], i, pivot_row[i].value()) }
 
-  rows.parallel_each((i, edit row) => {
-    invariant every done in 0..i {
-      @gives(rows[done], (old rows)[done], done, pivot_row[done].value())
-    }
-
-    invariant every later in i..rows.size { rows[later] == (old rows)[later] }
-
-    @apply(edit row, i, pivot_row[i])
-  })
+  rows.parallel_each((i, edit row) => @apply(edit row, i, pivot_row[i]))
 }
 
 fn Step.apply(self, edit row: [Block], i: Size, in_pivot_row: Integer) {
@@ -156,8 +148,6 @@ fn Step.apply(self, edit row: [Block], i: Size, in_pivot_row: Integer) {
   row_factor = @reciprocal.times(in_pivot_row.neg())
   var entries = Operand.new(@reciprocal.size)
   for at in 0..row.size {
-    invariant entries.size() == @reciprocal.size
-    invariant every later in at..row.size { row[later] == (old row)[later] }
     invariant every done in 0..at {
       @gives_block(row[done], (old row)[done], done, in_pivot_row.value())
     }
@@ -193,11 +183,7 @@ fn Triangle.numerator_bits(self, k: Size, pivot: Integer) -> Int {
   }
 
   var entry_bits: Size = 0
-  for i in 0..k {
-    invariant every done in 0..i { bit_bound(@rows[done]) <= entry_bits }
-
-    entry_bits = max(entry_bits, bit_bound(@rows[i]))
-  }
+  for i in 0..k { entry_bits = max(entry_bits, bit_bound(@rows[i])) }
 
   (pivot_bits, row_bits) = (pivot.magnitude.bit_length(), bit_bound(@rows[k]))
   bits = max(pivot_bits + entry_bits, 2 * row_bits) + 1
@@ -215,11 +201,7 @@ fn bit_bound(row: [Block]) -> Size {
   claim every j in 0..row.size * lanes { is_below(in_row(row, j), result) }
 
   var bits: Size = 0
-  for at, block in row {
-    invariant every done in 0..at { row[done].bit_bound() <= bits }
-
-    bits = max(bits, block.bit_bound())
-  }
+  for block in row { bits = max(bits, block.bit_bound()) }
 
   prove every j in 0..row.size * lanes { is_below(in_row(row, j), bits) } by {
     big.power_of_two_is_monotonic(row[j / lanes].bit_bound(), bits)
@@ -298,13 +280,6 @@ fn count_twos(number: big.Nat) -> Size {
     invariant number.value() % big.power(2, twos) == 0 and twos < number.bit_length()
     decreases number.bit_length() - twos
 
-    proof {
-      one_more_two(number.value(), big.power(2, twos))
-      if twos + 1 >= number.bit_length() {
-        big.power_of_two_is_monotonic(number.bit_length(), twos + 1)
-      }
-    }
-
     twos += 1
   }
 
@@ -314,7 +289,6 @@ fn count_twos(number: big.Nat) -> Size {
 fn low_bits(number: Integer, count: Size) -> Integer {
   claim big.is_congruent(result.value(), number.value(), big.power(2, count))
 
-  proof remainder_is_congruent(number.magnitude.value(), big.power(2, count))
   Integer.from_sign_and_magnitude(number.negative, number.magnitude.low_bits(count))
 }
 
@@ -325,7 +299,7 @@ fn inverse_of_odd(odd: Integer, bits: Size) -> Integer {
 
   var inverse = Integer.from_int(1), right_bits: Size = 1
   while right_bits < bits {
-    invariant right_bits >= 1
+    // It's already the inverse modulo 2^right_bits.
     invariant big.is_congruent(odd.value() * inverse.value(), 1, big.power(2, right_bits))
 
     next_bits = min(2 * right_bits, bits)
@@ -342,6 +316,5 @@ fn inverse_of_odd(odd: Integer, bits: Size) -> Integer {
     (inverse, right_bits) = (next, next_bits)
   }
 
-  proof fewer_bits_agree(odd.value() * inverse.value(), 1, right_bits, bits)
   inverse
 }

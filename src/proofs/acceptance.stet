@@ -25,12 +25,9 @@ proof fn divisor_is_positive(table: Table, k: Int) {
   decreases table.size() - k
   claim divisor_at(table, k) > 0
 
-  if k == table.size() {
-    bareiss.first_divisor(table)
-  } else {
+  if k < table.size() {
     divisor_is_positive(table, k + 1)
     bareiss.next_stage(table, k)
-    prove passes(table, k)
   }
 }
 
@@ -98,19 +95,11 @@ proof fn step_keeps_sign(table: Table, k: Int, weights: [Int]) {
   if pivot_of(table, k) == 0 {
     variance_after_skip(table, k, weights, k)
     covariance_after_skip(table, k, weights, k, k)
-    prove before == after
   } else {
     variance_after_step(table, k, weights, k)
     divisor_is_positive(table, k + 1)
     prove pivot_of(table, k) * before == divisor_at(table, k + 1) * after + with_pivot * with_pivot
-    signs_agree(pivot_of(table, k), before, divisor_at(table, k + 1), after, with_pivot)
   }
-}
-
-proof fn signs_agree(pivot: Int, before: Int, divisor: Int, after: Int, root: Int) {
-  require pivot > 0, divisor > 0, pivot * before == divisor * after + root * root
-  claim after < 0 or before >= 0
-  claim if root == 0 { after >= 0 or before < 0 }
 }
 
 proof fn no_variance_is_negative(table: Table, k: Int, weights: [Int]) {
@@ -127,7 +116,6 @@ proof fn passing_is_semidefinite(table: Table) {
   require passes_down_to(table, 0)
   claim is_semidefinite(table)
 
-  unfold is_semidefinite(table)
   prove every weights: List<Integer> {
     weights.size != table.size() or variance_of(table, weights) >= 0
   } by {

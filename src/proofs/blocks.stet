@@ -16,8 +16,6 @@ proof fn window_holds_digit(limbs: [u64], d: Int, window: u64) {
 
   claim from_digit(limbs, d) == (window & digit_mask) + base * from_digit(limbs, d + 1)
 
-  big.value_split_at_limb(limbs, at)
-  big.value_split_at_limb(limbs, at + 1)
   window_of_two_limbs(limbs[at], limbs[at + 1], shift, window)
   digit_comes_off(
     limbs[at],
@@ -30,9 +28,7 @@ proof fn window_holds_digit(limbs: [u64], d: Int, window: u64) {
 
 proof fn window_of_two_limbs(low: u64, high: u64, shift: Int, window: u64) {
   require 0 <= shift < 64, window == (low >> shift) | ((high <<% 1) <<% (63 - shift))
-  claim window & digit_mask == (Int(low) + (1 << 64) * Int(high)) / (1 << shift) % base by {
-    cases shift
-  }
+  claim window & digit_mask == (Int(low) + (1 << 64) * Int(high)) / (1 << shift) % base
 }
 
 proof fn digit_comes_off(low: Int, from_high: Int, high: Int, rest: Int, shift: Int) {
@@ -48,15 +44,8 @@ proof fn digit_comes_off(low: Int, from_high: Int, high: Int, rest: Int, shift: 
 
   claim from_low / (1 << shift) == (low + (1 << 64) * high) / (1 << shift) % base + base * next
 
-  shift_of_sum(shift, 28)
-  shift_of_sum(shift + 28, 100 - shift)
   multiple_leaves_digit(low + (1 << 64) * high, 1 << shift, (1 << (100 - shift)) * rest, from_low)
   big.division_by_product(from_low, 1 << shift, base)
-  if shift >= 36 {
-    shift_of_sum(64, shift - 36)
-    big.division_by_product(from_low, 1 << 64, 1 << (shift - 36))
-    prove from_low / (1 << 64) == from_high
-  }
 }
 
 proof fn multiple_leaves_digit(x: Int, divisor: Int, times: Int, sum: Int) {
@@ -77,7 +66,6 @@ proof fn low_limbs_keep_digits(magnitude: Int, sign: Int, limbs: [u64], count: I
   big.exponents_add(2, 28 * count, spare)
   balanced.place_is_power(count)
   times = sign * big.power(2, spare) * (magnitude / pow256(8 * limbs.size))
-  prove sign * magnitude == sign * big.limbs_value(limbs) + place(count) * times
   balanced.multiple_leaves_lowest(sign * big.limbs_value(limbs), times, count, d)
 }
 
@@ -119,14 +107,8 @@ proof fn digit_is_written(before: [u64], limbs: [u64], d: Int, bits: u64) {
 proof fn digit_spans_two_limbs(before: u64, bits: u64, shift: Int, low: u64, high: u64) {
   require 0 <= shift < 64, bits < base, before < 1 << shift
   require low == before | (bits <<% shift), high == (bits >> 1) >> (63 - shift)
-  claim low + (1 << 64) * high == before + (1 << shift) * bits by { cases shift }
-  claim if shift < 36 {
-    low < 1 << (shift + 28) and high == 0
-  } else {
-    high < 1 << (shift - 36)
-  } by {
-    cases shift
-  }
+  claim low + (1 << 64) * high == before + (1 << shift) * bits
+  claim if shift < 36 { low < 1 << (shift + 28) and high == 0 } else { high < 1 << (shift - 36) }
 }
 
 // `top` is the position of the highest digit that isn't zero, or -1 if there's none.
@@ -137,7 +119,6 @@ proof fn top_digit_gives_sign(digits: [Int], top: Int) {
 
   balanced.value_without_zeros(digits, top + 1)
   if top >= 0 {
-    prove digits[..top + 1] == digits[..top] + [digits[top]]
     balanced.value_with_top(digits[..top], digits[top])
     balanced.value_is_small(digits[..top])
   }
@@ -151,12 +132,10 @@ proof fn top_digit_gives_bound(digits: [Int], width: Int) {
 
   claim is_below(value_of(digits), 28 * top + width)
 
-  prove digits == digits[..top] + [digits[top]]
   balanced.value_with_top(digits[..top], digits[top])
   balanced.value_is_small(digits[..top])
   balanced.place_is_power(top)
   big.exponents_add(2, 28 * top, width)
   big.power_of_two_is_shift(width)
   mul_monotonic(digits[top], (1 << width) - 1, place(top))
-  mul_monotonic(1 - (1 << width), digits[top], place(top))
 }

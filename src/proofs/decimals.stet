@@ -16,38 +16,7 @@ proof fn exponent_comes_last(text: [u8], mantissa: [u8], exponent_text: [u8]?) {
   }
 
   unfold written(text)
-  e = text.find_where(c => c == 'e' or c == 'E') else text.size
   prove parsed_int("0") == 0
-  if e == mantissa.size {
-    prove mantissa == text[..e]
-  } else {
-    prove mantissa[e] == 'e'
-    has_no_letter(mantissa, e)
-    prove text[e + 1..][mantissa.size - e - 1] == 'E'
-    is_not_whole(text[e + 1..], mantissa.size - e - 1)
-  }
-}
-
-proof fn is_not_whole(text: [u8], at: Int) {
-  require 0 <= at < text.size, text[at] > '9'
-  claim parsed_int(text) is none
-
-  sign = Int(text.starts_with("-") or text.starts_with("+"))
-  prove text[sign..][at - sign] > '9'
-}
-
-proof fn has_no_letter(text: [u8], at: Int) {
-  require 0 <= at < text.size, text[at] > '9'
-  claim written_plainly(text) is none
-
-  unfold written_plainly(text)
-  (whole, after_point) = text.cut('.')
-  fraction = after_point else []
-  if at < whole.size {
-    is_not_whole(whole + fraction, at)
-  } else {
-    prove fraction[at - whole.size - 1] > '9'
-  }
 }
 
 // Taking off the sign before the point gives the same digits as doing it afterward.
@@ -65,20 +34,6 @@ proof fn sign_comes_first(text: [u8], unsigned: [u8], digits: [u8]) {
   } else {
     written_plainly(text) is none
   }
-
-  unfold written_plainly(text)
-  sign = text[..text.size - unsigned.size]
-  whole = unsigned.cut('.').0
-  prove text.cut('.').0 == sign + whole
-  prove (text.cut('.').1 else []) == fraction
-  prove text.cut('.').0 + fraction == sign + digits
-  prove fraction == digits[whole.size..]
-  if are_digits(fraction) {
-    prove if sign.size == 0 and digits.size > 0 { digits[0] != '-' and digits[0] != '+' }
-    whole_number(sign, digits)
-  } else {
-    prove not are_digits(digits)
-  }
 }
 
 proof fn whole_number(sign: [u8], digits: [u8]) {
@@ -89,8 +44,6 @@ proof fn whole_number(sign: [u8], digits: [u8]) {
   } else {
     parsed_int(sign + digits) is none
   }
-
-  prove (sign + digits)[sign.size..] == digits
 }
 
 proof fn trailing_zeros_scale(digits: [u8], size: Int) {
@@ -109,12 +62,6 @@ proof fn powers_cancel(units: Int, zeros: Int, places: Int) {
     Exact { units: units * big.power(10, zeros), places },
     Exact { units: units * big.power(10, zeros - places), places: 0 },
   )
-
-  if places <= 0 {
-    big.exponents_add(10, zeros, -places)
-  } else {
-    big.exponents_add(10, zeros - places, places)
-  }
 }
 
 proof fn leading_zeros_add_nothing(count: Int, digits: [u8]) {
@@ -133,7 +80,6 @@ proof fn padding_keeps_value(n: Int, width: Int) {
   claim value_of_digits(decimal(n).pad_start(width, '0'), 10) == n
   claim are_digits(decimal(n).pad_start(width, '0'))
 
-  decimal_back(n)
   leading_zeros_add_nothing(width - decimal(n).char_count(), decimal(n))
 }
 
@@ -151,13 +97,7 @@ proof fn reads_back(sign: [u8], digits: [u8], point: Int) {
     places: digits.size - point,
   }
 
-  prove every c in text { c <= '9' }
-  unfold written(text)
-  prove text[..text.size] == text
   unfold written_plainly(text)
-  prove text.cut('.').0 == sign + digits[..point]
-  prove (text.cut('.').1 else []) == digits[point..]
-  prove sign + digits[..point] + digits[point..] == sign + digits
   whole_number(sign, digits)
 }
 
@@ -186,24 +126,9 @@ pub proof fn compare_at(a: Exact, b: Exact, places: Int) {
 
   if a.places <= b.places {
     big.exponents_add(10, b.places - a.places, places - b.places)
-    factor_cancels(
-      a.units * big.power(10, b.places - a.places),
-      b.units,
-      big.power(10, places - b.places),
-    )
   } else {
     big.exponents_add(10, a.places - b.places, places - a.places)
-    factor_cancels(
-      a.units,
-      b.units * big.power(10, a.places - b.places),
-      big.power(10, places - a.places),
-    )
   }
-}
-
-proof fn factor_cancels(x: Int, y: Int, factor: Int) {
-  require factor > 0
-  claim (x * factor == y * factor) == (x == y)
 }
 
 pub proof fn same_is_transitive(a: Exact, b: Exact, c: Exact) {
@@ -226,12 +151,6 @@ pub proof fn same_when_equal(a: Exact, x: Number, b: Exact, y: Number) {
   } else if is_same(a, b) {
     same_is_transitive(x.exact(), a, b)
     same_is_transitive(x.exact(), b, y.exact())
-    if x.places < y.places {
-      prove y.units.value() == 10 * (x.units.value() * big.power(10, y.places - x.places - 1))
-    } else if x.places > y.places {
-      prove x.units.value() == 10 * (y.units.value() * big.power(10, x.places - y.places - 1))
-    } else {
-      x.units.equals_by_value(y.units)
-    }
+    if x.places == y.places { x.units.equals_by_value(y.units) }
   }
 }

@@ -75,13 +75,6 @@ proof fn one_more_digit(p: Int, a: Int, column: Int, d: Int, p_digit: Int, a_dig
       + p_digit * a_digit
 }
 
-proof fn next_column(p: Int, a: Int, column: Int) {
-  require column >= 0
-  claim from_column(p, a, column) - base * from_column(p, a, column + 1)
-    == from_low_digits(p, a, column, column + 1)
-      - base * from_low_digits(p, a, column + 1, column + 1)
-}
-
 proof fn column_gives_digit(
   inputs: Inputs,
   lane: Lane,
@@ -98,10 +91,6 @@ proof fn column_gives_digit(
 
   prove inputs.pending(lane, column)
       == inputs.terms(lane, column, column + 1) + base * inputs.pending(lane, column + 1) by {
-    unfold inputs.pending(lane, column)
-    unfold inputs.pending(lane, column + 1)
     terms_of_column(inputs, lane, column, column + 1)
-    next_column(value_of(widened(inputs.p)), value_of(in_wide_lane(inputs.a, lane)), column)
-    next_column(value_of(widened(inputs.q)), value_of(in_wide_lane(inputs.b, lane)), column)
   }
 }

@@ -37,8 +37,6 @@ proof fn variance_of_pair(table: Table, k: Int, weights: [Int], i: Int, j: Int, 
     variance_of_pair(table, k, weights, i, j, count - 1)
     if count - 1 == i or count - 1 == j {
       covariance_of_pair(table, k, weights, i, j, count - 1, count - 1)
-    } else {
-      prove item(weights, count - 1) == 0
     }
   }
 }
@@ -57,8 +55,6 @@ proof fn zero_pivot_fails(table: Table, k: Int, weights: [Int], other: Int) {
   claim variance_at(table, k + 1, weights, k + 1) < 0
 
   variance_of_pair(table, k + 1, weights, other, k, k + 1)
-  prove variance_at(table, k + 1, weights, k + 1) == -(covariance * covariance) * (variance + 2)
-  prove covariance * covariance > 0
 }
 
 // The weights that `back_substitute` finds, as a sum of residuals. That shows that they're whole.
@@ -114,7 +110,6 @@ proof fn covariance_is_linear(table: Table, x: [Int], times: Int, y: [Int], i: I
   if count > 0 {
     covariance_is_linear(table, x, times, y, i, count - 1)
     one_more_term(table, sum, i, count - 1)
-    one_more_term(table, x, i, count - 1)
     one_more_term(table, y, i, count - 1)
   }
 }
@@ -146,10 +141,7 @@ proof fn is_eliminated(table: Table, k: Int, s: Int) {
   decreases table.size() - k
   claim eliminated(table, k).has(s) == (k <= s < table.size() and pivot_of(table, s) != 0)
 
-  if k < table.size() {
-    is_eliminated(table, k + 1, s)
-    bareiss.next_stage(table, k)
-  }
+  if k < table.size() { is_eliminated(table, k + 1, s) }
 }
 
 // Each later variable's weight cancels its covariance with the sum so far, or is 0 if it was
@@ -163,15 +155,12 @@ proof fn extended_cancels(table: Table, remaining: [Int], k: Int) {
   claim covariance_at(table, k + 1, whole, k, k + 1) == 0
   claim pivot_of(table, k) != 0 or item(whole, k) == 0
 
-  is_eliminated(table, stage, k)
   if pivot_of(table, k) == 0 {
     weight_in_sum(table, remaining, stage, k)
-    covariance_after_skip(table, k, whole, k, k + 1)
   } else {
     prove every s in eliminated(table, k + 1) { bareiss.covariance(table, whole, s) == 0 } by {
       is_eliminated(table, k + 1, s)
       is_eliminated(table, stage, s)
-      sum_is_unexplained(table, remaining, stage, s)
     }
 
     sum_is_unexplained(table, remaining, stage, k)
@@ -192,7 +181,6 @@ proof fn later_terms_are_zero(table: Table, remaining: [Int], k: Int, count: Int
     last = count - 1
     later_terms_are_zero(table, remaining, k, last)
     is_eliminated(table, k + 1, last)
-    is_eliminated(table, remaining.size, last)
     if last <= k {
       bareiss.entries_are_symmetric(table, k + 1, last, k)
     } else if pivot_of(table, last) == 0 {
@@ -230,7 +218,6 @@ proof fn variance_scales(table: Table, k: Int, x: [Int], scaled: [Int], factor: 
   if count > 0 {
     variance_scales(table, k, x, scaled, factor, count - 1)
     covariance_scales(table, k, x, scaled, factor, count - 1, count - 1)
-    prove item(scaled, count - 1) == item(x, count - 1) * factor
   }
 }
 
@@ -252,7 +239,6 @@ proof fn extended_is_negative(table: Table, remaining: [Int], k: Int) {
 
     variance_scales(table, stage, remaining, whole, divisor, stage)
     divisor_is_positive(table, stage)
-    prove divisor * divisor > 0
   } else {
     extended_is_negative(table, remaining, k - 1)
     extended_cancels(table, remaining, k - 1)

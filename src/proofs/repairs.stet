@@ -25,10 +25,6 @@ proof fn text_has_rounded_table(repair: Repair, sheet: Sheet, printed: Table) {
   } by {
     prove printed.exact(i, j) == printed.exact(j, i)
       and sheet.table.exact(i, j) == sheet.table.exact(j, i)
-    if i == j {
-      prove printed.entry(i, i) == big.power(10, printed.places)
-      prove sheet.table.entry(i, i) == big.power(10, sheet.table.places)
-    }
   }
 }
 
@@ -62,7 +58,6 @@ proof fn no_correlations_is_semidefinite(table: Table) {
 
   claim is_semidefinite(table)
 
-  unfold is_semidefinite(table)
   prove every weights: List<Integer> {
     weights.size != n or correlations.variance_of(table, weights) >= 0
   } by {
@@ -70,7 +65,6 @@ proof fn no_correlations_is_semidefinite(table: Table) {
       weights[i].value() * correlations.covariance_of(table, weights, i) >= 0
     } by {
       covariance_with_itself(table, weights, i, n)
-      mul_nonnegative(table.entry(i, i), weights[i].value() * weights[i].value())
     }
   }
 }

@@ -23,7 +23,6 @@ proof fn one_more_row(
   claim grids.tidy_rows(csv.table_of(unread, separator), separator)
     == if cells.size == 0 { later } else { [as_bytes(cells)] + later }
 
-  csv.table_splits_at_first_record(row, unread, separator)
   prove csv.table_of(unread, separator) == [as_bytes(row)] + csv.table_of(rest, separator)
 }
 
@@ -80,11 +79,6 @@ proof fn table_is_read(
 
   claim grid.holds(table) and table.has_unit_diagonal()
 
-  prove every i in 0..n { table.entry(i, i) == big.power(10, table.places) } by {
-    prove is_lower_row(triangle[i], numbers, i)
-    prove decimals.is_same(triangle[i][i].exact(), table.exact(i, i))
-  }
-
   prove every i in 0..n {
     every j in 0..n {
       if grid.number(i, j) == "" {
@@ -94,13 +88,8 @@ proof fn table_is_read(
       }
     }
   } by {
-    cell_is_read(rows, numbers, i, j)
-    cell_is_read(rows, numbers, j, i)
     (high, low) = (max(i, j), min(i, j))
-    prove is_lower_row(triangle[high], numbers, high)
     entry = triangle[high][low]
-    prove is_given(entry, numbers, i, j)
-    prove decimals.is_same(entry.exact(), table.exact(i, j))
     if found_at(numbers, i, j) is not none and written(grid.number(i, j)) is some(exact) {
       decimals.same_is_transitive(exact, entry.exact(), table.exact(i, j))
     }
@@ -134,9 +123,6 @@ proof fn row_has_only_numbers(rows: [Row], i: Int) {
   require 0 <= i < grid.size()
 
   claim has_only_numbers(rows[grid.top() + i], grid.left(), grid.size()) == grid.has_only_numbers(i)
-
-  cells = rows[grid.top() + i].cells
-  prove every j in grid.left()..cells.size { cells[j] == grid.number(i, j - grid.left()) }
 }
 
 spec fn has_lower_row(numbers: [List<Number?>], i: Int) -> Bool {
@@ -163,7 +149,6 @@ proof fn row_has_correlations(rows: [Row], numbers: [List<Number?>], i: Int) {
   claim has_lower_row(numbers, i) == grid.has_correlations(i)
 
   prove written("") is none
-  cell_is_read(rows, numbers, i, i)
   if found_at(numbers, i, i) is some(number) and written(grid.number(i, i)) is some(exact) {
     decimals.same_when_equal(exact, number, decimals.Exact { units: 1, places: 0 }, Number.one())
   }
@@ -174,11 +159,5 @@ proof fn row_has_correlations(rows: [Row], numbers: [List<Number?>], i: Int) {
   } by {
     cell_is_read(rows, numbers, i, j)
     cell_is_read(rows, numbers, j, i)
-    if found_at(numbers, i, j) is some(below)
-        and written(grid.number(i, j)) is some(here)
-        and found_at(numbers, j, i) is some(above)
-        and written(grid.number(j, i)) is some(there) {
-      decimals.same_when_equal(here, below, there, above)
-    }
   }
 }

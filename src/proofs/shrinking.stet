@@ -6,8 +6,6 @@ pub proof fn enough_means_possible(smaller: Table, table: Table, shrinkage: Int)
   require is_shrunk(smaller, table, shrinkage)
   claim is_semidefinite(smaller) == is_enough_for(table, shrinkage)
 
-  unfold is_semidefinite(smaller)
-  unfold is_enough_for(table, shrinkage)
   prove every weights: List<Integer> {
     weights.size != table.size()
       or variance_of(smaller, weights) == blended(table, weights, shrinkage)
@@ -63,17 +61,6 @@ proof fn covariance_is_blended(
   }
 }
 
-proof fn uncorrelated_is_not_negative(table: Table, weights: [Integer], count: Int) {
-  require table.has_unit_diagonal(), weights.size == table.size(), 0 <= count <= weights.size
-  claim uncorrelated(table, weights, count) >= 0
-
-  if count > 0 {
-    uncorrelated_is_not_negative(table, weights, count - 1)
-    weight = weights[count - 1].value()
-    mul_nonnegative(table.entry(count - 1, count - 1), weight * weight)
-  }
-}
-
 proof fn more_is_enough(table: Table, shrinkage: Int, more: Int) {
   require table.has_unit_diagonal(), 0 <= shrinkage <= more <= 10_000
   require more == 10_000 or is_enough_for(table, shrinkage)
@@ -81,26 +68,6 @@ proof fn more_is_enough(table: Table, shrinkage: Int, more: Int) {
 
   unfold is_enough_for(table, shrinkage)
   unfold is_enough_for(table, more)
-  prove every weights: List<Integer> {
-    weights.size != table.size() or blended(table, weights, more) >= 0
-  } by {
-    uncorrelated_is_not_negative(table, weights, weights.size)
-    blend_stays(
-      variance_of(table, weights),
-      uncorrelated(table, weights, weights.size),
-      shrinkage,
-      more,
-    )
-  }
-}
-
-proof fn blend_stays(variance: Int, alone: Int, shrinkage: Int, more: Int) {
-  require alone >= 0, 0 <= shrinkage <= more <= 10_000
-  require more == 10_000 or (10_000 - shrinkage) * variance + shrinkage * alone >= 0
-  claim (10_000 - more) * variance + more * alone >= 0
-
-  mul_monotonic(shrinkage, more, alone)
-  if variance < 0 { mul_monotonic(shrinkage, more, -variance) }
 }
 
 proof fn boundary_is_least(table: Table, needed: Int) {
@@ -109,20 +76,10 @@ proof fn boundary_is_least(table: Table, needed: Int) {
   require needed == 1 or not is_enough_for(table, needed - 1)
   claim is_least_for(table, needed)
 
-  prove not is_enough_for(table, 0) by {
-    unfold is_semidefinite(table)
-    unfold is_enough_for(table, 0)
-  }
-
   prove every shrinkage in 0..=10_000 {
     is_enough_for(table, shrinkage) == (shrinkage >= needed)
   } by {
-    if shrinkage >= needed {
-      more_is_enough(table, needed, needed)
-      more_is_enough(table, needed, shrinkage)
-    } else if is_enough_for(table, shrinkage) {
-      more_is_enough(table, shrinkage, needed - 1)
-    }
+    if shrinkage >= needed { more_is_enough(table, needed, needed) }
   }
 }
 
@@ -132,7 +89,6 @@ proof fn places_fit_in_memory(table: Table) {
   claim table.places <= 1 << 54
 
   bits = table.rows[0][0].magnitude.bit_length()
-  prove table.entry(0, 0) == big.power(10, table.places)
   ten_outgrows_two(table.places)
   if bits <= table.places { big.power_of_two_is_monotonic(bits, table.places) }
 }

@@ -25,7 +25,6 @@ proof fn start(table: Table, triangle: Triangle) {
 
   claim is_at_stage(triangle, table, table.size()) and divisor_at(table, table.size()) == 1
 
-  bareiss.first_divisor(table)
   prove every i in 0..table.size() {
     every j in 0..=i { triangle.at(i, j) == entry_at(table, table.size(), i, j) }
   } by {
@@ -50,15 +49,6 @@ proof fn pass_variable(triangle: Triangle, table: Table, k: Int) {
   claim triangle.at(k, k) == pivot_of(table, k)
   claim if pivot_of(table, k) == 0 {
     is_at_stage(triangle, table, k) and divisor_at(table, k) == divisor_at(table, k + 1)
-  }
-
-  bareiss.next_stage(table, k)
-  if pivot_of(table, k) == 0 {
-    prove every i in 0..k {
-      every j in 0..=i { entry_at(table, k, i, j) == entry_at(table, k + 1, i, j) }
-    } by {
-      bareiss.skipping_changes_nothing(table, k, i, j)
-    }
   }
 }
 
@@ -97,6 +87,4 @@ proof fn step_reaches_next_stage(before: Triangle, triangle: Triangle, table: Ta
 proof fn quotient_is_unique(found: Int, quotient: Int, dividend: Int, divisor: Int) {
   require triangles.is_exact_quotient(found, dividend, divisor), quotient * divisor == dividend
   claim found == quotient
-
-  big.congruent_by_multiple(dividend, 0, quotient, divisor)
 }

@@ -1,16 +1,12 @@
 // Why what `to_csv` writes can be read back.
 part of sheets
 
-proof fn trims_once(text: [u8]) { claim text.trim().trim() == text.trim() }
-
 proof fn cell_is_trimmed(text: [u8], row: Int, column: Int) {
   claim grid_of(text).cell(row, column).trim() == grid_of(text).cell(row, column)
 
   separator = grids.separator_of(text)
   records = csv.table_of(csv.without_bom(text, true), separator)
-  prove every record in records { are_trimmed(grids.tidy_row(record, separator)) } by {
-    row_is_trimmed(record, separator)
-  }
+  prove every record in records { are_trimmed(grids.tidy_row(record, separator)) }
 
   prove every cells in grid_of(text).rows { are_trimmed(cells) }
 }
@@ -19,25 +15,11 @@ spec fn are_trimmed(cells: [List<u8>]) -> Bool {
   every cell in cells { cell.trim() == cell }
 }
 
-proof fn row_is_trimmed(row: [List<u8>], separator: u8) {
-  claim are_trimmed(grids.tidy_row(row, separator))
-
-  prove every cell in row { cell.trim().trim() == cell.trim() } by { trims_once(cell) }
-  prove are_trimmed(row.map(cell => cell.trim()))
-}
-
 proof fn name_is_trimmed(text: [u8], i: Int) {
   require i >= 0
   claim grid_of(text).name(i).trim() == grid_of(text).name(i)
 
   cell_is_trimmed(text, 0, Int(grid_of(text).has_corner()) + i)
-  cell_is_trimmed(text, i, 0)
-  visible_is_trimmed("x" + signed_decimal(i + 1))
-}
-
-proof fn visible_is_trimmed(text: [u8]) {
-  require text.size > 0, text[0] > ' ', text[text.size - 1] > ' '
-  claim text.trim() == text
 }
 
 spec fn is_line_of(line: [Text], sheet: Sheet, i: Int) -> Bool {
@@ -57,10 +39,7 @@ spec fn joined(lines: [List<Text>]) -> [u8] {
 proof fn one_more_line(lines: [List<Text>], line: List<Text>) {
   claim joined(lines + [line]) == joined(lines) + csv.format_row(line, line.size, ',') + "\n"
 
-  if lines.size > 0 {
-    one_more_line(lines[1..], line)
-    prove (lines + [line])[1..] == lines[1..] + [line]
-  }
+  if lines.size > 0 { one_more_line(lines[1..], line) }
 }
 
 proof fn lines_read_back(lines: [List<Text>]) {
@@ -72,8 +51,6 @@ proof fn lines_read_back(lines: [List<Text>]) {
     lines_read_back(lines[1..])
     csv.row_round_trip(lines[0], ',', "\n", joined(lines[1..]), false)
     csv.table_splits_at_first_record(lines[0], joined(lines), ',')
-    prove csv.table_of(joined(lines), ',')
-      == [as_bytes(lines[0])] + csv.table_of(joined(lines[1..]), ',')
   }
 }
 
@@ -82,11 +59,7 @@ proof fn header_begins_with_comma(header: [Text], count: Int) {
   require 2 <= count <= header.size, header[0] == ""
   claim csv.format_row(header, count, ',').size > 0 and csv.format_row(header, count, ',')[0] == ','
 
-  if count > 2 {
-    header_begins_with_comma(header, count - 1)
-  } else {
-    prove csv.format_row(header, 1, ',') == ""
-  }
+  if count > 2 { header_begins_with_comma(header, count - 1) }
 }
 
 proof fn separator_is_comma(front: [u8], number: [u8]) {
@@ -96,11 +69,6 @@ proof fn separator_is_comma(front: [u8], number: [u8]) {
 
   claim grids.separator_of(text) == ','
 
-  prove text[text.size - 2] == number[number.size - 1]
-  prove spaces_from(text, 0) == 0
-  prove spaces_back(text, 0, text.size - 1) == text.size - 1
-  prove spaces_back(text, 0, text.size) == text.size - 1
-  prove text.trim() == front + "," + number
   number_follows_comma(front, number)
 }
 
@@ -112,7 +80,6 @@ proof fn number_follows_comma(front: [u8], number: [u8]) {
   if number.size > 0 {
     shorter = number[..number.size - 1]
     number_follows_comma(front, shorter)
-    prove (front + "," + number)[..front.size + number.size] == front + "," + shorter
   }
 }
 
@@ -127,26 +94,19 @@ proof fn ends_with_number(lines: [List<Text>]) {
   earlier = lines[..lines.size - 1]
   number = last[last.size - 1]
   one_more_line(earlier, last)
-  prove lines == earlier + [last]
   prove not csv.needs_quotes(number, false, ',')
   front = joined(earlier) + csv.format_row(last, last.size - 1, ',')
-  prove joined(lines) == front + "," + number + "\n"
   separator_is_comma(front, number)
 }
 
 proof fn tidy_line_is_kept(cells: [List<u8>]) {
   require cells.size > 0, are_trimmed(cells), cells[cells.size - 1] != ""
   claim grids.tidy_row(cells, ',') == cells
-
-  prove cells.map(cell => cell.trim()) == cells
 }
 
 proof fn tidy_lines_are_kept(rows: [List<List<u8>>]) {
   require every r in 0..rows.size { rows[r].size > 0 and grids.tidy_row(rows[r], ',') == rows[r] }
   claim grids.tidy_rows(rows, ',') == rows
-
-  prove rows.map(row => grids.tidy_row(row, ',')) == rows
-  prove rows.filter(row => row.size > 0) == rows
 }
 
 spec fn are_lines_of(lines: [List<Text>], sheet: Sheet) -> Bool {
@@ -159,19 +119,6 @@ proof fn line_is_tidy(sheet: Sheet, lines: [List<Text>], r: Int) {
   require sheet.is_valid(), are_lines_of(lines, sheet), 0 <= r < lines.size
   claim lines[r].size == lines.size
     and grids.tidy_row(as_bytes(lines[r]), ',') == as_bytes(lines[r])
-
-  n = sheet.names.size
-  if r > 0 {
-    prove is_line_of(lines[r], sheet, r - 1)
-    prove every j in 1..=n {
-      lines[r][j] != "" and lines[r][j].bytes.trim() == lines[r][j]
-    } by {
-      prove decimals.is_plain(lines[r][j - 1 + 1])
-      visible_is_trimmed(lines[r][j])
-    }
-  } else {
-    prove every j in 1..=n { lines[r][j] == sheet.names[j - 1] }
-  }
 
   tidy_line_is_kept(as_bytes(lines[r]))
 }
@@ -193,12 +140,8 @@ proof fn sheet_reads_back(sheet: Sheet, lines: [List<Text>]) {
 
   lines_read_back(lines)
   header_begins_with_comma(lines[0], n + 1)
-  prove text.size > 0 and text[0] == ','
-  prove is_line_of(lines[n], sheet, n - 1)
   ends_with_number(lines)
-  prove csv.without_bom(text, true) == text
   tidy_lines_are_kept(cells)
-  prove grid_of(text) == Grid { rows: cells }
   grid_shows_sheet(sheet, lines, grid_of(text))
 }
 
@@ -209,23 +152,10 @@ proof fn grid_shows_sheet(sheet: Sheet, lines: [List<Text>], grid: Grid) {
   claim grid.is_well_formed() and grid.shows(sheet.names, sheet.table)
 
   n = sheet.names.size
-  prove grid.top() == 1 and grid.size() == n and grid.has_corner() and grid.left() == 1
-  prove every i in 0..n {
-    grid.name(i) == sheet.names[i]
-      and grid.cell(1 + i, 0) == sheet.names[i]
-      and grid.rows[1 + i].size == n + 1
-  } by {
-    prove is_line_of(lines[i + 1], sheet, i)
-  }
 
   prove every i in 0..n {
     every j in 0..n { written(grid.number(i, j)) == sheet.table.exact(i, j) }
-  } by {
-    prove is_line_of(lines[i + 1], sheet, i)
-    prove grid.number(i, j) == lines[i + 1][j + 1]
   }
 
   prove grid.names() == as_bytes(sheet.names)
-  prove every i in 0..n { grid.has_only_numbers(i) }
-  prove every i in 0..n { grid.has_correlations(i) }
 }
