@@ -81,6 +81,7 @@ pub fn shrunk(table: Table, shrinkage: Shrinkage) -> Table {
 pub fn least_needed(table: Table) -> Shrinkage {
   proved require table.size() > 0, table.has_unit_diagonal(), not is_semidefinite(table)
   claim result > 0 and is_least_for(table, result)
+  claim terminates
 
   proof places_fit_in_memory(table)
 
