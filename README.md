@@ -59,19 +59,50 @@ AVX-512:
 | 1,000 | 2 | 31 s, in 280 MB | not timed (700 variables take 64 s) |
 
 ## What's proved, checked and tested
-**Proved**
-- The variance that's worked out for some weights is exactly the one that the table implies.
-- Shrinking a table multiplies each correlation by exactly the stated factor.
-- Shrinking and rounding one correlation for a repair rounds toward 0, and never strengthens it or
-  reverses its sign. Putting those numbers into the printed table is only tested.
+Here a table is *possible* if no whole-number weights give it a negative variance.
 
-**Checked on every run,** with a proof that the functions that give these answers can't skip it
-- A rejection's weights have a negative variance. This doesn't rely on the elimination.
-- The shrinkage passes, and 0.01% less fails. 100% isn't tried, since it leaves no correlations.
-- A repair's text is read back, and passes the elimination.
+**Proved,** for tables of any size
+- **Reading.** Every well-formed table is read, and any other text is refused. The table has exactly
+  the numbers and names in its cells, with none changed, left out or made up.
+- **The verdict.** The table that was read is accepted if it's possible, and rejected if it isn't,
+  singular or not. The exit code says which, unless output was lost. This covers the elimination,
+  that its divisions are exact, and its vector kernel, in which nothing overflows.
+- **The evidence.** A rejection prints whole-number weights beside their variables' names. The
+  variance that it prints is exactly theirs, and is negative.
+- **The shrinkage.** The percentage that's printed makes the table possible, and so does any larger
+  one up to 100%. No smaller one does, in steps of 0.01%.
+- **The repair.** Its text has your names, and your correlations shrunk by the percentage above it
+  and rounded toward 0 at the places above it. None is stronger than yours, or of the opposite sign.
+  That text can be read back, and is then possible.
+- **There's always an answer.** The elimination and the searches end, and the command doesn't panic,
+  apart from the limits below.
+
+**Where the proofs stop**
+- They rest on these definitions, which are for a reader to judge: `is_semidefinite`
+  (src/correlations.stet), `written` for a number (src/decimals.stet), and src/grids.stet for a
+  well-formed table and its layout. That a semidefinite table can come from real data is a textbook
+  fact, which isn't proved here.
+- They assume the claims of Stet's libraries for long integers, CSV and text, which are proved
+  separately, and that library code with no claims returns. They also assume that parallel work has
+  a plain loop's result.
+- They say nothing about running out of time, memory or stack, as a huge `--places` would.
+
+**Checked on every run**
+- The elimination panics rather than work on numbers of more than 2^32 digits of 28 bits, beyond
+  which its kernel isn't proved. That would take over 500 GB.
+- A repair's text is read back and eliminated again. That's how one is chosen, and a text that fails
+  is replaced by one that shrinks further.
 
 **Only tested**
-- The elimination itself, and so that a table that passes is really possible, and that a possible
-  one passes. It's compared with determinants, with a plain version entry by entry, and with
-  Python's fractions (test/reference.py), including on singular tables and their near misses.
-- Reading and printing numbers and tables.
+- The rank that's reported for a singular table, and the wording after "Possible:".
+- That the weights are short and in lowest terms, and that a repair shrinks little more than it has
+  to.
+- The options, which file is opened, the default places, and the reason that's given for a refusal.
+- The guesses in floating point. A wrong one only costs time, or more shrinkage in a repair.
+
+The tests also check the definitions from outside. They compare verdicts with determinants, and
+test/reference.py gives the built program random layouts and spellings, and checks what it prints
+against Python's fractions.
+
+The claims are at the top of each function, and src/main.stet's tie them together. The reasons are
+in src/proofs/, and in balanced.stet, determinants.stet and bareiss.stet, which aren't compiled.
