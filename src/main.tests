@@ -79,6 +79,13 @@ test "input that can't be read gets no verdict" with scenarios {
   })
 }
 
+test "numpy's table for a constant and one other variable gets no verdict" with scenarios {
+  with_tool(() => {
+    expect run_command("", input: "nan nan\nnan 1.000000000000000000e+00\n")
+      == refusal("line 2: \"nan\" could be a missing correlation, or a lone variable's name")
+  })
+}
+
 test "lost output isn't taken for a verdict" with scenarios {
   with_tool(() => {
     process = start_command("markets.csv")
