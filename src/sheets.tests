@@ -75,6 +75,43 @@ test "says what's wrong with the names" {
   expect problem_with("a,\"b\nc\"\n1\n0,1") == "the name of variable 2 has a control character"
 }
 
+// The rows of a table in which `word` stands for some of the numbers. Bit k of `spoiled` says
+// whether it stands for the kth.
+fn spoiled_rows(size: Size, shape: Shape, word: Str, spoiled: Int) -> List<List<Text>> {
+  var remaining = spoiled
+  List.filled_by(size, i => List.filled_by(if shape is :lower { i + 1 } else { size }, j => {
+    if shape is :upper and j < i { return "" }
+    is_spoiled = remaining % 2 == 1
+    remaining /= 2
+    if is_spoiled { "{word}" } else if i == j { "1" } else { ".5" }
+  }))
+}
+
+type Shape = square | lower | upper
+
+test "a word in place of any of the numbers gets the table refused, in every layout" {
+  (size, shape) = (each(2, 3), each(Shape.all))
+  (has_top, has_side) = (each(false, true), each(false, true))
+  names: List<Text> = List.filled_by(size, i => "v{i}")
+  word = each("nan", "#DIV/0!")
+  count = if shape is :square { size * size } else { size * (size + 1) / 2 }
+  var accepted = List<Text>()
+  for spoiled in 0..1 << count {
+    var rows = spoiled_rows(size, shape, word, spoiled)
+    if has_side { rows = List.filled_by(size, i => [names[i]] + rows[i]) }
+    if has_top {
+      rows.insert(0, if has_side { [""] + names } else { names })
+    }
+
+    text = rows.map(row => row.join(",")).join("\n")
+    if problem_with(text) == "nothing" { accepted.push(text) }
+  }
+
+  // Only the table with no word in it is read.
+  expect accepted.filter(text => text.contains(word)) == []
+  expect accepted.size == 1
+}
+
 test "damaged text is read or refused, without a panic" (changes: List<(u8, Ascii?)>) {
   var bytes = copy ",a,\"b\",c\na,1,.5,\nb,5e-1,1,0\nc,-.25,0,1\n".bytes
   for (position, byte) in changes.first_items(4) {
