@@ -28,8 +28,10 @@
 - Zeros at the end of a number don't count toward the places that a table needs.
 - Names have to be different, not blank, and free of control characters. Names down the side have
   to match those along the top, in order.
-- Names that are numbers need a header that begins with a blank cell, and have to be down the side
-  too.
+- To be sure that names that are numbers are read, put them along the top and down the side, with a
+  blank corner. Under any other corner they're refused, since they could be correlations.
+- A lone variable that's named both along the top and down the side needs a blank corner too, or it
+  could be two variables with a word such as `nan` for their correlation.
 - The separator is the last comma, semicolon or tab in the last line that isn't inside quotes, or
   spaces if there's none. So between spaces, a last name with a comma in it has to be quoted.
 - Input is UTF-8. Blank rows are skipped, spaces around a cell are ignored, and a decimal comma is

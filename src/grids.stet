@@ -121,6 +121,7 @@ pub spec fn Grid.is_well_formed(self) -> Bool {
     and @has_full_header()
     and are_usable(@names())
     and @has_matching_labels()
+    and not @could_have_no_names()
     and (every i in 0..@size() { @has_only_numbers(i) })
     and every i in 0..@size() { @has_correlations(i) }
 }
@@ -146,6 +147,15 @@ pub spec fn is_printable(name: [u8]) -> Bool {
 
 pub spec fn Grid.has_matching_labels(self) -> Bool {
   @left() == 0 or every i in 0..@size() { @cell(@top() + i, 0) == @name(i) }
+}
+
+// Whether the names along the top and side could be one more variable's correlations, with words
+// for some of them, as in "nan,nan" above "nan,1". A blank corner rules that out.
+pub spec fn Grid.could_have_no_names(self) -> Bool {
+  @top() == 1
+    and @left() == 1
+    and @cell(0, 0) != ""
+    and (@size() == 1 or @has_corner() and any i in 0..@size() { written(@name(i)) is not none })
 }
 
 // Variable i's row is no wider than the table, and each cell is blank or a number.

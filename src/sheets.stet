@@ -78,6 +78,11 @@ fn sheet_of(all_rows: [Row]) -> Sheet {
   prove grid.has_full_header() and as_bytes(names) == grid.names()
   check_names(names)
   if has_labels { check_labels(rows, names) }
+  if has_header and has_labels and not all_rows[0].cells[0].is_empty() {
+    check_not_correlations(rows, names, has_corner)
+  }
+
+  prove not grid.could_have_no_names()
   prove grid.has_names(names)
   prove every i in 0..rows.size {
     has_only_numbers(rows[i], Int(has_labels), rows.size) == grid.has_only_numbers(i)
@@ -253,6 +258,20 @@ fn check_labels(rows: [Row], names: [Text]) {
     if row.cells[0] != names[i] {
       fail row.error("expected the row for \"{names[i]}\", but found \"{row.cells[0]}\"")
     }
+  }
+}
+
+// Without a blank corner, what look like names may be a first variable's row and column.
+fn check_not_correlations(rows: [Row], names: [Text], has_corner: Bool) {
+  require names.size == rows.size
+  claim fails == (names.size == 1 or has_corner and any name in names { written(name) is not none })
+
+  if names is [name] {
+    fail rows[0].error("\"{name}\" could be a missing correlation, or a lone variable's name")
+  }
+
+  if has_corner and names.find_where(name => decimals.parse(name) is not none) is some(i) {
+    fail rows[i].error("\"{names[i]}\" could be a correlation, or a name that needs a blank corner")
   }
 }
 

@@ -71,6 +71,8 @@ test "says what's wrong with the names" {
     == "line 1: expected 2 names, one for each row below"
   expect problem_with("a,a\n1\n0,1") == "two variables are named \"a\""
   expect problem_with("x 1\na,b 0 1") == "line 2: expected the row for \"x 1\", but found \"a\""
+  expect problem_with("-,n/a,.5\nn/a,1,0\n.5,0,1")
+    == "line 3: \".5\" could be a correlation, or a name that needs a blank corner"
   expect problem_with("a,1\n,0,1") == "variable 2 has no name"
   expect problem_with("a,\"b\nc\"\n1\n0,1") == "the name of variable 2 has a control character"
 }
