@@ -31,3 +31,13 @@ expect_text err 'no such file or folder'
 
 expect_exit 0 "$PROGRAM" --help
 expect_text out usage
+
+# Without its one tiny correlation, this table takes a tenth of a second.
+python3 -c '
+import random
+random.seed(1)
+rows = [[f"{random.randint(-300, 300)}e-4" for _ in range(i)] + ["1"] for i in range(200)]
+rows[5][2] = "1e-300"
+for row in rows: print(*row)
+' > tiny.csv
+expect_exit 0 timeout 30 "$PROGRAM" tiny.csv
