@@ -49,14 +49,16 @@ triangle, dividing each step by the pivot before it (src/elimination.stet). Sixt
 worked on at once, on all cores (src/triangles.stet, src/blocks.stet). Floating point only guesses
 the shrinkage, and every answer is confirmed in integers.
 
-Time grows with the fifth power of the variables, and the square of the places. On four cores with
-AVX-512:
+Time grows with the fifth power of the variables, and the square of the places. A few longer numbers
+cost little, since their variables are rescaled first (src/scales.stet). But if they're spread over
+more than about one variable in six, the table takes as long as if all its numbers were that long.
+On four cores with AVX-512:
 
 | Variables | Places | Accepting | Rejecting, with a repair |
 |-:|-:|-:|-:|
 | 200 | 4 | 0.1 s | 0.5 s |
 | 500 | 2 | 1.5 s | 13 s |
-| 1,000 | 2 | 31 s, in 280 MB | not timed (700 variables take 64 s) |
+| 1,000 | 2 | 31 s, in 320 MB | not timed (700 variables take 64 s) |
 
 ## What's proved, checked and tested
 Here a table is *possible* if no whole-number weights give it a negative variance.
@@ -65,8 +67,8 @@ Here a table is *possible* if no whole-number weights give it a negative varianc
 - **Reading.** Every well-formed table is read, and any other text is refused. The table has exactly
   the numbers and names in its cells, with none changed, left out or made up.
 - **The verdict.** The table that was read is accepted if it's possible, and rejected if it isn't,
-  singular or not. The exit code says which, unless output was lost. This covers the elimination,
-  that its divisions are exact, and its vector kernel, in which nothing overflows.
+  singular or not. The exit code says which, unless output was lost. This covers the rescaling, the
+  elimination, that its divisions are exact, and its vector kernel, in which nothing overflows.
 - **The evidence.** A rejection prints whole-number weights beside their variables' names. The
   variance that it prints is exactly theirs, and is negative.
 - **The shrinkage.** The percentage that's printed makes the table possible, and so does any larger
@@ -98,7 +100,8 @@ Here a table is *possible* if no whole-number weights give it a negative varianc
 - That the weights are short and in lowest terms, and that a repair shrinks little more than it has
   to.
 - The options, which file is opened, the default places, and the reason that's given for a refusal.
-- The guesses in floating point. A wrong one only costs time, or more shrinkage in a repair.
+- The guesses in floating point, and which variables are rescaled. A wrong choice only costs time, or
+  more shrinkage in a repair.
 
 The tests also check the definitions from outside. They compare verdicts with determinants, and
 test/reference.py gives the built program random layouts and spellings, and checks what it prints

@@ -93,6 +93,14 @@ pub fn parse(text: Str) -> Number? {
   of_digits(is_negative, digits, (fraction else "").size - exponent)
 }
 
+// The same number, with the fewest places that hold it.
+pub fn Number.shortest(self) -> Number {
+  claim is_same(@exact(), result.exact()) and result.is_shortest()
+
+  of_digits(@units.negative, @units.magnitude.decimal(), @places)
+    else panic("a number is written in digits")
+}
+
 // The number `digits / 10^places`, with the fewest places that hold it.
 fn of_digits(is_negative: Bool, all_digits: Str, all_places: Int) -> Number? {
   spec units = signed(is_negative, value_of_digits(all_digits, 10))

@@ -10,9 +10,10 @@ import big { Integer }
 import ./bareiss { divisor_at, eliminated, entry_at, pivot_of }
 import ./correlations { Table, are_against, is_semidefinite, variance_of }
 import ./determinants { item }
+import ./scales
 import ./triangles { Triangle }
 
-part proofs/stages, proofs/acceptance, proofs/rejection
+part proofs/stages, proofs/acceptance, proofs/rejection, proofs/multiplying
 
 pub type Verdict =
   | possible(rank: Size)                // The rank is how many pivots weren't zero.
@@ -26,6 +27,27 @@ pub fn decide(table: Table) -> Verdict {
   // It always reaches a verdict, unless its numbers outgrow any memory.
   claim never panics except [triangles.numbers_are_too_long, "deep recursion"]
   claim terminates
+
+  exponents = scales.exponents_for(table)
+  shorter = scales.multiplied(table, exponents)
+  match eliminate_all(shorter) {
+    :possible(rank) => {
+      proof passing_is_semidefinite(shorter, table, exponents)
+      :possible(rank)
+    }
+    :impossible(weights) => {
+      original = scales.original_weights(weights, exponents)
+      proof original_is_against(shorter, table, exponents, weights, original)
+      :impossible(original)
+    }
+  }
+}
+
+fn eliminate_all(table: Table) -> Verdict {
+  claim match result {
+    :possible(_) => passes_down_to(table, 0)
+    :impossible(weights) => are_against(weights, table)
+  }
 
   var triangle = Triangle.new(table.rows), divisor = Integer.from_int(1), rank: Size = 0
   proof start(table, triangle)
@@ -54,7 +76,6 @@ pub fn decide(table: Table) -> Verdict {
     rank += 1
   }
 
-  proof passing_is_semidefinite(table)
   :possible(rank)
 }
 

@@ -60,6 +60,21 @@ test "accepts the correlations of real vectors" (seed: Int, size: u8, extra_dime
     and rank <= dimensions
 }
 
+test "a variable with more places than the rest leaves the rank and the verdict right" {
+  // One variable is exactly a blend of two others, since .07584^2 + .99712^2 is 1.
+  (blend, first, second) = each((0, 3, 5), (4, 7, 1), (7, 0, 6))
+  nudge = each(-1, 0, 1)
+  table = table_by(8, 5, (i, j) => {
+    other = if i == blend { j } else if j == blend { i } else { blend }
+    Integer.from_int(
+      if other == first { 7584 } else if other == second { 99712 + nudge } else { 0 }
+    )
+  })
+
+  expect scales.exponents_for(table)[blend] == 5
+  if nudge > 0 { expect_rejected(table) } else { expect decide(table) == :possible(7 - nudge) }
+}
+
 test "n variables can all be correlated at -1 / (n - 1), and no lower" {
   expect decide(table_by(41, 3, (_, _) => Integer.from_int(-25))) == :possible(40)
   expect_rejected(table_by(41, 12, (_, _) => Integer.from_int(-25_000_000_001)))

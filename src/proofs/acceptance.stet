@@ -112,18 +112,6 @@ proof fn no_variance_is_negative(table: Table, k: Int, weights: [Int]) {
   }
 }
 
-proof fn passing_is_semidefinite(table: Table) {
-  require passes_down_to(table, 0)
-  claim is_semidefinite(table)
-
-  prove every weights: List<Integer> {
-    weights.size != table.size() or variance_of(table, weights) >= 0
-  } by {
-    no_variance_is_negative(table, table.size(), values(weights))
-    variance_at_first_stage(table, weights)
-  }
-}
-
 // ## The first stage's variance is the table's
 
 spec fn plain_covariance(table: Table, weights: [Int], i: Int, count: Int) -> Int {
