@@ -42,6 +42,10 @@ fn read_sheet(file: cli.FileOrDash?) -> Sheet {
     succeeds == (is_utf8(bytes) and grids.is_readable(bytes))
   }
 
+  // It reads once, and doesn't give up without trying.
+  claim io.Reader.read_all.calls.size <= 1
+  claim io.reader_or_stdin failed or io.Reader.read_all called
+
   bytes = io.reader_or_stdin(file?.path()).read_all()
   text = bytes.utf8() else fail sheets.Unreadable { line: none, reason: "the text isn't UTF-8" }
   sheets.parse(text)
@@ -52,6 +56,9 @@ fn check(sheet: Sheet, places: Size) -> Outcome {
   claim if succeeds {
     result == if is_semidefinite(sheet.table) { :possible } else { :impossible }
   }
+
+  // Only lost output keeps it from a verdict.
+  claim fails == (io.write_stdout failed)
 
   claim if succeeds and result is :possible {
     io.printed() is some(page) and page.starts_with("Possible: ")
@@ -107,6 +114,11 @@ fn main() -> u8 {
   }
 
   claim if read_sheet failed { result == 2 }
+
+  // Unless the options stop it, a table is read, and then checked.
+  claim cli.read failed or read_sheet called
+  claim after read_sheet(_) returned _ { check called }
+
   claim never panics except [triangles.numbers_are_too_long, "deep recursion"]
   claim never uses Stdout except [check, cli.read, cli.report]
 
