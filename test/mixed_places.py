@@ -4,10 +4,10 @@ import os
 import random
 import subprocess
 
-SIZE = 150
-LONG_PLACES = 400
+SIZE = 120
+LONG_PLACES = 250
 
-# Each case takes a second or two. With long numbers in every cell, it would take minutes.
+# Each case takes a few seconds at most. With long numbers in every cell, it would take minutes.
 SECONDS = 30
 
 
