@@ -8,6 +8,13 @@
 - **Should a diagonal of 0.9999999999999999, or two halves that differ in the last digit, be
   forgiven?** Floating-point programs write such tables. Here they're refused as unreadable, since
   an exact verdict can't rest on a guess at what was meant.
+- **Is a blank last row and column padding, or a variable with no correlations?** Spreadsheets pad
+  that way, but pandas writes the same for a constant last variable if it writes no names. Here it's
+  padding, so the verdict is on the other variables, with no warning. With names, it's refused.
+- **Should looser layouts be read?** Here these are refused: a space outside a cell's quotes, as in
+  `"a", "b"`, a tab after each comma, lines that end in a lone CR, and R's `[1,]` and `[,1]` labels.
+- **Should `--places` have a limit?** Here it has none. Ten million takes seconds for three variables,
+  and a far larger number runs until it's stopped or memory runs out.
 
 ## Rules that must always hold
 1. My numbers are read exactly as I wrote them, or I'm told why they can't be.
@@ -34,5 +41,6 @@
   could be two variables with a word such as `nan` for their correlation.
 - The separator is the last comma, semicolon or tab in the last line that isn't inside quotes, or
   spaces if there's none. So between spaces, a last name with a comma in it has to be quoted.
-- Input is UTF-8. Blank rows are skipped, spaces around a cell are ignored, and a decimal comma is
-  refused.
+- Between spaces there are no blank cells. Even a quoted one is skipped, and the rest move left.
+- Input is UTF-8. Blank rows are skipped, spaces around an unquoted cell or just inside its quotes
+  are ignored, and a decimal comma is refused.

@@ -81,9 +81,11 @@ Here a table is *possible* if no whole-number weights give it a negative varianc
 
 **Where the proofs stop**
 - They rest on these definitions, which are for a reader to judge: `is_semidefinite`
-  (src/correlations.stet), `written` for a number (src/decimals.stet), and src/grids.stet for a
-  well-formed table and its layout. That a semidefinite table can come from real data is a textbook
-  fact, which isn't proved here.
+  (src/correlations.stet), `is_enough_for` (src/shrinking.stet), `written` for a number
+  (src/decimals.stet), and src/grids.stet for a well-formed table and its layout. That a semidefinite
+  table can come from real data is a textbook fact, which isn't proved here.
+- The layout is worked out from the text, and no proof says that it's the one you meant. A last
+  variable with no name and only blank cells is taken for padding, and left out.
 - They assume the claims of Stet's libraries for long integers, CSV and text, which are proved
   separately, and that library code with no claims returns. They also assume that parallel work has
   a plain loop's result.
@@ -105,7 +107,8 @@ Here a table is *possible* if no whole-number weights give it a negative varianc
 
 The tests also check the definitions from outside. They compare verdicts with determinants, and
 test/reference.py gives the built program random layouts and spellings, and checks what it prints
-against Python's fractions.
+against Python's fractions. A word in place of any set of numbers is tested to get a small table
+refused, and not to pass for a name.
 
 The claims are at the top of each function, and src/main.stet's tie them together. The reasons are
 in src/proofs/, and in balanced.stet, determinants.stet and bareiss.stet, which aren't compiled.
