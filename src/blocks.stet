@@ -360,6 +360,7 @@ inline fn add_column(
         and carry[lane].abs() <= start * base
     }
 
+    // Between them, the sum and the carry hold all the terms so far.
     invariant every lane in 0..lanes {
       sum[lane] + base * carry[lane]
         == (old carry)[lane] + inputs.terms(lane, column, min(start, column + 1))

@@ -137,5 +137,4 @@ proof fn top_digit_gives_bound(digits: [Int], width: Int) {
   balanced.place_is_power(top)
   big.exponents_add(2, 28 * top, width)
   big.power_of_two_is_shift(width)
-  mul_monotonic(digits[top], (1 << width) - 1, place(top))
 }

@@ -64,23 +64,10 @@ proof fn powers_cancel(units: Int, zeros: Int, places: Int) {
   )
 }
 
-proof fn leading_zeros_add_nothing(count: Int, digits: [u8]) {
-  decreases (digits.size, max(count, 0))
-  claim value_of_digits(repeated_byte('0', count) + digits, 10) == value_of_digits(digits, 10)
-
-  if digits.size > 0 {
-    leading_zeros_add_nothing(count, digits[..digits.size - 1])
-  } else if count > 0 {
-    leading_zeros_add_nothing(count - 1, digits)
-  }
-}
-
 proof fn padding_keeps_value(n: Int, width: Int) {
   require n >= 0
   claim value_of_digits(decimal(n).pad_start(width, '0'), 10) == n
   claim are_digits(decimal(n).pad_start(width, '0'))
-
-  leading_zeros_add_nothing(width - decimal(n).char_count(), decimal(n))
 }
 
 proof fn reads_back(sign: [u8], digits: [u8], point: Int) {

@@ -47,10 +47,14 @@ proof fn variances_have_one_sign(
   }
 
   squares_match(after, table, ours, theirs, their_unit, ratio * ratio * our_unit, n)
+
+  // Each variance is the sum of its square of terms.
   variance_of_square(after, ours, n)
   variance_of_square(table, theirs, n)
 }
 
+// The algebra for one term. The entries are a and t, the powers of ten f and g, our weights u and
+// v, and theirs w and z.
 proof fn terms_match(
   a: Int,
   x: Int,
@@ -99,6 +103,8 @@ proof fn rows_match(a: Table, b: Table, u: [Int], w: [Int], x: Int, y: Int, i: I
 
   if count > 0 {
     rows_match(a, b, u, w, x, y, i, count - 1)
+
+    // Each side gains one term.
     one_more_term(a, u, i, count - 1)
     one_more_term(b, w, i, count - 1)
   }
@@ -147,6 +153,8 @@ proof fn original_is_against(
   claim are_against(original, table)
 
   variances_have_one_sign(after, table, exponents, values(weights), values(original), 1)
+
+  // Each first stage's variance is its table's.
   variance_at_first_stage(after, weights)
   variance_at_first_stage(table, original)
 }

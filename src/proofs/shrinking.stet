@@ -67,7 +67,6 @@ proof fn more_is_enough(table: Table, shrinkage: Int, more: Int) {
   claim is_enough_for(table, more)
 
   unfold is_enough_for(table, shrinkage)
-  unfold is_enough_for(table, more)
 }
 
 proof fn boundary_is_least(table: Table, needed: Int) {

@@ -136,8 +136,6 @@ proof fn inverse_leaves_zeros(
 proof fn fewer_bits_agree(x: Int, y: Int, bits: Int, fewer: Int) {
   require 0 <= fewer <= bits, big.is_congruent(x, y, big.power(2, bits))
   claim big.is_congruent(x, y, big.power(2, fewer))
-
-  big.exponents_add(2, bits - fewer, fewer)
 }
 
 // If `odd * inverse` is 1 + e, then `odd * next` is 1 - e².

@@ -156,6 +156,4 @@ proof fn grid_shows_sheet(sheet: Sheet, lines: [List<Text>], grid: Grid) {
   prove every i in 0..n {
     every j in 0..n { written(grid.number(i, j)) == sheet.table.exact(i, j) }
   }
-
-  prove grid.names() == as_bytes(sheet.names)
 }
