@@ -1,20 +1,8 @@
 # Notes
 
 ## Open questions about the spec
-- **What does it mean to shrink?** Here every correlation moves toward 0 by the same percentage.
-  The nearest possible table would change some less and others more, and isn't looked for.
-- **Is a correlation beyond 1 or -1 a mistake in the file, or an impossible table?** Here it's an
-  impossible table, and gets weights like any other.
-- **Should a diagonal of 0.9999999999999999, or two halves that differ in the last digit, be
-  forgiven?** Floating-point programs write such tables. Here they're refused as unreadable, since
-  an exact verdict can't rest on a guess at what was meant.
-- **Is a blank last row and column padding, or a variable with no correlations?** Spreadsheets pad
-  that way, but pandas writes the same for a constant last variable if it writes no names. Here it's
-  padding, so the verdict is on the other variables, with no warning. With names, it's refused.
-- **Should looser layouts be read?** Here these are refused: a space outside a cell's quotes, as in
-  `"a", "b"`, a tab after each comma, lines that end in a lone CR, and R's `[1,]` and `[,1]` labels.
-- **Should `--places` have a limit?** Here it has none. Ten million takes seconds for three variables,
-  and a far larger number runs until it's stopped or memory runs out.
+- **Is a comma at the end of NAMES a blank name?** A table's row may end in blank cells. Here
+  `--keep a,b,` is refused, since it could be a script's list with its last name missing.
 
 ## Rules that must always hold
 1. My numbers are read exactly as I wrote them, or I'm told why they can't be.
@@ -22,16 +10,35 @@
 3. A possible table is never rejected, even if one variable is a combination of the others.
 4. Every rejection comes with whole-number weights whose variance is exactly the negative number
    that's printed.
-5. The shrinkage that I'm told is enough, and one step less isn't.
+5. Every least shrinkage that I'm told is enough, and one step less isn't.
 6. A suggested repair passes if I feed it back just as it was printed.
 7. A repair never strengthens a correlation or reverses its sign.
+8. A repair never changes the value of a correlation that I keep.
+9. I'm told that no repair can pass only with weights that show it from kept correlations alone.
+10. No suspect is missed or wrongly listed.
 
 ## Other rules
+- The correlations that aren't kept all move toward 0 by the same percentage. The nearest possible
+  table isn't looked for.
+- A correlation beyond 1 or -1 makes a table impossible, and gets weights like any other.
+- `--keep` keeps the correlations within each of its groups, and none between them. `--doubt` keeps
+  those that involve none of its variables, so one between two doubted variables shrinks, once.
+- With either, the line about shrinkage counts the kept pairs, even if there are none.
+- A kept correlation is printed at the repair's places, or with as many more as it needs.
+- If a group is impossible by itself, the evidence is what its own table would get, at the places
+  that this table needs. Its variables keep their order and names, even x1, x2 and so on. It's the
+  first such group on the command line, and there's no repair.
+- A suspect is a variable that `--doubt` could name alone and get a repair, even at 100%. They're
+  listed by their least shrinkage, with ties in the table's order. `--places` has no effect on that.
+- NAMES is one row of CSV, whatever the table's separator, with quotes and spaces as in a table.
+  These are refused, even for a possible table: a name that's blank, unknown or given twice, a list
+  that isn't one row, a `--keep` of one name, and two different ones of the three options.
 - The evidence leaves out variables whose weight is 0. Its weights have no common factor, and the
   first is positive. They're usually short, but needn't be the shortest or the fewest.
 - A possible table that's singular is reported with its rank.
 - A repair shrinks further than the stated minimum if rounding would undo it. It needn't use the
   least shrinkage that would survive rounding.
+- `--places` has no limit. A huge one runs until it's stopped or memory runs out.
 - Zeros at the end of a number don't count toward the places that a table needs.
 - Names have to be different, not blank, and free of control characters. Names down the side have
   to match those along the top, in order.
@@ -44,3 +51,7 @@
 - Between spaces there are no blank cells. Even a quoted one is skipped, and the rest move left.
 - Input is UTF-8. Blank rows are skipped, spaces around an unquoted cell or just inside its quotes
   are ignored, and a decimal comma is refused.
+- Noise in a last digit is refused, as in a diagonal of 0.9999999999999999 or halves that differ.
+- These layouts are refused: a space outside a cell's quotes, as in `"a", "b"`, a tab after each
+  comma, lines that end in a lone CR, and R's `[1,]` and `[,1]` labels.
+- A blank last row and column without a name are padding, and are left out with no warning.
