@@ -8,6 +8,7 @@ import ./correlations { is_semidefinite }
 import ./elimination
 import ./evidence
 import ./grids { grid_of }
+import ./keeping { Kept }
 import ./repairs
 import ./report
 import ./sheets { Sheet }
@@ -70,7 +71,7 @@ fn check(sheet: Sheet, places: Size) -> Outcome {
       and evidence.refutes(found, sheet.table)
       and last shrinking.least_needed returned needed
       and needed > 0
-      and shrinking.is_least_for(sheet.table, needed)
+      and shrinking.is_least_for(sheet.table, Kept.nothing(sheet.table.size()), needed)
       and last repairs.suggest returned repair
       and repair.is_right_for(sheet, needed, places)
       and io.printed()
@@ -88,7 +89,7 @@ fn check(sheet: Sheet, places: Size) -> Outcome {
       // Each part is printed as soon as it's known, since the later ones take longer on a large
       // table.
       io.write_stdout(report.impossible(sheet.names, evidence.simplest(sheet.table, weights)))
-      needed = shrinking.least_needed(sheet.table)
+      needed = shrinking.least_needed(sheet.table, Kept.nothing(sheet.table.size()))
       io.write_stdout(report.shrinkage(needed))
       io.write_stdout(report.repair(repairs.suggest(sheet, needed, places)))
       :impossible

@@ -1,8 +1,9 @@
+import ./keeping { Kept }
 import ./samples { has_no_negative_minor, random_table, table_of }
 
 fn repair_of(table: Table, places: Size) -> Repair {
   sheet = Sheet { names: List.filled_by(table.size(), i => "v{i}"), table }
-  suggest(sheet, shrinking.least_needed(table), places)
+  suggest(sheet, shrinking.least_needed(table, Kept.nothing(table.size())), places)
 }
 
 test "a repair may be singular" {
@@ -13,7 +14,7 @@ test "a repair may be singular" {
 test "shrinks further when rounding would undo the repair" {
   // The first correlation is too small for the others, and rounding makes it smaller still.
   table = table_of("1; .69 1; .93 .93 1")
-  needed = shrinking.least_needed(table)
+  needed = shrinking.least_needed(table, Kept.nothing(table.size()))
   expect not has_no_negative_minor(rounded(table, needed, 1))
   repair = repair_of(table, 1)
   expect repair.shrinkage > needed

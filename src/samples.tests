@@ -3,6 +3,7 @@ import big { Integer }
 import random
 import ./correlations { Table }
 import ./decimals
+import ./keeping { Kept }
 
 pub type BadSample = not_a_number | not_a_triangle
 
@@ -33,6 +34,12 @@ pub fn table_by(size: Size, places: Size, below: fn(Size, Size) -> Integer) -> T
 pub fn random_table(seed: Int, size: Size, strength: Int) -> Table {
   var rng = random.new(seed)
   table_by(size, 2, (_, _) => Integer.from_int(rng.between(-strength, strength)))
+}
+
+// Puts each variable in one of three groups.
+pub fn random_kept(seed: Int, size: Size) -> Kept {
+  var rng = random.new(~seed)
+  Kept { group_of: List.filled_by(size, _ => rng.below(3)) }
 }
 
 // The correlations of unit vectors with `dimensions` coordinates, which are possible by

@@ -1,14 +1,16 @@
-// Finds how far a table's correlations have to shrink toward 0 before it's possible.
+// Finds how far the correlations that aren't kept have to shrink toward 0 for a table to be
+// possible.
 import big { Integer }
 import ./correlations { Table, is_semidefinite, variance_of }
 import ./decimals { Number }
 import ./elimination
 import ./estimates
 import ./evidence
+import ./keeping { Kept }
 
 part proofs/shrinking
 
-// Shrinkage is counted in hundredths of a percent. This much leaves no correlation at all.
+// Shrinkage is counted in hundredths of a percent. This much leaves only the kept correlations.
 pub const total = 10_000
 const total_places = 4
 
@@ -23,72 +25,67 @@ pub fn percent(shrinkage: Shrinkage) -> Text {
   digits + "%"
 }
 
-// Whether `smaller` is the table with every correlation off the diagonal shrunk by exactly this
+// Whether `smaller` is the table with every correlation that isn't kept shrunk by exactly this
 // much.
-pub spec fn is_shrunk(smaller: Table, table: Table, shrinkage: Int) -> Bool {
-  smaller.size() == table.size()
+pub spec fn is_shrunk(smaller: Table, table: Table, kept: Kept, shrinkage: Int) -> Bool {
+  smaller.size() == table.size() == kept.size()
     and smaller.places == table.places + 4
     and every i in 0..table.size() {
       every j in 0..=i {
         smaller.rows[i][j].value()
-          == table.rows[i][j].value() * (if i == j { 10_000 } else { 10_000 - shrinkage })
+          == table.rows[i][j].value() * (if kept.has(i, j) { 10_000 } else { 10_000 - shrinkage })
       }
     }
 }
 
 // Whether the table is possible once it's shrunk by this many hundredths of a percent. What's left
-// is a blend of the table and the one with no correlations, and so are its variances.
-pub spec fn is_enough_for(table: Table, shrinkage: Int) -> Bool {
+// is a blend of the table and the one with only the kept correlations, and so are its variances.
+pub spec fn is_enough_for(table: Table, kept: Kept, shrinkage: Int) -> Bool {
   opaque
 
-  every weights: List<Integer> {
-    weights.size != table.size() or blended(table, weights, shrinkage) >= 0
+  kept.size() == table.size() and every weights: List<Integer> {
+    weights.size != table.size() or blended(table, kept, weights, shrinkage) >= 0
   }
 }
 
 // Whether this much is enough, and so is any more, but no less is.
-pub spec fn is_least_for(table: Table, needed: Int) -> Bool {
-  every shrinkage in 0..=10_000 { is_enough_for(table, shrinkage) == (shrinkage >= needed) }
+pub spec fn is_least_for(table: Table, kept: Kept, needed: Int) -> Bool {
+  every shrinkage in 0..=10_000 {
+    is_enough_for(table, kept, shrinkage) == (shrinkage >= needed)
+  }
 }
 
-pub spec fn blended(table: Table, weights: [Integer], shrinkage: Int) -> Int {
-  require weights.size == table.size()
+pub spec fn blended(table: Table, kept: Kept, weights: [Integer], shrinkage: Int) -> Int {
+  require weights.size == table.size(), kept.size() == table.size()
 
-  (10_000 - shrinkage) * variance_of(table, weights)
-    + shrinkage * uncorrelated(table, weights, weights.size)
-}
-
-// The variance that the first `count` terms would have if they had no correlations.
-pub spec fn uncorrelated(table: Table, weights: [Integer], count: Int) -> Int {
-  require count <= weights.size
-
-  range_list(0, count).sum(i => table.entry(i, i) * weights[i].value() * weights[i].value())
+  (10_000 - shrinkage) * variance_of(table, weights) + shrinkage * kept.variance(table, weights)
 }
 
 // The result has more places, so nothing is rounded.
-pub fn shrunk(table: Table, shrinkage: Shrinkage) -> Table {
-  proved require table.places <= 1 << 54
-  claim is_shrunk(result, table, shrinkage)
+pub fn shrunk(table: Table, kept: Kept, shrinkage: Shrinkage) -> Table {
+  proved require table.places <= 1 << 54, kept.size() == table.size()
+  claim is_shrunk(result, table, kept, shrinkage)
 
   rows = List.filled_by(table.size(), i => List.filled_by(i + 1, j => {
-    table.at(i, j).mul_int(if i == j { total } else { total - shrinkage })
+    table.at(i, j).mul_int(if kept.has(i, j) { total } else { total - shrinkage })
   }))
 
   Table { places: table.places + total_places, rows }
 }
 
 // The least shrinkage that makes an impossible table possible.
-pub fn least_needed(table: Table) -> Shrinkage {
+pub fn least_needed(table: Table, kept: Kept) -> Shrinkage {
   proved require table.size() > 0, table.has_unit_diagonal(), not is_semidefinite(table)
-  claim result > 0 and is_least_for(table, result)
+  proved require kept.size() == table.size(), kept.allows_repair(table)
+  claim result > 0 and is_least_for(table, kept, result)
   claim terminates
 
   proof places_fit_in_memory(table)
 
   // The guess is nearly always right, and then just one elimination is needed.
-  guess = search(0, 1, shrinkage => estimates.looks_possible(shrunk(table, shrinkage)))
-  needed = search(0, guess, shrinkage => passes(table, shrinkage))
-  proof boundary_is_least(table, needed)
+  guess = search(0, 1, shrinkage => estimates.looks_possible(shrunk(table, kept, shrinkage)))
+  needed = search(0, guess, shrinkage => passes(table, kept, shrinkage))
+  proof boundary_is_least(table, kept, needed)
   needed
 }
 
@@ -116,12 +113,12 @@ pub fn search(
 }
 
 // Either way the answer is exact. Weights that check out just settle it sooner than eliminating.
-fn passes(table: Table, shrinkage: Shrinkage) -> Bool {
-  proved require table.places <= 1 << 54
-  claim result == is_enough_for(table, shrinkage)
+fn passes(table: Table, kept: Kept, shrinkage: Shrinkage) -> Bool {
+  proved require table.places <= 1 << 54, kept.size() == table.size()
+  claim result == is_enough_for(table, kept, shrinkage)
 
-  candidate = shrunk(table, shrinkage)
-  proof enough_means_possible(candidate, table, shrinkage)
+  candidate = shrunk(table, kept, shrinkage)
+  proof enough_means_possible(candidate, table, kept, shrinkage)
   if estimates.weights_against(candidate) is some(weights)
       and evidence.check(candidate, weights) is not none {
     return false

@@ -2,83 +2,87 @@
 part of shrinking
 
 // `is_enough_for` says just what its comment does.
-pub proof fn enough_means_possible(smaller: Table, table: Table, shrinkage: Int) {
-  require is_shrunk(smaller, table, shrinkage)
-  claim is_semidefinite(smaller) == is_enough_for(table, shrinkage)
+pub proof fn enough_means_possible(smaller: Table, table: Table, kept: Kept, shrinkage: Int) {
+  require is_shrunk(smaller, table, kept, shrinkage)
+  claim is_semidefinite(smaller) == is_enough_for(table, kept, shrinkage)
 
   prove every weights: List<Integer> {
     weights.size != table.size()
-      or variance_of(smaller, weights) == blended(table, weights, shrinkage)
+      or variance_of(smaller, weights) == blended(table, kept, weights, shrinkage)
   } by {
-    variance_is_blended(smaller, table, shrinkage, weights, weights.size)
+    variance_is_blended(smaller, table, kept, shrinkage, weights, weights.size)
   }
 }
 
 proof fn variance_is_blended(
   smaller: Table,
   table: Table,
+  kept: Kept,
   shrinkage: Int,
   weights: [Integer],
   count: Int,
 ) {
-  require is_shrunk(smaller, table, shrinkage),
+  require is_shrunk(smaller, table, kept, shrinkage),
     weights.size == table.size(),
     0 <= count <= weights.size
   claim range_list(0, count)
       .sum(i => weights[i].value() * correlations.covariance_of(smaller, weights, i))
     == (10_000 - shrinkage) * range_list(0, count)
         .sum(i => weights[i].value() * correlations.covariance_of(table, weights, i))
-      + shrinkage * uncorrelated(table, weights, count)
+      + shrinkage * range_list(0, count)
+        .sum(i => weights[i].value() * kept.covariance(table, weights, i))
 
   if count > 0 {
-    variance_is_blended(smaller, table, shrinkage, weights, count - 1)
-    covariance_is_blended(smaller, table, shrinkage, weights, count - 1, weights.size)
+    variance_is_blended(smaller, table, kept, shrinkage, weights, count - 1)
+    covariance_is_blended(smaller, table, kept, shrinkage, weights, count - 1, weights.size)
   }
 }
 
 proof fn covariance_is_blended(
   smaller: Table,
   table: Table,
+  kept: Kept,
   shrinkage: Int,
   weights: [Integer],
   i: Int,
   count: Int,
 ) {
-  require is_shrunk(smaller, table, shrinkage), weights.size == table.size()
+  require is_shrunk(smaller, table, kept, shrinkage), weights.size == table.size()
   require 0 <= i < weights.size, 0 <= count <= weights.size
   claim range_list(0, count)
       .sum(j => smaller.rows[max(i, j)][min(i, j)].value() * weights[j].value())
     == (10_000 - shrinkage) * range_list(0, count)
         .sum(j => table.rows[max(i, j)][min(i, j)].value() * weights[j].value())
-      + if i < count { shrinkage * table.entry(i, i) * weights[i].value() } else { 0 }
+      + shrinkage * range_list(0, count).sum(j => kept.entry(table, i, j) * weights[j].value())
 
   if count > 0 {
     j = count - 1
-    covariance_is_blended(smaller, table, shrinkage, weights, i, j)
+    covariance_is_blended(smaller, table, kept, shrinkage, weights, i, j)
     prove smaller.rows[max(i, j)][min(i, j)].value()
       == table.rows[max(i, j)][min(i, j)].value()
-        * (if i == j { 10_000 } else { 10_000 - shrinkage })
+        * (if kept.has(i, j) { 10_000 } else { 10_000 - shrinkage })
   }
 }
 
-proof fn more_is_enough(table: Table, shrinkage: Int, more: Int) {
-  require table.has_unit_diagonal(), 0 <= shrinkage <= more <= 10_000
-  require more == 10_000 or is_enough_for(table, shrinkage)
-  claim is_enough_for(table, more)
+proof fn more_is_enough(table: Table, kept: Kept, shrinkage: Int, more: Int) {
+  require kept.size() == table.size(), kept.allows_repair(table), 0 <= shrinkage <= more <= 10_000
+  require more == 10_000 or is_enough_for(table, kept, shrinkage)
+  claim is_enough_for(table, kept, more)
 
-  unfold is_enough_for(table, shrinkage)
+  unfold is_enough_for(table, kept, shrinkage)
 }
 
-proof fn boundary_is_least(table: Table, needed: Int) {
-  require table.has_unit_diagonal(), not is_semidefinite(table), 0 < needed <= 10_000
-  require needed == 10_000 or is_enough_for(table, needed)
-  require needed == 1 or not is_enough_for(table, needed - 1)
-  claim is_least_for(table, needed)
+proof fn boundary_is_least(table: Table, kept: Kept, needed: Int) {
+  require kept.size() == table.size(), kept.allows_repair(table)
+  require not is_semidefinite(table), 0 < needed <= 10_000
+  require needed == 10_000 or is_enough_for(table, kept, needed)
+  require needed == 1 or not is_enough_for(table, kept, needed - 1)
+  claim is_least_for(table, kept, needed)
 
   prove every shrinkage in 0..=10_000 {
-    is_enough_for(table, shrinkage) == (shrinkage >= needed)
+    is_enough_for(table, kept, shrinkage) == (shrinkage >= needed)
   } by {
-    if shrinkage >= needed { more_is_enough(table, needed, needed) }
+    if shrinkage >= needed { more_is_enough(table, kept, needed, needed) }
   }
 }
 
