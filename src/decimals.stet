@@ -101,6 +101,20 @@ pub fn Number.shortest(self) -> Number {
     else panic("a number is written in digits")
 }
 
+// The same number, with these places, or as many more as it needs.
+pub fn Number.with_at_least(self, places: Size) -> Number {
+  claim is_same(@exact(), result.exact()) and has_at_least(result.exact(), places)
+
+  short = @shortest()
+  if short.places >= places { return short }
+  Number { units: short.units.mul(power_of_ten(places - short.places)), places }
+}
+
+// Whether it has just these places, or needs all of those that it has.
+pub spec fn has_at_least(number: Exact, places: Int) -> Bool {
+  number.places == places or number.places > places and number.units % 10 != 0
+}
+
 // The number `digits / 10^places`, with the fewest places that hold it.
 fn of_digits(is_negative: Bool, all_digits: Str, all_places: Int) -> Number? {
   spec units = signed(is_negative, value_of_digits(all_digits, 10))

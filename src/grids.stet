@@ -98,16 +98,12 @@ pub spec fn Grid.has_names(self, names: [Text]) -> Bool {
   }
 }
 
-// Whether the grid has these names along its top and side, and every correlation with exactly the
-// table's places.
-pub spec fn Grid.shows(self, names: [Text], table: Table) -> Bool {
-  @top() == 1
-    and @left() == 1
-    and @has_names(names)
-    and table.size() == @size()
-    and every i in 0..@size() {
-      every j in 0..@size() { written(@number(i, j)) == table.exact(i, j) }
-    }
+// Whether the grid has the printout's names along its top and side, and each of its numbers with
+// exactly that number's places.
+pub spec fn Grid.shows(self, printout: sheets.Printout) -> Bool {
+  @top() == 1 and @left() == 1 and @has_names(printout.names) and every i in 0..@size() {
+    every j in 0..@size() { written(@number(i, j)) == printout.exact(i, j) }
+  }
 }
 
 // Whether the text is a table of correlations, as README.md and NOTES.md describe one.

@@ -73,7 +73,7 @@ fn check(sheet: Sheet, places: Size) -> Outcome {
       and needed > 0
       and shrinking.is_least_for(sheet.table, Kept.nothing(sheet.table.size()), needed)
       and last repairs.suggest returned repair
-      and repair.is_right_for(sheet, needed, places)
+      and repair.is_right_for(sheet, Kept.nothing(sheet.table.size()), needed, places)
       and io.printed()
         == report.impossible(sheet.names, found) + report.shrinkage(needed) + report.repair(repair)
   }
@@ -89,9 +89,10 @@ fn check(sheet: Sheet, places: Size) -> Outcome {
       // Each part is printed as soon as it's known, since the later ones take longer on a large
       // table.
       io.write_stdout(report.impossible(sheet.names, evidence.simplest(sheet.table, weights)))
-      needed = shrinking.least_needed(sheet.table, Kept.nothing(sheet.table.size()))
+      kept = Kept.nothing(sheet.table.size())
+      needed = shrinking.least_needed(sheet.table, kept)
       io.write_stdout(report.shrinkage(needed))
-      io.write_stdout(report.repair(repairs.suggest(sheet, needed, places)))
+      io.write_stdout(report.repair(repairs.suggest(sheet, kept, needed, places)))
       :impossible
     }
   }

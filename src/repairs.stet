@@ -2,11 +2,12 @@
 // impossible again, so a repair is judged by its printed text, and by nothing else.
 import big { Integer }
 import ./correlations { Table, is_semidefinite }
-import ./decimals { Exact, written }
+import ./decimals { Exact, Number, written }
 import ./elimination
 import ./estimates
 import ./grids { grid_of }
-import ./sheets { Sheet }
+import ./keeping { Kept }
+import ./sheets { Printout, Sheet }
 import ./shrinking { Shrinkage, total }
 import ./triangles
 
@@ -20,31 +21,48 @@ pub data Repair { shrinkage: Shrinkage, places: Size, csv: Text }
 pub fn default_places(table: Table) -> Size { max(table.places, least_default_places) }
 
 // Whether the repair passes if it's fed back, is what it says it is, and strengthens nothing.
-pub spec fn Repair.is_right_for(self, sheet: Sheet, needed: Shrinkage, places: Size) -> Bool {
+pub spec fn Repair.is_right_for(
+  self,
+  sheet: Sheet,
+  kept: Kept,
+  needed: Shrinkage,
+  places: Size,
+) -> Bool {
   opaque
 
   (sheets.parse(@csv) catch _ { none }) is some(read_back)
     and is_semidefinite(read_back.table)
     and @shrinkage >= needed
     and @places == places
-    and @is_made_from(sheet)
+    and @is_made_from(sheet, kept)
     and @only_weakens(sheet.table)
 }
 
-// Whether the repair's text has the sheet's names, and each of its correlations shrunk and rounded
-// just as the repair says.
-pub spec fn Repair.is_made_from(self, sheet: Sheet) -> Bool {
+// Whether the repair's text has the sheet's names, and each of its correlations kept, or else
+// shrunk and rounded just as the repair says.
+pub spec fn Repair.is_made_from(self, sheet: Sheet, kept: Kept) -> Bool {
   grid = grid_of(@csv)
-  grid.has_names(sheet.names) and every i in 0..sheet.names.size {
-    every j in 0..sheet.names.size {
-      written(grid.number(i, j)) is some(printed)
-        and printed.places == @places
-        and is_shrunk_and_rounded(
-          printed,
-          sheet.table.exact(i, j),
-          if i == j { 0 } else { @shrinkage },
-        )
+  grid.has_names(sheet.names)
+    and kept.size() == sheet.names.size
+    and every i in 0..sheet.names.size {
+      every j in 0..sheet.names.size {
+        written(grid.number(i, j)) is some(printed)
+          and is_repaired(printed, sheet.table.exact(i, j), kept.has(i, j), @shrinkage, @places)
+      }
     }
+}
+
+pub spec fn is_repaired(
+  printed: Exact,
+  given: Exact,
+  is_kept: Bool,
+  shrinkage: Int,
+  places: Int,
+) -> Bool {
+  if is_kept {
+    decimals.is_same(given, printed) and decimals.has_at_least(printed, places)
+  } else {
+    printed.places == places and is_shrunk_and_rounded(printed, given, shrinkage)
   }
 }
 
@@ -74,12 +92,14 @@ pub spec fn is_weaker(printed: Exact, given: Exact) -> Bool {
 }
 
 // Starts from the shrinkage that's needed without rounding, and adds more until the text passes.
-pub fn suggest(sheet: Sheet, needed: Shrinkage, places: Size) -> Repair {
+pub fn suggest(sheet: Sheet, kept: Kept, needed: Shrinkage, places: Size) -> Repair {
   require needed > 0
-  proved require sheet.is_valid()
-  claim result.is_right_for(sheet, needed, places)
+  proved require sheet.is_valid(),
+    kept.size() == sheet.table.size(),
+    kept.allows_repair(sheet.table)
+  claim result.is_right_for(sheet, kept, needed, places)
 
-  // There's always a repair, if only the table with no correlations.
+  // There's always a repair, if only the table with just the kept correlations.
   claim never panics except [triangles.numbers_are_too_long, "deep recursion"]
   claim terminates
 
@@ -89,39 +109,45 @@ pub fn suggest(sheet: Sheet, needed: Shrinkage, places: Size) -> Repair {
     invariant shrinkage == total or stride <= shrinkage
     decreases total - shrinkage
 
-    shrinkage = next_worth_trying(sheet.table, shrinkage, places)
-    repair = shrink_and_print(sheet, shrinkage, places)
+    shrinkage = next_worth_trying(sheet.table, kept, shrinkage, places)
+    repair = shrink_and_print(sheet, kept, shrinkage, places)
     if passes_as_printed(repair.csv) { return repair }
     proof if shrinkage == total {
-      full_shrinkage_passes(repair, sheet, sheets.parse(repair.csv).table)
+      full_shrinkage_passes(repair, sheet, kept, sheets.parse(repair.csv).table)
     }
 
-    if shrinkage == total { panic("a table with no correlations was rejected") }
+    if shrinkage == total {
+      panic("a table with just the kept correlations was rejected")
+    }
+
     shrinkage = min(shrinkage + stride, total)
     stride *= 2
   }
 }
 
-fn shrink_and_print(sheet: Sheet, shrinkage: Shrinkage, places: Size) -> Repair {
-  proved require sheet.is_valid()
+fn shrink_and_print(sheet: Sheet, kept: Kept, shrinkage: Shrinkage, places: Size) -> Repair {
+  proved require sheet.is_valid(), kept.size() == sheet.table.size()
   claim result.shrinkage == shrinkage and result.places == places and grids.is_readable(result.csv)
-  claim result.is_made_from(sheet) and result.only_weakens(sheet.table)
+  claim result.is_made_from(sheet, kept) and result.only_weakens(sheet.table)
 
-  table = rounded(sheet.table, shrinkage, places)
-  spec printed = table
-  csv = sheets.to_csv(Sheet { names: copy sheet.names, table })
-  repair = Repair { shrinkage, places, csv }
-  proof text_has_rounded_table(repair, sheet, printed)
+  printout = Printout {
+    names: sheet.names,
+    triangle: rounded(sheet.table, kept, shrinkage, places),
+  }
+
+  repair = Repair { shrinkage, places, csv: sheets.to_csv(printout) }
+  proof text_has_rounded_table(repair, sheet, kept, printout)
   repair
 }
 
 // Skips the repairs that plainly fail, since each exact check takes a whole elimination.
-fn next_worth_trying(table: Table, from: Shrinkage, places: Size) -> Shrinkage {
+fn next_worth_trying(table: Table, kept: Kept, from: Shrinkage, places: Size) -> Shrinkage {
   require from > 0
+  proved require kept.size() == table.size(), table.has_unit_diagonal()
   claim result >= from
 
   shrinking.search(from - 1, from, shrinkage => {
-    estimates.looks_possible(rounded(table, shrinkage, places))
+    estimates.looks_possible(Table.of(rounded(table, kept, shrinkage, places)))
   })
 }
 
@@ -134,22 +160,28 @@ pub fn passes_as_printed(csv: Str) -> Bool {
   elimination.is_possible(sheet.table)
 }
 
-fn rounded(table: Table, shrinkage: Shrinkage, places: Size) -> Table {
-  claim result.size() == table.size() and result.places == places and result.has_unit_diagonal()
+// The repair's lower triangle.
+fn rounded(table: Table, kept: Kept, shrinkage: Shrinkage, places: Size) -> List<List<Number>> {
+  proved require kept.size() == table.size(), table.has_unit_diagonal()
+  claim result.size == table.size() and every i, row in result { row.size == i + 1 }
   claim every i in 0..table.size() {
-    every j in 0..i {
-      is_shrunk_and_rounded(result.exact(i, j), table.exact(i, j), shrinkage)
-        and is_weaker(result.exact(i, j), table.exact(i, j))
+    every j in 0..=i {
+      is_repaired(result[i][j].exact(), table.exact(i, j), kept.has(i, j), shrinkage, places)
+        and is_weaker(result[i][j].exact(), table.exact(i, j))
     }
   }
 
   old_unit = decimals.power_of_ten(table.places)
   new_unit = decimals.power_of_ten(places)
-  rows = List.filled_by(table.size(), i => List.filled_by(i + 1, j => {
-    if i == j { new_unit } else { weakened(table.at(i, j), old_unit, shrinkage, new_unit) }
+  List.filled_by(table.size(), i => List.filled_by(i + 1, j => {
+    if i == j {
+      Number { units: new_unit, places }
+    } else if kept.has(i, j) {
+      Number { units: table.at(i, j), places: table.places }.with_at_least(places)
+    } else {
+      Number { units: weakened(table.at(i, j), old_unit, shrinkage, new_unit), places }
+    }
   }))
-
-  Table { places, rows }
 }
 
 // Shrinks the correlation `units / old_unit`, and rounds it toward 0 to a count of `1 / new_unit`.

@@ -1,9 +1,12 @@
-import ./keeping { Kept }
-import ./samples { has_no_negative_minor, random_table, table_of }
+import ./samples { has_no_negative_minor, random_kept, random_table, table_of }
+
+fn repair_keeping(table: Table, kept: Kept, places: Size) -> Repair {
+  sheet = Sheet { names: List.filled_by(table.size(), i => "v{i}"), table }
+  suggest(sheet, kept, shrinking.least_needed(table, kept), places)
+}
 
 fn repair_of(table: Table, places: Size) -> Repair {
-  sheet = Sheet { names: List.filled_by(table.size(), i => "v{i}"), table }
-  suggest(sheet, shrinking.least_needed(table, Kept.nothing(table.size())), places)
+  repair_keeping(table, Kept.nothing(table.size()), places)
 }
 
 test "a repair may be singular" {
@@ -15,7 +18,7 @@ test "shrinks further when rounding would undo the repair" {
   // The first correlation is too small for the others, and rounding makes it smaller still.
   table = table_of("1; .69 1; .93 .93 1")
   needed = shrinking.least_needed(table, Kept.nothing(table.size()))
-  expect not has_no_negative_minor(rounded(table, needed, 1))
+  expect not has_no_negative_minor(Table.of(rounded(table, Kept.nothing(3), needed, 1)))
   repair = repair_of(table, 1)
   expect repair.shrinkage > needed
   expect sheets.parse(repair.csv).table == table_of("1; .6 1; .8 .8 1")
@@ -46,6 +49,46 @@ test "a printed repair is possible by determinants, and no correlation grows or 
 
 test "a repair that only floats would pass isn't suggested" {
   table = table_of("1; -.625 1; -.625 -.625000000000000000000000001 1")
-  expect estimates.looks_possible(rounded(table, 2000, 30))
-  expect suggest(Sheet { names: ["a", "b", "c"], table }, 2000, 30).shrinkage == 2001
+  expect estimates.looks_possible(Table.of(rounded(table, Kept.nothing(3), 2000, 30)))
+  expect suggest(Sheet { names: ["a", "b", "c"], table }, Kept.nothing(3), 2000, 30).shrinkage
+    == 2001
+}
+
+test "a kept correlation has the repair's places, or as many more as it needs" {
+  table = table_of("1; .875 1; .5 .5 1; 0 0 0 1; 0 0 0 2.00001 1")
+  lines =
+    repair_keeping(table, Kept { group_of: [0, 0, 0, 0, 1] }, 2).csv.lines().map(line => "{line}")
+  expect lines[1] == "v0,1.00,0.875,0.50,0.00,0.00"
+  expect lines[4] == "v3,0.00,0.00,0.00,1.00,0.99"
+}
+
+test "a kept correlation that's too small for a float costs no more shrinkage" {
+  repair = repair_keeping(table_of("1; 1e-400 1; 2 0 1"), Kept { group_of: [0, 0, 1] }, 4)
+  expect repair.shrinkage == 5001
+}
+
+test "a repair keeps what it's told to, passes, and shrinks further only for rounding" (
+  seed: Int,
+  size: u8,
+  places: u8,
+) {
+  table = random_table(seed, 3 + size % 3, 110)
+  kept = random_kept(seed, table.size())
+  if has_no_negative_minor(table) { return }
+  if not has_no_negative_minor(shrinking.shrunk(table, kept, total)) { return }
+
+  repair = repair_keeping(table, kept, places % 6)
+  printed = sheets.parse(repair.csv).table
+  expect has_no_negative_minor(printed)
+  for i in 0..table.size() {
+    for j in 0..i {
+      before = table.at(i, j).mul(decimals.power_of_ten(printed.places))
+      after = printed.at(i, j).mul(decimals.power_of_ten(table.places))
+      expect not kept.has(i, j) or after == before
+    }
+  }
+
+  needed = shrinking.least_needed(table, kept)
+  expect (repair.shrinkage == needed)
+    == has_no_negative_minor(Table.of(rounded(table, kept, needed, places % 6)))
 }

@@ -2,7 +2,7 @@
 import csv
 import system
 import ./correlations { Table }
-import ./decimals { Number, spells, written }
+import ./decimals { Exact, Number, spells, written }
 import ./grids { Grid, grid_of }
 
 part proofs/sheets, proofs/writing
@@ -11,11 +11,26 @@ part proofs/sheets, proofs/writing
 pub data Sheet { names: List<Text>, table: Table } where names.size == table.size()
 
 // What's true of every sheet that's been read.
-pub spec fn Sheet.is_valid(self) -> Bool {
-  @names.size > 0
-    and grids.are_usable(@names)
-    and (every name in @names { name.bytes.trim() == name })
-    and @table.has_unit_diagonal()
+pub spec fn Sheet.is_valid(self) -> Bool { are_valid_names(@names) and @table.has_unit_diagonal() }
+
+pub spec fn are_valid_names(names: [Text]) -> Bool {
+  names.size > 0 and grids.are_usable(names) and every name in names { name.bytes.trim() == name }
+}
+
+// A sheet as it's to be written, in which each number of the lower triangle has its own places.
+pub data Printout { names: List<Text>, triangle: List<List<Number>> }
+  where names.size == triangle.size, every i, row in triangle { row.size == i + 1 }
+
+pub spec fn Printout.exact(self, i: Int, j: Int) -> Exact {
+  require 0 <= i < @names.size, 0 <= j < @names.size
+
+  @triangle[max(i, j)][min(i, j)].exact()
+}
+
+pub spec fn Printout.is_valid(self) -> Bool {
+  are_valid_names(@names) and every i in 0..@names.size {
+    decimals.is_same(@exact(i, i), Exact { units: 1, places: 0 })
+  }
 }
 
 // Why the text isn't a table of correlations.
@@ -106,11 +121,11 @@ fn sheet_of(all_rows: [Row]) -> Sheet {
 }
 
 // Writes the whole square, with the names along its top and its side.
-pub fn to_csv(sheet: Sheet) -> Text {
+pub fn to_csv(sheet: Printout) -> Text {
   proved require sheet.is_valid()
 
   // The text can be read, and has just the sheet's names and numbers.
-  claim grids.is_readable(result) and grid_of(result).shows(sheet.names, sheet.table)
+  claim grids.is_readable(result) and grid_of(result).shows(sheet)
 
   var text = ""
   spec var lines: List<List<Text>> = [[""] + sheet.names]
@@ -128,13 +143,11 @@ pub fn to_csv(sheet: Sheet) -> Text {
   text
 }
 
-fn line_of(sheet: Sheet, i: Size) -> List<Text> {
+fn line_of(sheet: Printout, i: Size) -> List<Text> {
   require i < sheet.names.size
   claim is_line_of(result, sheet, i)
 
-  numbers = List.filled_by(sheet.names.size, j => {
-    Number { units: sheet.table.at(i, j), places: sheet.table.places }.text()
-  })
+  numbers = List.filled_by(sheet.names.size, j => sheet.triangle[max(i, j)][min(i, j)].text())
 
   [sheet.names[i]] + numbers
 }

@@ -124,10 +124,16 @@ test "damaged text is read or refused, without a panic" (changes: List<(u8, Asci
   _ = problem_with(bytes.utf8_lossy())
 }
 
+fn printout_of(sheet: Sheet) -> Printout {
+  places = sheet.table.places
+  triangle = sheet.table.rows.map(row => row.map(units => Number { units, places }))
+  Printout { names: sheet.names, triangle }
+}
+
 test "what's written reads back the same, whatever the names" {
   name = each("a", "1", "-0.5", "a,b", "a;b", "a b", "\"a\"", "é")
   sheet = sample(if each(true, false) { [name, "y", "z"] } else { ["y", "z", name] })
-  expect parse(to_csv(sheet)) == sheet
+  expect parse(to_csv(printout_of(sheet))) == sheet
   alone = Sheet { names: [name], table: table_of("1") }
-  expect parse(to_csv(alone)) == alone
+  expect parse(to_csv(printout_of(alone))) == alone
 }

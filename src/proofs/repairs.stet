@@ -1,25 +1,31 @@
 part of repairs
 
-proof fn text_has_rounded_table(repair: Repair, sheet: Sheet, printed: Table) {
+proof fn text_has_rounded_table(repair: Repair, sheet: Sheet, kept: Kept, printed: Printout) {
   spec n = sheet.names.size
 
-  require sheet.is_valid(), grid_of(repair.csv).shows(sheet.names, printed)
-  require printed.places == repair.places, printed.has_unit_diagonal()
+  require printed.names == sheet.names, kept.size() == n, grid_of(repair.csv).shows(printed)
   require every i in 0..n {
-    every j in 0..i {
-      is_shrunk_and_rounded(printed.exact(i, j), sheet.table.exact(i, j), repair.shrinkage)
-        and is_weaker(printed.exact(i, j), sheet.table.exact(i, j))
+    every j in 0..=i {
+      is_repaired(
+        printed.exact(i, j),
+        sheet.table.exact(i, j),
+        kept.has(i, j),
+        repair.shrinkage,
+        repair.places,
+      ) and is_weaker(printed.exact(i, j), sheet.table.exact(i, j))
     }
   }
 
-  claim repair.is_made_from(sheet) and repair.only_weakens(sheet.table)
+  claim repair.is_made_from(sheet, kept) and repair.only_weakens(sheet.table)
 
   prove every i in 0..n {
     every j in 0..n {
-      is_shrunk_and_rounded(
+      is_repaired(
         printed.exact(i, j),
         sheet.table.exact(i, j),
-        if i == j { 0 } else { repair.shrinkage },
+        kept.has(i, j),
+        repair.shrinkage,
+        repair.places,
       ) and is_weaker(printed.exact(i, j), sheet.table.exact(i, j))
     }
   } by {
@@ -29,10 +35,10 @@ proof fn text_has_rounded_table(repair: Repair, sheet: Sheet, printed: Table) {
 }
 
 // Shrinking by 100% leaves a text that reads as a table with no correlations.
-proof fn full_shrinkage_passes(repair: Repair, sheet: Sheet, read_back: Table) {
+proof fn full_shrinkage_passes(repair: Repair, sheet: Sheet, kept: Kept, read_back: Table) {
   spec grid = grid_of(repair.csv)
 
-  require repair.shrinkage == total, repair.is_made_from(sheet)
+  require repair.shrinkage == total, repair.is_made_from(sheet, kept)
   require grid.holds(read_back), read_back.has_unit_diagonal()
 
   claim is_semidefinite(read_back)

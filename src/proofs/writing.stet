@@ -22,12 +22,12 @@ proof fn name_is_trimmed(text: [u8], i: Int) {
   cell_is_trimmed(text, 0, Int(grid_of(text).has_corner()) + i)
 }
 
-spec fn is_line_of(line: [Text], sheet: Sheet, i: Int) -> Bool {
+spec fn is_line_of(line: [Text], sheet: Printout, i: Int) -> Bool {
   0 <= i < sheet.names.size
     and line.size == sheet.names.size + 1
     and line[0] == sheet.names[i]
     and every j in 0..sheet.names.size {
-      decimals.is_plain(line[j + 1]) and written(line[j + 1]) == sheet.table.exact(i, j)
+      decimals.is_plain(line[j + 1]) and written(line[j + 1]) == sheet.exact(i, j)
     }
 }
 
@@ -109,13 +109,13 @@ proof fn tidy_lines_are_kept(rows: [List<List<u8>>]) {
   claim grids.tidy_rows(rows, ',') == rows
 }
 
-spec fn are_lines_of(lines: [List<Text>], sheet: Sheet) -> Bool {
+spec fn are_lines_of(lines: [List<Text>], sheet: Printout) -> Bool {
   lines.size == sheet.names.size + 1
     and lines[0] == [""] + sheet.names
     and every i in 0..sheet.names.size { is_line_of(lines[i + 1], sheet, i) }
 }
 
-proof fn line_is_tidy(sheet: Sheet, lines: [List<Text>], r: Int) {
+proof fn line_is_tidy(sheet: Printout, lines: [List<Text>], r: Int) {
   require sheet.is_valid(), are_lines_of(lines, sheet), 0 <= r < lines.size
   claim lines[r].size == lines.size
     and grids.tidy_row(as_bytes(lines[r]), ',') == as_bytes(lines[r])
@@ -123,12 +123,12 @@ proof fn line_is_tidy(sheet: Sheet, lines: [List<Text>], r: Int) {
   tidy_line_is_kept(as_bytes(lines[r]))
 }
 
-proof fn sheet_reads_back(sheet: Sheet, lines: [List<Text>]) {
+proof fn sheet_reads_back(sheet: Printout, lines: [List<Text>]) {
   spec text = joined(lines)
 
   require sheet.is_valid(), are_lines_of(lines, sheet), lines[0].size <= Size.max_items()
 
-  claim grids.is_readable(text) and grid_of(text).shows(sheet.names, sheet.table)
+  claim grids.is_readable(text) and grid_of(text).shows(sheet)
 
   n = sheet.names.size
   cells = lines.map(line => as_bytes(line))
@@ -145,15 +145,15 @@ proof fn sheet_reads_back(sheet: Sheet, lines: [List<Text>]) {
   grid_shows_sheet(sheet, lines, grid_of(text))
 }
 
-proof fn grid_shows_sheet(sheet: Sheet, lines: [List<Text>], grid: Grid) {
+proof fn grid_shows_sheet(sheet: Printout, lines: [List<Text>], grid: Grid) {
   require sheet.is_valid(),
     are_lines_of(lines, sheet),
     grid.rows == lines.map(line => as_bytes(line))
-  claim grid.is_well_formed() and grid.shows(sheet.names, sheet.table)
+  claim grid.is_well_formed() and grid.shows(sheet)
 
   n = sheet.names.size
 
   prove every i in 0..n {
-    every j in 0..n { written(grid.number(i, j)) == sheet.table.exact(i, j) }
+    every j in 0..n { written(grid.number(i, j)) == sheet.exact(i, j) }
   }
 }
