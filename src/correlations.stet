@@ -55,6 +55,25 @@ pub spec fn Table.has_unit_diagonal(self) -> Bool {
   every i in 0..@size() { @entry(i, i) == big.power(10, @places) }
 }
 
+// The table that just these variables would be read as, which may need fewer places.
+pub fn Table.part(self, members: [Size]) -> Table {
+  require every member in members { member < @size() }
+  claim is_part(result, self, members)
+
+  Table.of(List.filled_by(members.size, i => List.filled_by(i + 1, j => {
+    Number { units: @at(members[i], members[j]), places: @places }.shortest()
+  })))
+}
+
+// Whether `own` has just the correlations among these variables of the table.
+pub spec fn is_part(own: Table, table: Table, members: [Size]) -> Bool {
+  own.size() == members.size and every i in 0..members.size {
+    members[i] < table.size() and every j in 0..members.size {
+      decimals.is_same(table.exact(members[i], members[j]), own.exact(i, j))
+    }
+  }
+}
+
 // The variance of a weighted sum of standardized variables, times 10^places, by its definition.
 pub spec fn variance_of(table: Table, weights: [Integer]) -> Int {
   require weights.size == table.size()

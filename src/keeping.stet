@@ -1,6 +1,7 @@
 // Which correlations a repair has to leave as they are.
 import big { Integer }
-import ./correlations { Table }
+import ./correlations { Table, are_against, is_part }
+import ./elimination
 
 // The correlations within a group are kept, and those between groups aren't. Each variable has the
 // number of one group, which may hold only that variable.
@@ -49,4 +50,42 @@ pub spec fn Kept.allows_repair(self, table: Table) -> Bool {
   opaque
 
   every weights: List<Integer> { weights.size != @size() or @variance(table, weights) >= 0 }
+}
+
+// The variables in a group, in the table's order.
+pub fn Kept.members(self, group: Size) -> List<Size> {
+  claim result == range_list(0, @size()).filter(i => @group_of[i] == group)
+
+  List.filled_by(@size(), i => Size(i)).filter(i => @group_of[i] == group)
+}
+
+// A group that's impossible by itself: its variables, its own table, and weights against that.
+pub data Conflict { members: List<Size>, table: Table, weights: List<Integer> }
+
+// Whether the weights have a negative variance, which comes from kept correlations alone.
+pub spec fn Conflict.is_among(self, table: Table, kept: Kept) -> Bool {
+  is_part(@table, table, @members)
+    and are_against(@weights, @table)
+    and kept.size() == table.size()
+    and every i in @members {
+      every j in @members { kept.has(i, j) }
+    }
+}
+
+// Finds the impossible group with the lowest number. If there's none, some repair will pass.
+pub fn Kept.first_conflict(self, table: Table) -> Conflict? {
+  proved require @size() == table.size()
+  claim (result is none) == @allows_repair(table)
+  claim if result is some(conflict) { conflict.is_among(table, self) }
+  claim terminates
+
+  for group in 0..=(@group_of.max() else 0) {
+    members = @members(group)
+    own = table.part(members)
+    if elimination.decide(own) is :impossible(weights) {
+      return Conflict { members, table: own, weights }
+    }
+  }
+
+  none
 }
