@@ -16,6 +16,11 @@ pub fn Kept.nothing(size: Size) -> Kept {
   Kept { group_of: List.filled_by(size, i => i) }
 }
 
+// Keeps each correlation that involves no doubted variable.
+pub fn Kept.all_but(size: Size, is_doubted: fn(Size) -> Bool) -> Kept {
+  Kept { group_of: List.filled_by(size, i => if is_doubted(i) { i + 1 } else { 0 }) }
+}
+
 // The number of variables.
 pub fn Kept.size(self) -> Size { @group_of.size }
 
