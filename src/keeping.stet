@@ -31,6 +31,16 @@ pub fn Kept.has(self, i: Size, j: Size) -> Bool {
   @group_of[i] == @group_of[j]
 }
 
+// How many correlations are kept, counting each pair once.
+pub fn Kept.count(self) -> Int {
+  claim result
+    == range_list(0, @size()).sum(i => @group_of[..i].count(group => group == @group_of[i]))
+
+  var count = 0
+  for i, own in @group_of { count += @group_of[..i].count(group => group == own) }
+  count
+}
+
 // The variance that the weights would have if every correlation that isn't kept were 0.
 pub spec fn Kept.variance(self, table: Table, weights: [Integer]) -> Int {
   require weights.size == @size()

@@ -1,16 +1,18 @@
-// corrcheck [--places N] [FILE]
+// corrcheck [--places N] [--keep NAMES... | --doubt NAMES...] [FILE]
 //
 // Reads a table of correlations, and says whether any real data could have them.
+import big { Integer }
 import cli
 import io
 import system
-import ./correlations { is_semidefinite }
+import ./correlations { Table, is_semidefinite }
 import ./elimination
 import ./evidence
 import ./grids { grid_of }
 import ./keeping { Kept }
 import ./repairs
 import ./report
+import ./requests { Request }
 import ./sheets { Sheet }
 import ./shrinking
 import ./triangles
@@ -21,9 +23,15 @@ data Options {
   file: cli.FileOrDash?,
   // decimal places in a repair (default: as many as the table needs, and at least 4)
   places: Size?,
-}
+  // keep the correlations among these comma-separated variables (repeat for separate groups)
+  keep: List<Text>,
+  // keep every correlation that involves none of these comma-separated variables
+  doubt: List<Text>,
+} where keep.is_empty() or doubt.is_empty(), "--keep and --doubt can't be used together"
 
-Options is cli.Cli { file as "FILE", places as "--places N" }
+Options is cli.Cli {
+  file as "FILE", places as "--places N", keep as "--keep NAMES", doubt as "--doubt NAMES"
+}
 
 table Outcome | exit_code: u8 {
   possible    | 0
@@ -52,8 +60,15 @@ fn read_sheet(file: cli.FileOrDash?) -> Sheet {
   sheets.parse(text)
 }
 
-fn check(sheet: Sheet, places: Size) -> Outcome {
+fn request_in(options: Options, names: [Text]) -> Request {
+  if not options.keep.is_empty() { return :keep(requests.keep(options.keep, names)) }
+  if not options.doubt.is_empty() { return :keep(requests.doubt(options.doubt, names)) }
+  :shrink_all
+}
+
+fn check(sheet: Sheet, request: Request, places: Size) -> Outcome {
   proved require sheet.is_valid()
+  proved require if request is :keep(kept) { kept.size() == sheet.table.size() }
   claim if succeeds {
     result == if is_semidefinite(sheet.table) { :possible } else { :impossible }
   }
@@ -66,7 +81,7 @@ fn check(sheet: Sheet, places: Size) -> Outcome {
   }
 
   // A rejection prints its evidence, the least shrinkage and a repair, and nothing else.
-  claim if succeeds and result is :impossible {
+  claim if succeeds and result is :impossible and request is :shrink_all {
     last evidence.simplest returned found
       and evidence.refutes(found, sheet.table)
       and last shrinking.least_needed returned needed
@@ -86,16 +101,40 @@ fn check(sheet: Sheet, places: Size) -> Outcome {
       :possible
     }
     :impossible(weights) => {
-      // Each part is printed as soon as it's known, since the later ones take longer on a large
-      // table.
-      io.write_stdout(report.impossible(sheet.names, evidence.simplest(sheet.table, weights)))
-      kept = Kept.nothing(sheet.table.size())
-      needed = shrinking.least_needed(sheet.table, kept)
-      io.write_stdout(report.shrinkage(needed))
-      io.write_stdout(report.repair(repairs.suggest(sheet, kept, needed, places)))
+      match request {
+        :shrink_all => repair_all(sheet, weights, places)
+        :keep(kept) => repair_rest(sheet, weights, kept, places)
+      }
+
       :impossible
     }
   }
+}
+
+// Each part is printed as soon as it's known, since the later ones take longer on a large table.
+fn repair_all(sheet: Sheet, weights: [Integer], places: Size) {
+  print_evidence(sheet.names, sheet.table, weights)
+  kept = Kept.nothing(sheet.table.size())
+  needed = shrinking.least_needed(sheet.table, kept)
+  io.write_stdout(report.shrinkage(needed))
+  io.write_stdout(report.repair(repairs.suggest(sheet, kept, needed, places)))
+}
+
+fn repair_rest(sheet: Sheet, weights: [Integer], kept: Kept, places: Size) {
+  if kept.first_conflict(sheet.table) is some(conflict) {
+    print_evidence(conflict.members.map(i => sheet.names[i]), conflict.table, conflict.weights)
+    io.write_stdout(report.no_repair)
+    return
+  }
+
+  print_evidence(sheet.names, sheet.table, weights)
+  needed = shrinking.least_needed(sheet.table, kept)
+  io.write_stdout(report.shrinkage_of_rest(kept, needed))
+  io.write_stdout(report.repair(repairs.suggest(sheet, kept, needed, places)))
+}
+
+fn print_evidence(names: [Text], table: Table, weights: [Integer]) {
+  io.write_stdout(report.impossible(names, evidence.simplest(table, weights)))
 }
 
 // Prints the message on standard error, with any control characters escaped.
@@ -105,7 +144,7 @@ fn stop(outcome: Outcome, message: Str) -> u8 {
 
 fn main() -> u8 {
   // The table that's checked is the one that was read, and the exit code is its verdict.
-  claim before check(sheet, _) { last read_sheet returned read and identical(read, sheet) }
+  claim before check(sheet, _, _) { last read_sheet returned read and identical(read, sheet) }
   claim check.calls.size <= 1
   claim every read_sheet(_) returned sheet {
     if check failed {
@@ -126,8 +165,9 @@ fn main() -> u8 {
 
   options = cli.read<Options>("corrcheck") catch e { return cli.report(e) }
   sheet = read_sheet(options.file) catch e { return stop(:unreadable, "{e}") }
+  request = request_in(options, sheet.names) catch e { return stop(:unreadable, "{e}") }
   places = options.places else repairs.default_places(sheet.table)
-  outcome = check(sheet, places) catch e {
+  outcome = check(sheet, request, places) catch e {
     return stop(:output_lost, "the output is incomplete: {e}")
   }
 

@@ -93,3 +93,159 @@ test "lost output isn't taken for a verdict" with scenarios {
     expect process.wait_for_exit(1m) == 3
   })
 }
+
+test "--keep shrinks only the other correlations" with scenarios {
+  input = "stocks,1\nbonds,0.9,1\ngold,0.8,-0.7,1\n"
+  expected = """
+    Impossible: no real data has these correlations.
+
+    Standardize these variables, multiply each by its weight, and add them up:
+       1  stocks
+      -1  bonds
+      -1  gold
+    The sum's variance would be exactly -1.8, which is below zero.
+
+    To pass with 1 of 3 correlations kept, the rest have to shrink toward 0 by 70.19%. 70.18% isn't enough.
+    Shrunk by 70.19% and rounded toward 0 at 4 places, this table passes exactly as printed:
+
+    ,stocks,bonds,gold
+    stocks,1.0000,0.9000,0.2384
+    bonds,0.9000,1.0000,-0.2086
+    gold,0.2384,-0.2086,1.0000
+
+    """
+
+  with_tool(() => {
+    expect run_command("--keep bonds,stocks", input)
+      == CommandResult { exit_code: 1, stdout: expected }
+  })
+}
+
+test "separate groups are kept, and never rounded" with scenarios {
+  input = "US,1\nEurope,0.875,1\n\"Gilts, 10y\",0.6,-0.3,1\nBunds,-0.2,0.5,0.8,1\n"
+  expected = """
+    Impossible: no real data has these correlations.
+
+    Standardize these variables, multiply each by its weight, and add them up:
+       1  Europe
+       1  Gilts, 10y
+      -1  Bunds
+    The sum's variance would be exactly -0.200, which is below zero.
+
+    To pass with 2 of 6 correlations kept, the rest have to shrink toward 0 by 80.26%. 80.25% isn't enough.
+    Shrunk by 80.26% and rounded toward 0 at 2 places, this table passes exactly as printed:
+
+    ,US,Europe,"Gilts, 10y",Bunds
+    US,1.00,0.875,0.11,-0.03
+    Europe,0.875,1.00,-0.05,0.09
+    "Gilts, 10y",0.11,-0.05,1.00,0.80
+    Bunds,-0.03,0.09,0.80,1.00
+
+    """
+
+  with_tool(() => {
+    expect run_command("--places 2 --keep US,Europe --keep 'Bunds,\"Gilts, 10y\"'", input)
+      == CommandResult { exit_code: 1, stdout: expected }
+  })
+}
+
+test "--doubt may have to drop a variable's correlations" with scenarios {
+  input = "1\n1,1\n0.3,0.3,1\n0.5,0.4,-0.2,1\n"
+  expected = """
+    Impossible: no real data has these correlations.
+
+    Standardize these variables, multiply each by its weight, and add them up:
+       6  x1
+      -6  x2
+      -1  x4
+    The sum's variance would be exactly -0.2, which is below zero.
+
+    To pass with 3 of 6 correlations kept, the rest have to shrink toward 0 by 100.00%. 99.99% isn't enough.
+    Shrunk by 100.00% and rounded toward 0 at 4 places, this table passes exactly as printed:
+
+    ,x1,x2,x3,x4
+    x1,1.0000,1.0000,0.3000,0.0000
+    x2,1.0000,1.0000,0.3000,0.0000
+    x3,0.3000,0.3000,1.0000,0.0000
+    x4,0.0000,0.0000,0.0000,1.0000
+
+    """
+
+  with_tool(() => {
+    expect run_command("--doubt x4", input) == CommandResult { exit_code: 1, stdout: expected }
+  })
+}
+
+test "a group that's impossible by itself gets its own evidence, and no repair" with scenarios {
+  input = "a,1\nb,0.9,1\nc,0.8,-0.7,1\nd,0.1,0.1,0.1,1\ne,0.1,0.1,0.1,1.2,1\n"
+  expected = """
+    Impossible: no real data has these correlations.
+
+    Standardize these variables, multiply each by its weight, and add them up:
+       1  a
+      -1  b
+      -1  c
+    The sum's variance would be exactly -1.8, which is below zero.
+
+    These correlations are all kept, so no repair can pass.
+
+    """
+
+  with_tool(() => {
+    expect run_command("--keep c,a,b", input) == CommandResult { exit_code: 1, stdout: expected }
+  })
+}
+
+test "the first impossible group on the command line is shown, at its own places" with scenarios {
+  input = "1\n1.5,1\n0,0.12345,1\n0,0,-1.25,1\n"
+  with_tool(() => {
+    expect run_command("--keep x2,x1 --keep x3,x4", input).stdout
+      .contains("up:\n   1  x1\n  -1  x2\nThe sum's variance would be exactly -1.0,")
+
+    expect run_command(each("--keep x4,x3 --keep x1,x2", "--doubt x2"), input).stdout
+      .contains("up:\n  1  x3\n  1  x4\nThe sum's variance would be exactly -0.50,")
+  })
+}
+
+test "doubting so much that nothing is kept gives the plain repair" with scenarios {
+  with_tool(() => {
+    doubts = each("--doubt gold --doubt stocks", "--doubt bonds,gold,stocks")
+    expect run_command("markets.csv {doubts}").stdout == run_command("markets.csv").stdout.replace(
+      "To pass, every correlation has",
+      "To pass with 0 of 3 correlations kept, the rest have",
+    )
+  })
+}
+
+test "a possible table gets its usual answer, whatever is asked" with scenarios {
+  input = each("1\n.2,1\n.1,.3,1\n", "1\n.3,1\n-.3,-1,1\n")
+  with_tool(() => {
+    expect run_command(each("--keep x1,x2", "--doubt x3"), input) == run_command("", input)
+  })
+}
+
+test "names that are at fault are refused, even for a possible table" with scenarios {
+  input = each(markets, "stocks,1\nbonds,0.2,1\ngold,0.1,0.3,1\n")
+  with_tool(() => {
+    expect run_command("--doubt silver", input) == refusal("no variable is named \"silver\"")
+    expect run_command("--keep stocks,bonds --keep bonds,gold", input)
+      == refusal("\"bonds\" is given more than once")
+
+    expect run_command("--keep gold", input) == refusal("--keep needs another name beside \"gold\"")
+    expect run_command("--doubt ''", input) == refusal("the list '' has to be one row of names")
+  })
+}
+
+test "different options together are refused" with scenarios {
+  with_tool(() => {
+    result = run_command("markets.csv --keep stocks,bonds --doubt gold")
+    expect result.exit_code == 2 and result.stdout == ""
+    expect result.stderr.contains("can't be used together")
+  })
+}
+
+test "the help names the options" with scenarios {
+  with_tool(() => {
+    expect run_command("--help").stdout.contains(each("--keep NAMES", "--doubt NAMES"))
+  })
+}

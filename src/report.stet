@@ -3,6 +3,7 @@
 // write their numbers exactly.
 import big { Integer }
 import ./evidence { Evidence }
+import ./keeping { Kept }
 import ./repairs { Repair }
 import ./shrinking { Shrinkage, percent }
 
@@ -71,6 +72,27 @@ pub fn shrinkage(needed: Shrinkage) -> Text {
   "\nTo pass, every correlation has to shrink toward 0 by {percent(needed)}. "
     + "{percent(needed - 1)} isn't enough.\n"
 }
+
+pub fn shrinkage_of_rest(kept: Kept, needed: Shrinkage) -> Text {
+  require needed > 0
+  claim result
+    == "\nTo pass with "
+      + signed_decimal(kept.count())
+      + " of "
+      + signed_decimal(kept.size() * (kept.size() - 1) / 2)
+      + " correlations kept, the rest have to shrink toward 0 by "
+      + percent(needed)
+      + ". "
+      + percent(needed - 1)
+      + " isn't enough.\n"
+
+  pairs = kept.size() * (kept.size() - 1) / 2
+  "\nTo pass with {kept.count()} of {pairs} correlations kept, "
+    + "the rest have to shrink toward 0 by {percent(needed)}. "
+    + "{percent(needed - 1)} isn't enough.\n"
+}
+
+pub const no_repair = "\nThese correlations are all kept, so no repair can pass.\n"
 
 // The table comes last, after a blank line, so that it's easy to cut out.
 pub fn repair(found: Repair) -> Text {
