@@ -1,4 +1,4 @@
-// corrcheck [--places N] [--keep NAMES... | --doubt NAMES...] [FILE]
+// corrcheck [--places N] [--keep NAMES... | --doubt NAMES... | --suspects] [FILE]
 //
 // Reads a table of correlations, and says whether any real data could have them.
 import big { Integer }
@@ -15,6 +15,7 @@ import ./report
 import ./requests { Request }
 import ./sheets { Sheet }
 import ./shrinking
+import ./suspects
 import ./triangles
 
 // Decides exactly whether a table of correlations is possible. It reads FILE or standard input, and
@@ -23,11 +24,15 @@ data Options {
   file: cli.FileOrDash?,
   // decimal places in a repair (default: as many as the table needs, and at least 4)
   places: Size?,
-  // keep the correlations among these comma-separated variables (repeat for separate groups)
+  // keep the correlations among these comma-separated variables, as one group
   keep: List<Text>,
   // keep every correlation that involves none of these comma-separated variables
   doubt: List<Text>,
-} where keep.is_empty() or doubt.is_empty(), "--keep and --doubt can't be used together"
+  // list each variable that --doubt could name alone, in place of a repair
+  suspects: Bool,
+}
+  where Int(keep.size > 0) + Int(doubt.size > 0) + Int(suspects) <= 1,
+    "--keep, --doubt and --suspects can't be used together"
 
 Options is cli.Cli {
   file as "FILE", places as "--places N", keep as "--keep NAMES", doubt as "--doubt NAMES"
@@ -63,7 +68,7 @@ fn read_sheet(file: cli.FileOrDash?) -> Sheet {
 fn request_in(options: Options, names: [Text]) -> Request {
   if not options.keep.is_empty() { return :keep(requests.keep(options.keep, names)) }
   if not options.doubt.is_empty() { return :keep(requests.doubt(options.doubt, names)) }
-  :shrink_all
+  if options.suspects { :suspects } else { :shrink_all }
 }
 
 fn check(sheet: Sheet, request: Request, places: Size) -> Outcome {
@@ -104,6 +109,7 @@ fn check(sheet: Sheet, request: Request, places: Size) -> Outcome {
       match request {
         :shrink_all => repair_all(sheet, weights, places)
         :keep(kept) => repair_rest(sheet, weights, kept, places)
+        :suspects => list_suspects(sheet, weights)
       }
 
       :impossible
@@ -131,6 +137,11 @@ fn repair_rest(sheet: Sheet, weights: [Integer], kept: Kept, places: Size) {
   needed = shrinking.least_needed(sheet.table, kept)
   io.write_stdout(report.shrinkage_of_rest(kept, needed))
   io.write_stdout(report.repair(repairs.suggest(sheet, kept, needed, places)))
+}
+
+fn list_suspects(sheet: Sheet, weights: [Integer]) {
+  print_evidence(sheet.names, sheet.table, weights)
+  io.write_stdout(report.suspect_list(sheet.names, suspects.find(sheet.table)))
 }
 
 fn print_evidence(names: [Text], table: Table, weights: [Integer]) {

@@ -220,7 +220,8 @@ test "doubting so much that nothing is kept gives the plain repair" with scenari
 test "a possible table gets its usual answer, whatever is asked" with scenarios {
   input = each("1\n.2,1\n.1,.3,1\n", "1\n.3,1\n-.3,-1,1\n")
   with_tool(() => {
-    expect run_command(each("--keep x1,x2", "--doubt x3"), input) == run_command("", input)
+    expect run_command(each("--keep x1,x2", "--doubt x3", "--suspects"), input)
+      == run_command("", input)
   })
 }
 
@@ -238,7 +239,12 @@ test "names that are at fault are refused, even for a possible table" with scena
 
 test "different options together are refused" with scenarios {
   with_tool(() => {
-    result = run_command("markets.csv --keep stocks,bonds --doubt gold")
+    options = each(
+      "--keep stocks,bonds --doubt gold",
+      "--suspects --keep stocks,bonds",
+      "--doubt gold --suspects",
+    )
+    result = run_command("markets.csv {options}")
     expect result.exit_code == 2 and result.stdout == ""
     expect result.stderr.contains("can't be used together")
   })
@@ -246,6 +252,58 @@ test "different options together are refused" with scenarios {
 
 test "the help names the options" with scenarios {
   with_tool(() => {
-    expect run_command("--help").stdout.contains(each("--keep NAMES", "--doubt NAMES"))
+    expect run_command("--help").stdout
+      .contains(each("--keep NAMES", "--doubt NAMES", "--suspects"))
+  })
+}
+
+test "--suspects lists the variables to doubt, least shrinkage first" with scenarios {
+  input = "oil,1\ngas,0.7,1\ncoal,0.3,0.2,1\npower,0.7,-0.2,0.2,1\nsteel,0.3,0.2,0.4,0.2,1\n"
+  expected = """
+    Impossible: no real data has these correlations.
+
+    Standardize these variables, multiply each by its weight, and add them up:
+       1  oil
+      -1  gas
+      -1  power
+    The sum's variance would be exactly -0.2, which is below zero.
+
+    Doubting any one of these would do, if its correlations shrink by:
+       9.81%  oil
+      16.22%  gas
+      16.22%  power
+
+    """
+
+  with_tool(() => {
+    expect run_command("--suspects", input) == CommandResult { exit_code: 1, stdout: expected }
+  })
+}
+
+test "--suspects says when no one variable would do" with scenarios {
+  input = "a,1\nb,0.9,1\nc,0.8,-0.7,1\nd,0.1,0.1,0.1,1\ne,0.1,0.1,0.1,1.2,1\n"
+  expected = """
+    Impossible: no real data has these correlations.
+
+    Standardize these variables, multiply each by its weight, and add them up:
+       1  d
+      -1  e
+    The sum's variance would be exactly -0.4, which is below zero.
+
+    Doubting one variable isn't enough, whichever it is.
+
+    """
+
+  with_tool(() => {
+    expect run_command("--suspects", input) == CommandResult { exit_code: 1, stdout: expected }
+  })
+}
+
+test "suspects are aligned on the widest percentage, and --places has no effect" with scenarios {
+  with_tool(() => {
+    expect run_command(
+      each("--suspects", "--suspects --places 0"),
+      input: "1\n0,1\n.1,1,1\n",
+    ).stdout.ends_with("shrink by:\n    0.50%  x3\n    0.51%  x2\n  100.00%  x1\n")
   })
 }

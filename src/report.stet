@@ -6,6 +6,7 @@ import ./evidence { Evidence }
 import ./keeping { Kept }
 import ./repairs { Repair }
 import ./shrinking { Shrinkage, percent }
+import ./suspects { Suspect }
 
 pub fn possible(size: Size, rank: Size) -> Text {
   claim result.starts_with("Possible: ")
@@ -109,4 +110,20 @@ pub fn repair(found: Repair) -> Text {
   "Shrunk by {percent(found.shrinkage)} and rounded toward 0 at {places}, "
     + "this table passes exactly as printed:\n\n"
     + found.csv
+}
+
+const no_suspects = "\nDoubting one variable isn't enough, whichever it is.\n"
+const suspects_heading = "\nDoubting any one of these would do, if its correlations shrink by:\n"
+
+pub fn suspect_list(names: [Text], found: [Suspect]) -> Text {
+  require every suspect in found { suspect.variable < names.size }
+
+  if found.is_empty() { return no_suspects }
+  width = found.map(suspect => percent(suspect.needed).size).max() else 0
+  var text: Text = suspects_heading
+  for suspect in found {
+    text.add("  {percent(suspect.needed).pad_start(width)}  {names[suspect.variable]}\n")
+  }
+
+  text
 }

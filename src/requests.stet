@@ -3,7 +3,7 @@ import csv
 import ./keeping { Kept }
 
 // What's wanted if the table turns out to be impossible.
-pub type Request = shrink_all | keep(Kept)
+pub type Request = shrink_all | keep(Kept) | suspects
 
 // Why the lists of names can't be used.
 pub data BadNames { reason: Text }
