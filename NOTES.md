@@ -37,7 +37,9 @@
   first is positive. They're usually short, but needn't be the shortest or the fewest.
 - A possible table that's singular is reported with its rank.
 - A repair shrinks further than the stated minimum if rounding would undo it. It needn't use the
-  least shrinkage that would survive rounding.
+  least shrinkage that would survive rounding, unless something is kept and that's less than 1% more.
+  Beyond that, a singular kept group can take it as far as 100%. With 4 more places than the table
+  needs, nothing is rounded.
 - `--places` has no limit. A huge one runs until it's stopped or memory runs out.
 - Zeros at the end of a number don't count toward the places that a table needs.
 - Names have to be different, not blank, and free of control characters. Names down the side have

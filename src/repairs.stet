@@ -16,6 +16,10 @@ part proofs/repairs
 // With fewer places than this, rounding would often move a correlation more than shrinking does.
 const least_default_places = 4
 
+// How many shrinkages to try one at a time, if anything is kept. They include a whole percentage,
+// at which two more places than the table's leave nothing to round.
+const single_steps = 100
+
 pub data Repair { shrinkage: Shrinkage, places: Size, csv: Text }
 
 pub fn default_places(table: Table) -> Size { max(table.places, least_default_places) }
@@ -103,6 +107,10 @@ pub fn suggest(sheet: Sheet, kept: Kept, needed: Shrinkage, places: Size) -> Rep
   claim never panics except [triangles.numbers_are_too_long, "deep recursion"]
   claim terminates
 
+  if kept.count() > 0 and nearby_repair(sheet, kept, needed, places) is some(repair) {
+    return repair
+  }
+
   var shrinkage = needed, stride = 1
   loop {
     invariant shrinkage >= needed and 1 <= stride <= 2 * total
@@ -123,6 +131,21 @@ pub fn suggest(sheet: Sheet, kept: Kept, needed: Shrinkage, places: Size) -> Rep
     shrinkage = min(shrinkage + stride, total)
     stride *= 2
   }
+}
+
+// If a kept group is singular, a repair passes only where its rounding happens to fit the relation
+// among the group's variables. Those shrinkages are scattered, so bisecting would skip them.
+fn nearby_repair(sheet: Sheet, kept: Kept, needed: Shrinkage, places: Size) -> Repair? {
+  proved require sheet.is_valid(), kept.size() == sheet.table.size()
+  claim if result is some(repair) { repair.is_right_for(sheet, kept, needed, places) }
+
+  for shrinkage in needed..min(needed + single_steps, total) {
+    if not looks_possible(sheet.table, kept, shrinkage, places) { continue }
+    repair = shrink_and_print(sheet, kept, shrinkage, places)
+    if passes_as_printed(repair.csv) { return repair }
+  }
+
+  none
 }
 
 fn shrink_and_print(sheet: Sheet, kept: Kept, shrinkage: Shrinkage, places: Size) -> Repair {
@@ -146,9 +169,13 @@ fn next_worth_trying(table: Table, kept: Kept, from: Shrinkage, places: Size) ->
   proved require kept.size() == table.size(), table.has_unit_diagonal()
   claim result >= from
 
-  shrinking.search(from - 1, from, shrinkage => {
-    estimates.looks_possible(Table.of(rounded(table, kept, shrinkage, places)))
-  })
+  shrinking.search(from - 1, from, shrinkage => looks_possible(table, kept, shrinkage, places))
+}
+
+fn looks_possible(table: Table, kept: Kept, shrinkage: Shrinkage, places: Size) -> Bool {
+  proved require kept.size() == table.size(), table.has_unit_diagonal()
+
+  estimates.looks_possible(Table.of(rounded(table, kept, shrinkage, places)))
 }
 
 // Treats the text just as the command would if it were given it.

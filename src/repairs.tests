@@ -92,3 +92,14 @@ test "a repair keeps what it's told to, passes, and shrinks further only for rou
   expect (repair.shrinkage == needed)
     == has_no_negative_minor(Table.of(rounded(table, kept, needed, places % 6)))
 }
+
+test "beside a singular group, the repair is the first that survives rounding" {
+  // The third variable is an exact combination of the first two, and the fourth agrees with that.
+  table = table_of(each("1; 0 1; .6 .8 1; .93 .71 1.126 1", "1; 0 1; .28 .96 1; .93 .71 .942 1"))
+  (kept, places) = (Kept { group_of: [0, 0, 0, 1] }, each(4, 6))
+  repair = repair_keeping(table, kept, places)
+  expect repair.shrinkage <= 1500
+  for less in shrinking.least_needed(table, kept)..repair.shrinkage {
+    expect not has_no_negative_minor(Table.of(rounded(table, kept, less, places)))
+  }
+}
