@@ -7,6 +7,7 @@ import os
 import random
 import re
 import subprocess
+from collections import Counter
 from fractions import Fraction
 
 REJECTION = re.compile(
@@ -88,9 +89,17 @@ def rank_if_possible(table):
     return rank
 
 
-def shrunk(table, percent):
+def shrunk(table, percent, groups=()):
+    """Shrinks each correlation that isn't within one of the groups."""
     keep = 1 - Fraction(percent) / 100
-    return [[x if i == j else x * keep for j, x in enumerate(row)] for i, row in enumerate(table)]
+    return [
+        [x if is_kept(i, j, groups) else x * keep for j, x in enumerate(row)]
+        for i, row in enumerate(table)
+    ]
+
+
+def is_kept(i, j, groups):
+    return i == j or any(i in group and j in group for group in groups)
 
 
 def default_places(units, places):
@@ -147,6 +156,114 @@ def check_fully(units, places, *arguments):
     assert rank_if_possible(repair) is not None
 
 
+def is_possible(table):
+    return rank_if_possible(table) is not None
+
+
+def part(square, members):
+    return [[square[i][j] for j in members] for i in members]
+
+
+def as_row(cells):
+    text = io.StringIO()
+    csv.writer(text, lineterminator="").writerow(cells)
+    return text.getvalue()
+
+
+def evidence_in(output):
+    return "\n\n".join(output.split("\n\n")[:2]) + "\n\n"
+
+
+def printed(x, places):
+    """The decimal x at these places, or as many more as it needs."""
+    while (x * 10**places).denominator != 1:
+        places += 1
+    whole, fraction = divmod(int(abs(x) * 10**places), 10**places)
+    return ("-" if x < 0 else "") + str(whole) + (f".{fraction:0{places}}" if places else "")
+
+
+def rounded(table, percent, groups, places):
+    unit = 10**places
+    return [
+        [x if is_kept(i, j, groups) else Fraction(int(x * unit), unit) for j, x in enumerate(row)]
+        for i, row in enumerate(shrunk(table, percent, groups))
+    ]
+
+
+def check_least(table, groups, percent):
+    assert is_possible(shrunk(table, percent, groups))
+    assert not is_possible(shrunk(table, Fraction(percent) - Fraction(1, 100), groups))
+
+
+def check_keeping(units, places, option):
+    """Checks all that's printed for random lists of names, and returns the kind of answer."""
+    table, size = [[Fraction(x, 10**places) for x in row] for row in units], len(units)
+    text, names = laid_out(units, places)
+    order, lists = random.sample(range(size), size), []
+    while len(order) >= 2 and (not lists or random.random() < 0.5):
+        count = random.randint(2, len(order)) if option == "--keep" else random.randint(1, 2)
+        lists, order = lists + [order[:count]], order[count:]
+    groups = lists if option == "--keep" else [order]
+    asked = random.randint(0, 6)
+    arguments = [word for listed in lists for word in (option, as_row(names[i] for i in listed))]
+    code, output = run(text, "--places", str(asked), *arguments)
+    if is_possible(table):
+        assert (code, output) == run(text)
+        return "possible"
+
+    assert code == 1
+    for members in map(sorted, groups):
+        if not is_possible(part(table, members)):
+            rows = zip(members, part(table, members))
+            own = "".join(as_row([names[i]] + [printed(x, 0) for x in r]) + "\n" for i, r in rows)
+            ending = "These correlations are all kept, so no repair can pass.\n"
+            assert output == evidence_in(run(own)[1]) + ending
+            return "no repair"
+
+    needed, too_little, used = re.findall(r"(\d+\.\d\d)%", output)
+    check_least(table, groups, needed)
+    assert Fraction(needed) - Fraction(too_little) == Fraction(1, 100)
+    assert (used == needed) == is_possible(rounded(table, needed, groups, asked))
+    repair = rounded(table, used, groups, asked)
+    assert is_possible(repair) and Fraction(used) >= Fraction(needed)
+    lines = [[""] + names] + [[n] + [printed(x, asked) for x in r] for n, r in zip(names, repair)]
+    assert output == (
+        evidence_in(run(text)[1])
+        + f"To pass with {sum(math.comb(len(g), 2) for g in groups)} of {math.comb(size, 2)} "
+        + f"correlations kept, the rest have to shrink toward 0 by {needed}%. "
+        + f"{too_little}% isn't enough.\nShrunk by {used}% and rounded toward 0 at {asked} "
+        + f"place{'' if asked == 1 else 's'}, this table passes exactly as printed:\n\n"
+        + "".join(as_row(line) + "\n" for line in lines)
+    )
+    return "repair" if used == needed else "further"
+
+
+def check_suspects(units, places):
+    """Checks all that's printed, and returns the kind of answer."""
+    table, size = [[Fraction(x, 10**places) for x in row] for row in units], len(units)
+    text, names = laid_out(units, places)
+    code, output = run(text, "--suspects")
+    if is_possible(table):
+        assert (code, output) == run(text)
+        return "possible"
+
+    found = []
+    for i in range(size):
+        others = [j for j in range(size) if j != i]
+        if is_possible(part(table, others)):
+            needed = re.search(r"by (\S+)%", run(text, "--doubt", as_row([names[i]]))[1])[1]
+            check_least(table, [others], needed)
+            found.append((Fraction(needed), i, needed))
+
+    ending = "Doubting one variable isn't enough, whichever it is.\n"
+    if found:
+        width = max(len(needed) for _, _, needed in found)
+        ending = "Doubting any one of these would do, if its correlations shrink by:\n"
+        ending += "".join(f"  {needed:>{width}}%  {names[i]}\n" for _, i, needed in sorted(found))
+    assert (code, output) == (1, evidence_in(run(text)[1]) + ending)
+    return "suspects" if found else "no suspects"
+
+
 def real_table(size, dimensions, nonzero, coordinate, places):
     """The dot products of unit vectors, each with `nonzero` coordinates of one magnitude."""
     assert nonzero * coordinate**2 == 10**places
@@ -185,3 +302,17 @@ for _ in range(60):
 large = real_table(300, 250, 100, 1, 2)
 check_acceptance(large, 2, rank=250)
 check_rejection(nudged(large, 0), 2)
+
+answers = Counter()
+for _ in range(40):
+    size, places = random.randint(2, 8), random.choice([1, 2, 5, 17])
+    reach = int(10**places * random.uniform(1, 2) / size**0.5)
+    noise = symmetric(size, lambda i, j: 10**places if i == j else random.randint(-reach, reach))
+    singular = real_table(random.randint(3, 8), random.randint(4, 5), 4, 5, 2)
+    extra_places = random.choice([0, 3, 25])
+    for sample in [(noise, places), (nudged(singular, extra_places), 2 + extra_places)]:
+        answers.update(check_keeping(*sample, option) for option in ["--keep", "--doubt"])
+        answers.update([check_suspects(*sample)])
+
+# Each kind of answer was checked several times.
+assert len(answers) == 6 and min(answers.values()) >= 3, answers

@@ -41,3 +41,12 @@ rows[5][2] = "1e-300"
 for row in rows: print(*row)
 ' > tiny.csv
 expect_exit 0 timeout 30 "$PROGRAM" tiny.csv
+
+# In this table every variable is a suspect, so each one needs a search for its shrinkage.
+python3 -c '
+import random
+random.seed(1)
+for i in range(100): print(*[f"{random.randint(-131, -72)}e-4" for _ in range(i)], 1)
+' > suspects.csv
+expect_exit 1 timeout 50 "$PROGRAM" --suspects suspects.csv
+[ "$(grep -c % out)" = 100 ] || { echo "expected 100 suspects, but got: $(cat out)"; exit 1; }
