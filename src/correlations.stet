@@ -60,9 +60,25 @@ pub fn Table.part(self, members: [Size]) -> Table {
   require every member in members { member < @size() }
   claim is_part(result, self, members)
 
-  Table.of(List.filled_by(members.size, i => List.filled_by(i + 1, j => {
+  triangle = List.filled_by(members.size, i => List.filled_by(i + 1, j => {
     Number { units: @at(members[i], members[j]), places: @places }.shortest()
-  })))
+  }))
+
+  own = Table.of(triangle)
+  prove every i in 0..members.size {
+    every j in 0..members.size {
+      decimals.is_same(@exact(members[i], members[j]), own.exact(i, j))
+    }
+  } by {
+    (high, low) = (max(i, j), min(i, j))
+    decimals.same_is_transitive(
+      @exact(members[high], members[low]),
+      triangle[high][low].exact(),
+      own.exact(high, low),
+    )
+  }
+
+  own
 }
 
 // Whether `own` has just the correlations among these variables of the table.

@@ -107,7 +107,9 @@ pub fn Number.with_at_least(self, places: Size) -> Number {
 
   short = @shortest()
   if short.places >= places { return short }
-  Number { units: short.units.mul(power_of_ten(places - short.places)), places }
+  padded = Number { units: short.units.mul(power_of_ten(places - short.places)), places }
+  proof same_is_transitive(@exact(), short.exact(), padded.exact())
+  padded
 }
 
 // Whether it has just these places, or needs all of those that it has.

@@ -1,7 +1,10 @@
 // Which correlations a repair has to leave as they are.
 import big { Integer }
-import ./correlations { Table, are_against, is_part }
+import ./correlations { Table, are_against, covariance_of, is_part, is_semidefinite, variance_of }
+import ./decimals
 import ./elimination
+
+part proofs/keeping
 
 // The correlations within a group are kept, and those between groups aren't. Each variable has the
 // number of one group, which may hold only that variable.
@@ -9,11 +12,15 @@ pub data Kept { group_of: List<Size> }
 
 // Keeps only the diagonal.
 pub fn Kept.nothing(size: Size) -> Kept {
-  claim result.size() == size and every i in 0..size {
-    every j in 0..size { result.has(i, j) == (i == j) }
-  }
+  claim result.is_nothing(size)
 
   Kept { group_of: List.filled_by(size, i => i) }
+}
+
+pub spec fn Kept.is_nothing(self, size: Int) -> Bool {
+  @size() == size and every i in 0..size {
+    every j in 0..size { @has(i, j) == (i == j) }
+  }
 }
 
 // Keeps each correlation that involves no doubted variable.
@@ -32,13 +39,27 @@ pub fn Kept.has(self, i: Size, j: Size) -> Bool {
 }
 
 // How many correlations are kept, counting each pair once.
-pub fn Kept.count(self) -> Int {
-  claim result
-    == range_list(0, @size()).sum(i => @group_of[..i].count(group => group == @group_of[i]))
+pub fn Kept.count(self) -> i128 {
+  claim result == @count_in_rows(@size())
 
-  var count = 0
-  for i, own in @group_of { count += @group_of[..i].count(group => group == own) }
+  var count: i128 = 0
+  for i in 0..@size() {
+    invariant count == @count_in_rows(i)
+
+    for j in 0..i {
+      invariant count == @count_in_rows(i) + range_list(0, j).count(other => @has(i, other))
+
+      if @has(i, j) { count += 1 }
+    }
+  }
+
   count
+}
+
+spec fn Kept.count_in_rows(self, rows: Int) -> Int {
+  require rows <= @size()
+
+  range_list(0, rows).sum(i => range_list(0, i).count(j => @has(i, j)))
 }
 
 // The variance that the weights would have if every correlation that isn't kept were 0.
@@ -77,6 +98,13 @@ pub fn Kept.members(self, group: Size) -> List<Size> {
 // A group that's impossible by itself: its variables, its own table, and weights against that.
 pub data Conflict { members: List<Size>, table: Table, weights: List<Integer> }
 
+pub fn Conflict.names(self, all_names: [Text]) -> List<Text> {
+  require every i in @members { i < all_names.size }
+  claim result.size == @members.size and every k, i in @members { result[k] == all_names[i] }
+
+  @members.map(i => all_names[i])
+}
+
 // Whether the weights have a negative variance, which comes from kept correlations alone.
 pub spec fn Conflict.is_among(self, table: Table, kept: Kept) -> Bool {
   is_part(@table, table, @members)
@@ -94,13 +122,21 @@ pub fn Kept.first_conflict(self, table: Table) -> Conflict? {
   claim if result is some(conflict) { conflict.is_among(table, self) }
   claim terminates
 
-  for group in 0..=(@group_of.max() else 0) {
+  groups = (@group_of.max() else 0) + 1
+  for group in 0..groups {
+    invariant every done in 0..group { @has_no_negative_share(table, done) }
+
     members = @members(group)
     own = table.part(members)
     if elimination.decide(own) is :impossible(weights) {
-      return Conflict { members, table: own, weights }
+      conflict = Conflict { members, table: own, weights }
+      proof conflict_allows_no_repair(self, table, group, conflict)
+      return conflict
     }
+
+    proof possible_group_has_no_negative_share(self, table, group, members, own)
   }
 
+  proof possible_groups_allow_repair(self, table, groups)
   none
 }

@@ -5,7 +5,7 @@ import big { Integer }
 import cli
 import io
 import system
-import ./correlations { Table, is_semidefinite }
+import ./correlations { Table, are_against, is_semidefinite }
 import ./elimination
 import ./evidence
 import ./grids { grid_of }
@@ -66,6 +66,14 @@ fn read_sheet(file: cli.FileOrDash?) -> Sheet {
 }
 
 fn request_in(options: Options, names: [Text]) -> Request {
+  claim if options.keep.size > 0 {
+    fails or result is :keep(kept) and requests.keeps_within(kept, options.keep, names)
+  } else if options.doubt.size > 0 {
+    fails or result is :keep(kept) and requests.keeps_all_but(kept, options.doubt, names)
+  } else {
+    succeeds and result == if options.suspects { :suspects } else { :shrink_all }
+  }
+
   if not options.keep.is_empty() { return :keep(requests.keep(options.keep, names)) }
   if not options.doubt.is_empty() { return :keep(requests.doubt(options.doubt, names)) }
   if options.suspects { :suspects } else { :shrink_all }
@@ -85,7 +93,7 @@ fn check(sheet: Sheet, request: Request, places: Size) -> Outcome {
     io.printed() is some(page) and page.starts_with("Possible: ")
   }
 
-  // A rejection prints its evidence, the least shrinkage and a repair, and nothing else.
+  // A plain rejection prints its evidence, the least shrinkage and a repair, and nothing else.
   claim if succeeds and result is :impossible and request is :shrink_all {
     last evidence.simplest returned found
       and evidence.refutes(found, sheet.table)
@@ -96,6 +104,46 @@ fn check(sheet: Sheet, request: Request, places: Size) -> Outcome {
       and repair.is_right_for(sheet, Kept.nothing(sheet.table.size()), needed, places)
       and io.printed()
         == report.impossible(sheet.names, found) + report.shrinkage(needed) + report.repair(repair)
+  }
+
+  // So it does if some correlations are kept, so long as they leave room for a repair.
+  claim if succeeds
+      and result is :impossible
+      and request is :keep(kept)
+      and kept.allows_repair(sheet.table) {
+    last evidence.simplest returned found
+      and evidence.refutes(found, sheet.table)
+      and last shrinking.least_needed returned needed
+      and needed > 0
+      and shrinking.is_least_for(sheet.table, kept, needed)
+      and last repairs.suggest returned repair
+      and repair.is_right_for(sheet, kept, needed, places)
+      and io.printed()
+        == report.impossible(sheet.names, found)
+          + report.shrinkage_of_rest(kept, needed)
+          + report.repair(repair)
+  }
+
+  // If they don't, it prints weights that show that from kept correlations alone.
+  claim if succeeds
+      and result is :impossible
+      and request is :keep(kept)
+      and not kept.allows_repair(sheet.table) {
+    last Kept.first_conflict returned some(conflict)
+      and conflict.is_among(sheet.table, kept)
+      and last evidence.simplest returned found
+      and evidence.refutes(found, conflict.table)
+      and io.printed() == report.impossible(conflict.names(sheet.names), found) + report.no_repair
+  }
+
+  // Or it prints its evidence and all the suspects.
+  claim if succeeds and result is :impossible and request is :suspects {
+    last evidence.simplest returned found
+      and evidence.refutes(found, sheet.table)
+      and last suspects.find returned listed
+      and suspects.are_all_for(sheet.table, listed)
+      and io.printed()
+        == report.impossible(sheet.names, found) + report.suspect_list(sheet.names, listed)
   }
 
   claim never panics except [triangles.numbers_are_too_long, "deep recursion"]
@@ -117,18 +165,27 @@ fn check(sheet: Sheet, request: Request, places: Size) -> Outcome {
   }
 }
 
+spec fn is_refuted(sheet: Sheet, weights: [Integer]) -> Bool {
+  sheet.is_valid() and not is_semidefinite(sheet.table) and are_against(weights, sheet.table)
+}
+
 // Each part is printed as soon as it's known, since the later ones take longer on a large table.
 fn repair_all(sheet: Sheet, weights: [Integer], places: Size) {
+  proved require is_refuted(sheet, weights)
+
   print_evidence(sheet.names, sheet.table, weights)
   kept = Kept.nothing(sheet.table.size())
+  proof keeping.diagonal_allows_repair(kept, sheet.table)
   needed = shrinking.least_needed(sheet.table, kept)
   io.write_stdout(report.shrinkage(needed))
   io.write_stdout(report.repair(repairs.suggest(sheet, kept, needed, places)))
 }
 
 fn repair_rest(sheet: Sheet, weights: [Integer], kept: Kept, places: Size) {
+  proved require is_refuted(sheet, weights), kept.size() == sheet.table.size()
+
   if kept.first_conflict(sheet.table) is some(conflict) {
-    print_evidence(conflict.members.map(i => sheet.names[i]), conflict.table, conflict.weights)
+    print_evidence(conflict.names(sheet.names), conflict.table, conflict.weights)
     io.write_stdout(report.no_repair)
     return
   }
@@ -140,11 +197,15 @@ fn repair_rest(sheet: Sheet, weights: [Integer], kept: Kept, places: Size) {
 }
 
 fn list_suspects(sheet: Sheet, weights: [Integer]) {
+  proved require is_refuted(sheet, weights)
+
   print_evidence(sheet.names, sheet.table, weights)
   io.write_stdout(report.suspect_list(sheet.names, suspects.find(sheet.table)))
 }
 
 fn print_evidence(names: [Text], table: Table, weights: [Integer]) {
+  proved require are_against(weights, table), names.size == table.size()
+
   io.write_stdout(report.impossible(names, evidence.simplest(table, weights)))
 }
 
@@ -157,8 +218,14 @@ fn main() -> u8 {
   // The table that's checked is the one that was read, and the exit code is its verdict.
   claim before check(sheet, _, _) { last read_sheet returned read and identical(read, sheet) }
   claim check.calls.size <= 1
+  claim before check(sheet, request, _) {
+    last request_in(_, names) returned asked and identical(asked, request) and names == sheet.names
+  }
+
   claim every read_sheet(_) returned sheet {
-    if check failed {
+    if request_in failed {
+      result == 2 and check never called
+    } else if check failed {
       result == 3
     } else {
       result == if is_semidefinite(sheet.table) { 0 } else { 1 }
@@ -169,7 +236,8 @@ fn main() -> u8 {
 
   // Unless the options stop it, a table is read, and then checked.
   claim cli.read failed or read_sheet called
-  claim after read_sheet(_) returned _ { check called }
+  claim after read_sheet(_) returned _ { request_in called }
+  claim after request_in(_, _) returned _ { check called }
 
   claim never panics except [triangles.numbers_are_too_long, "deep recursion"]
   claim never uses Stdout except [check, cli.read, cli.report]

@@ -201,13 +201,18 @@ fn rounded(table: Table, kept: Kept, shrinkage: Shrinkage, places: Size) -> List
   old_unit = decimals.power_of_ten(table.places)
   new_unit = decimals.power_of_ten(places)
   List.filled_by(table.size(), i => List.filled_by(i + 1, j => {
-    if i == j {
+    printed = if i == j {
       Number { units: new_unit, places }
     } else if kept.has(i, j) {
       Number { units: table.at(i, j), places: table.places }.with_at_least(places)
     } else {
       Number { units: weakened(table.at(i, j), old_unit, shrinkage, new_unit), places }
     }
+
+    proof decimals.compare_at(table.exact(i, j), printed.exact(), table.places + printed.places)
+    prove is_repaired(printed.exact(), table.exact(i, j), kept.has(i, j), shrinkage, places)
+    prove is_weaker(printed.exact(), table.exact(i, j))
+    printed
   }))
 }
 

@@ -87,7 +87,7 @@ pub fn shrinkage_of_rest(kept: Kept, needed: Shrinkage) -> Text {
       + percent(needed - 1)
       + " isn't enough.\n"
 
-  pairs = kept.size() * (kept.size() - 1) / 2
+  pairs = i128(kept.size()) * (kept.size() - 1) / 2
   "\nTo pass with {kept.count()} of {pairs} correlations kept, "
     + "the rest have to shrink toward 0 by {percent(needed)}. "
     + "{percent(needed - 1)} isn't enough.\n"
@@ -117,13 +117,29 @@ const suspects_heading = "\nDoubting any one of these would do, if its correlati
 
 pub fn suspect_list(names: [Text], found: [Suspect]) -> Text {
   require every suspect in found { suspect.variable < names.size }
+  claim result
+    == if found.size == 0 {
+      no_suspects.bytes
+    } else {
+      suspects_heading
+        + found.flat_map(suspect => suspect_line(names, suspect, widest_percent(found)).bytes)
+    }
 
   if found.is_empty() { return no_suspects }
-  width = found.map(suspect => percent(suspect.needed).size).max() else 0
+  width = widest_percent(found)
   var text: Text = suspects_heading
-  for suspect in found {
-    text.add("  {percent(suspect.needed).pad_start(width)}  {names[suspect.variable]}\n")
-  }
-
+  for suspect in found { text.add(suspect_line(names, suspect, width)) }
   text
+}
+
+fn suspect_line(names: [Text], suspect: Suspect, width: Size) -> Text {
+  require suspect.variable < names.size
+  claim result
+    == "  " + percent(suspect.needed).pad_start(width, ' ') + "  " + names[suspect.variable] + "\n"
+
+  "  {percent(suspect.needed).pad_start(width)}  {names[suspect.variable]}\n"
+}
+
+fn widest_percent(found: [Suspect]) -> Size {
+  found.map(suspect => percent(suspect.needed).size).max() else 0
 }

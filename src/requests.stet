@@ -14,20 +14,15 @@ pub BadNames is Shown {
 
 // Each list is a group. They're numbered in the order that they were given.
 pub fn keep(lists: [Text], names: [Text]) -> Kept {
-  claim if succeeds {
-    result.size() == names.size and every i in 0..names.size {
-      every j in 0..names.size {
-        result.has(i, j)
-          == (i == j or any list in lists { is_in(list, names[i]) and is_in(list, names[j]) })
-      }
-    }
-  }
+  claim if succeeds { keeps_within(result, lists, names) }
 
   groups = lists.map(list => split(list))
   lone = groups.filter(group => group.size == 1)
   refuse_if_any(
     lone.map(group => "--keep needs another name beside \"{group[0]}\"") + faults_in(groups, names)
   )
+
+  prove every name in names { is_in_one_at_most(groups, name) }
 
   Kept {
     group_of: List.filled_by(names.size, i => {
@@ -38,18 +33,31 @@ pub fn keep(lists: [Text], names: [Text]) -> Kept {
 
 // The variables that aren't in any of the lists are one group.
 pub fn doubt(lists: [Text], names: [Text]) -> Kept {
-  claim if succeeds {
-    result.size() == names.size and every i in 0..names.size {
-      every j in 0..names.size {
-        result.has(i, j)
-          == (i == j or not any list in lists { is_in(list, names[i]) or is_in(list, names[j]) })
-      }
-    }
-  }
+  claim if succeeds { keeps_all_but(result, lists, names) }
 
   doubted = lists.map(list => split(list))
   refuse_if_any(faults_in(doubted, names))
   Kept.all_but(names.size, i => doubted.any(list => list.has(names[i])))
+}
+
+// Whether a correlation is kept just if one of the lists has both its variables.
+pub spec fn keeps_within(kept: Kept, lists: [Text], names: [Text]) -> Bool {
+  kept.size() == names.size and every i in 0..names.size {
+    every j in 0..names.size {
+      kept.has(i, j)
+        == (i == j or any list in lists { is_in(list, names[i]) and is_in(list, names[j]) })
+    }
+  }
+}
+
+// Whether a correlation is kept just if none of the lists has either of its variables.
+pub spec fn keeps_all_but(kept: Kept, lists: [Text], names: [Text]) -> Bool {
+  kept.size() == names.size and every i in 0..names.size {
+    every j in 0..names.size {
+      kept.has(i, j)
+        == (i == j or not any list in lists { is_in(list, names[i]) or is_in(list, names[j]) })
+    }
+  }
 }
 
 // Whether the name is a cell of the list, once that's trimmed.
@@ -78,11 +86,34 @@ fn split(list: Str) -> List<Text> {
 
 // A reason for each name that's unknown, or is given twice.
 fn faults_in(lists: [List<Text>], names: [Text]) -> List<Text> {
+  claim if result.is_empty() {
+    every name in names { is_in_one_at_most(lists, name) }
+  }
+
   given = lists.flat_map(list => list)
   unknown = given.filter(name => not names.has(name))
   repeated = names.filter(name => given.count(other => other == name) > 1)
+  prove every name in names { repeated.has(name) or is_in_one_at_most(lists, name) } by {
+    counted_in_each(lists, name)
+  }
+
   unknown.map(name => "no variable is named \"{name}\"")
     + repeated.map(name => "\"{name}\" is given more than once")
+}
+
+spec fn is_in_one_at_most(lists: [List<Text>], name: Text) -> Bool {
+  every a in 0..lists.size {
+    every b in 0..a { not (lists[a].has(name) and lists[b].has(name)) }
+  }
+}
+
+proof fn counted_in_each(lists: [List<Text>], name: Text) {
+  spec count = lists.flat_map(list => list).count(other => other == name)
+
+  claim count > 0 or every list in lists { not list.has(name) }
+  claim count > 1 or is_in_one_at_most(lists, name)
+
+  if lists.size > 0 { counted_in_each(lists[..lists.size - 1], name) }
 }
 
 fn refuse_if_any(reasons: [Text]) {

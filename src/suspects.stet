@@ -16,17 +16,44 @@ pub fn doubting(size: Size, variable: Size) -> Kept {
   Kept.all_but(size, i => i == variable)
 }
 
-// Lists the least shrinkage first, and ties in the table's order.
+// Whether the list has each variable whose doubting allows a repair, with its least shrinkage, and
+// no other. The least shrinkage comes first, and ties are in the table's order.
+pub spec fn are_all_for(table: Table, listed: [Suspect]) -> Bool {
+  are_all_before(table, listed, table.size()) and every k in 1..listed.size {
+    (listed[k - 1].needed, listed[k - 1].variable) < (listed[k].needed, listed[k].variable)
+  }
+}
+
+spec fn are_all_before(table: Table, listed: [Suspect], end: Int) -> Bool {
+  require end <= table.size()
+
+  (every suspect in listed {
+    suspect.variable < end
+      and shrinking.is_least_for(table, doubting(table.size(), suspect.variable), suspect.needed)
+  })
+    and every variable in 0..end {
+      doubting(table.size(), variable).allows_repair(table)
+        == listed.any(suspect => suspect.variable == variable)
+    }
+}
+
 pub fn find(table: Table) -> List<Suspect> {
   proved require table.size() > 0, table.has_unit_diagonal(), not is_semidefinite(table)
+  claim are_all_for(table, result)
+  claim terminates
 
   var found = List<Suspect>()
   for variable in 0..table.size() {
+    invariant are_all_before(table, found, variable)
+    invariant every k in 0..found.size {
+      every earlier in 0..k { found[earlier].variable < found[k].variable }
+    }
+
     kept = doubting(table.size(), variable)
     if kept.first_conflict(table) is none {
       found.push(Suspect { variable, needed: shrinking.least_needed(table, kept) })
     }
   }
 
-  found.sorted_by(suspect => suspect.needed)
+  found.sorted_by(suspect => (suspect.needed, suspect.variable))
 }
