@@ -124,6 +124,7 @@ pub fn Kept.first_conflict(self, table: Table) -> Conflict? {
 
   groups = (@group_of.max() else 0) + 1
   for group in 0..groups {
+    // A variance is the sum of the groups' shares, and none so far can be negative.
     invariant every done in 0..group { @has_no_negative_share(table, done) }
 
     members = @members(group)

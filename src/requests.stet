@@ -22,8 +22,6 @@ pub fn keep(lists: [Text], names: [Text]) -> Kept {
     lone.map(group => "--keep needs another name beside \"{group[0]}\"") + faults_in(groups, names)
   )
 
-  prove every name in names { is_in_one_at_most(groups, name) }
-
   Kept {
     group_of: List.filled_by(names.size, i => {
       groups.find_where(group => group.has(names[i])) else groups.size + i

@@ -75,7 +75,6 @@ proof fn share_is_own_variance(
   }
 
   sums_match(ours, theirs, unit, own_unit)
-  prove ours.sum() == variance_of(own, picked)
   prove theirs.sum() == kept.share(table, weights, group)
 }
 
@@ -128,8 +127,6 @@ proof fn possible_group_has_no_negative_share(
     if weights.size == kept.size() {
       picked = members.map(i => weights[i])
       share_is_own_variance(kept, table, group, members, own, weights, picked)
-      unfold is_semidefinite(own)
-      prove variance_of(own, picked) >= 0
     }
   }
 }
@@ -166,7 +163,6 @@ proof fn shares_add_up(kept: Kept, table: Table, weights: [Integer], groups: Int
     shares_add_up(kept, table, weights, groups - 1)
     one_more_share(kept, table, weights, groups - 1, kept.size())
     unfold kept.has_no_negative_share(table, groups - 1)
-    prove kept.share(table, weights, groups - 1) >= 0
   }
 }
 
@@ -197,12 +193,9 @@ proof fn conflict_allows_no_repair(kept: Kept, table: Table, group: Int, conflic
     if members.find(i) is some(k) { conflict.weights[k] } else { zero }
   })
 
-  prove every k in 0..members.size { members.find(members[k]) == k }
   share_is_own_variance(kept, table, group, members, conflict.table, weights, conflict.weights)
   prove every i in 0..kept.size() { kept.group_of[i] == group or weights[i].value() == 0 }
   prove kept.variance(table, weights) == kept.share(table, weights, group)
-  prove kept.variance(table, weights) < 0
-  unfold kept.allows_repair(table)
 }
 
 // Whether `other` has the table's kept correlations, and 0 for all the rest.
@@ -337,8 +330,6 @@ proof fn share_is_other_variance(
 
   sums_match(ours, theirs, unit, other_unit)
   prove unit * variance_of(other, inside) == other_unit * kept.share(table, weights, group)
-  unfold is_semidefinite(other)
-  prove variance_of(other, inside) >= 0
 }
 
 pub proof fn diagonal_allows_repair(kept: Kept, table: Table) {
@@ -364,8 +355,5 @@ proof fn covariance_with_itself(kept: Kept, table: Table, weights: [Integer], i:
   claim range_list(0, count).sum(j => kept.entry(table, i, j) * weights[j].value())
     == if i < count { table.entry(i, i) * weights[i].value() } else { 0 }
 
-  if count > 0 {
-    covariance_with_itself(kept, table, weights, i, count - 1)
-    prove kept.has(i, count - 1) == (i == count - 1)
-  }
+  if count > 0 { covariance_with_itself(kept, table, weights, i, count - 1) }
 }

@@ -28,9 +28,6 @@ proof fn text_has_rounded_table(repair: Repair, sheet: Sheet, kept: Kept, printe
         repair.places,
       ) and is_weaker(printed.exact(i, j), sheet.table.exact(i, j))
     }
-  } by {
-    prove printed.exact(i, j) == printed.exact(j, i)
-      and sheet.table.exact(i, j) == sheet.table.exact(j, i)
   }
 }
 

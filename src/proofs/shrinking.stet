@@ -68,8 +68,6 @@ proof fn more_is_enough(table: Table, kept: Kept, shrinkage: Int, more: Int) {
   require kept.size() == table.size(), kept.allows_repair(table), 0 <= shrinkage <= more <= 10_000
   require more == 10_000 or is_enough_for(table, kept, shrinkage)
   claim is_enough_for(table, kept, more)
-
-  unfold is_enough_for(table, kept, shrinkage)
 }
 
 proof fn boundary_is_least(table: Table, kept: Kept, needed: Int) {
