@@ -26,7 +26,7 @@
 - With either, the line about shrinkage counts the kept pairs, even if there are none.
 - A kept correlation is printed at the repair's places, or with as many more as it needs.
 - If a group is impossible by itself, the evidence is what its own table would get, at the places
-  that this table needs. Its variables keep their order and names, even x1, x2 and so on. It's the
+  that its own numbers need. Its variables keep their order and names, even x1, x2 and so on. It's the
   first such group on the command line, and there's no repair.
 - A suspect is a variable that `--doubt` could name alone and get a repair, even at 100%. They're
   listed by their least shrinkage, with ties in the table's order. `--places` has no effect on that.

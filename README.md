@@ -4,8 +4,8 @@ Decides exactly whether a table of correlations is possible, which is to say pos
 If it isn't, you get whole-number weights whose variance would be negative, how far the
 correlations have to shrink, and a repaired table.
 
-Build it with `stet build -o tmp/corrcheck`, and run `tmp/corrcheck [--places N] [FILE]`. With no
-file, it reads standard input.
+Build it with `stet build -o tmp/corrcheck`, and run `tmp/corrcheck [options] [FILE]`. With no file,
+it reads standard input.
 
     $ printf 'stocks,1\nbonds,0.9,1\ngold,0.8,-0.7,1\n' > markets.csv
     $ tmp/corrcheck markets.csv
@@ -32,8 +32,43 @@ least 4. To keep just the repair, cut from the line that begins with a comma:
     $ tmp/corrcheck repaired.csv
     Possible: real data can have these correlations.
 
-It exits with 0 if the table is possible, 1 if it's impossible, 2 if it can't be read, and 3 if the
-output was lost.
+It exits with 0 if the table is possible, 1 if it's impossible, 2 if it can't be read or the options
+are refused, and 3 if the output was lost.
+
+## Repairing only what's in doubt
+One bad estimate needn't weaken the rest. `--suspects` lists each variable whose correlations could
+be shrunk alone to make the table possible:
+
+    $ printf 'oil,1\ngas,0.7,1\ncoal,0.3,0.2,1\npower,0.7,-0.2,0.2,1\n' > energy.csv
+    $ printf 'steel,0.3,0.2,0.4,0.2,1\n' >> energy.csv
+    $ tmp/corrcheck --suspects energy.csv | tail -4
+    Doubting any one of these would do, if its correlations shrink by:
+       9.81%  oil
+      16.22%  gas
+      16.22%  power
+
+Choose the one whose estimates you trust least, and give it to `--doubt`:
+
+    $ tmp/corrcheck --doubt oil energy.csv | tail -9
+    To pass with 6 of 10 correlations kept, the rest have to shrink toward 0 by 9.81%. 9.80% isn't enough.
+    Shrunk by 9.81% and rounded toward 0 at 4 places, this table passes exactly as printed:
+
+    ,oil,gas,coal,power,steel
+    oil,1.0000,0.6313,0.2705,0.6313,0.2705
+    gas,0.6313,1.0000,0.2000,-0.2000,0.2000
+    coal,0.2705,0.2000,1.0000,0.2000,0.4000
+    power,0.6313,-0.2000,0.2000,1.0000,0.2000
+    steel,0.2705,0.2000,0.4000,0.2000,1.0000
+
+- `--doubt NAMES` keeps every correlation that involves none of those variables. Repeat it to add
+  more, as you'll have to if there are no suspects.
+- `--keep NAMES` keeps the correlations among two or more variables. Repeat it for separate groups.
+  Those between groups aren't kept.
+- NAMES is one comma-separated row, as in `--keep 'Bunds,"Gilts, 10y"'`. If it begins with a dash,
+  write `--doubt=-x`. Use only one of the three options in a run.
+
+A kept correlation is never rounded, whatever `--places` says. If a group is impossible by itself,
+no repair can pass, and you get weights for that group alone.
 
 ## Input
 - Cells are separated by commas, semicolons, tabs or spaces, and may be quoted as in CSV.
@@ -60,6 +95,9 @@ On four cores with AVX-512:
 | 500 | 2 | 1.5 s | 13 s |
 | 1,000 | 2 | 31 s, in 320 MB | not timed (700 variables take 64 s) |
 
+`--suspects` eliminates the table without each variable in turn. At 4 places, that takes up to about
+1.5 s for 100 variables, and 25 s for 200.
+
 ## What's proved, checked and tested
 Here a table is *possible* if no whole-number weights give it a negative variance.
 
@@ -67,23 +105,32 @@ Here a table is *possible* if no whole-number weights give it a negative varianc
 - **Reading.** Every well-formed table is read, and any other text is refused. The table has exactly
   the numbers and names in its cells, with none changed, left out or made up.
 - **The verdict.** The table that was read is accepted if it's possible, and rejected if it isn't,
-  singular or not. The exit code says which, unless output was lost. This covers the rescaling, the
-  elimination, that its divisions are exact, and its vector kernel, in which nothing overflows.
+  singular or not. The exit code says which, unless the options were refused or output was lost.
+  This covers the rescaling, the elimination, that its divisions are exact, and its vector kernel,
+  in which nothing overflows.
 - **The evidence.** A rejection prints whole-number weights beside their variables' names. The
   variance that it prints is exactly theirs, and is negative.
-- **The shrinkage.** The percentage that's printed makes the table possible, and so does any larger
-  one up to 100%. No smaller one does, in steps of 0.01%.
-- **The repair.** Its text has your names, and your correlations shrunk by the percentage above it
-  and rounded toward 0 at the places above it. None is stronger than yours, or of the opposite sign.
-  That text can be read back, and is then possible.
+- **What's kept.** If your lists of names are accepted, the correlations that are kept are just those
+  that `--keep` or `--doubt` describes, and the count that's printed is theirs.
+- **The shrinkage.** Shrinking those that aren't kept by the percentage that's printed makes the
+  table possible, and so does any larger one up to 100%. No smaller one does, in steps of 0.01%.
+- **The repair.** Its text has your names, and each kept correlation's exact value, at the places
+  above it or as many more as it needs. The others are shrunk by the percentage above it and rounded
+  toward 0 at those places. None is stronger than yours, or of the opposite sign. That text can be
+  read back, and is then possible.
+- **No repair.** You're told that none can pass only with weights for variables whose correlations
+  with each other are all kept. No possible table has those correlations, whatever its others are.
+- **The suspects.** A variable is listed just if doubting it alone gets a repair, and then once, with
+  its least shrinkage. The least comes first, and ties are in the table's order.
 - **There's always an answer.** The elimination and the searches end, and the command doesn't panic,
   apart from the limits below.
 
 **Where the proofs stop**
 - They rest on these definitions, which are for a reader to judge: `is_semidefinite`
   (src/correlations.stet), `is_enough_for` (src/shrinking.stet), `written` for a number
-  (src/decimals.stet), and src/grids.stet for a well-formed table and its layout. That a semidefinite
-  table can come from real data is a textbook fact, which isn't proved here.
+  (src/decimals.stet), `is_in` for a list of names (src/requests.stet), and src/grids.stet for a
+  well-formed table and its layout. That a semidefinite table can come from real data is a textbook
+  fact, which isn't proved here.
 - The layout is worked out from the text, and no proof says that it's the one you meant. A last
   variable with no name and only blank cells is taken for padding, and left out.
 - They assume the claims of Stet's libraries for long integers, CSV and text, which are proved
@@ -99,16 +146,19 @@ Here a table is *possible* if no whole-number weights give it a negative varianc
 
 **Only tested**
 - The rank that's reported for a singular table, and the wording after "Possible:".
-- That the weights are short and in lowest terms, and that a repair shrinks little more than it has
-  to.
-- The options, which file is opened, the default places, and the reason that's given for a refusal.
+- That the weights are short and in lowest terms, and that a repair shrinks further only if rounding
+  would undo it. It's then usually by little, but NOTES.md has an exception for a singular group.
+- Reading the options, which lists of names are refused, which file is opened, the default places,
+  and the reason that's given for a refusal.
+- That an impossible group is the first on the command line, and gets the same evidence as its own
+  table would. That the suspects' percentages line up.
 - The guesses in floating point, and which variables are rescaled. A wrong choice only costs time, or
   more shrinkage in a repair.
 
 The tests also check the definitions from outside. They compare verdicts with determinants, and
-test/reference.py gives the built program random layouts and spellings, and checks what it prints
-against Python's fractions. A word in place of any set of numbers is tested to get a small table
-refused, and not to pass for a name.
+test/reference.py gives the built program random layouts, spellings and lists of names, and checks
+what it prints against Python's fractions. A word in place of any set of numbers is tested to get a
+small table refused, and not to pass for a name.
 
 The claims are at the top of each function, and src/main.stet's tie them together. The reasons are
 in src/proofs/, and in balanced.stet, determinants.stet and bareiss.stet, which aren't compiled.
