@@ -1,8 +1,13 @@
 # Notes
 
 ## Open questions about the spec
-- **Is a comma at the end of NAMES a blank name?** A table's row may end in blank cells. Here
-  `--keep a,b,` is refused, since it could be a script's list with its last name missing.
+- **What should `--repair-only` print for a possible table that rounding makes impossible?** The
+  ticket asks for the table itself, rounded toward 0. But 0.69, 0.91 and 0.91 are possible, and at
+  `--places 1` they'd be 0.6, 0.9 and 0.9, which aren't. Rule 6 comes first, so just such a table is
+  shrunk until it passes, like any repair. Standard error says by how much, and the exit code is
+  still 0. More places, or no table, would also keep the rule.
+- **With `--repair-only`, is a report that can't be written lost output?** Here it isn't, by rule 12.
+  If standard error is closed or full, the table is still printed, and the exit code is the verdict.
 
 ## Rules that must always hold
 1. My numbers are read exactly as I wrote them, or I'm told why they can't be.
@@ -16,6 +21,9 @@
 8. A repair never changes the value of a correlation that I keep.
 9. I'm told that no repair can pass only with weights that show it from kept correlations alone.
 10. No suspect is missed or wrongly listed.
+11. With `--repair-only`, standard output is one whole table or nothing, unless I'm told that output
+    was lost.
+12. `--repair-only` never changes the verdict or its exit code.
 
 ## Other rules
 - The correlations that aren't kept all move toward 0 by the same percentage. The nearest possible
@@ -32,7 +40,11 @@
   listed by their least shrinkage, with ties in the table's order. `--places` has no effect on that.
 - NAMES is one row of CSV, whatever the table's separator, with quotes and spaces as in a table.
   These are refused, even for a possible table: a name that's blank, unknown or given twice, a list
-  that isn't one row, a `--keep` of one name, and two different ones of the three options.
+  that isn't one row, a `--keep` of one name, and two different ones of the three options. A comma
+  at the end of NAMES is a blank name.
+- With `--repair-only`, a possible table that needs no shrinking gets just its usual verdict on
+  standard error, even if it was rounded.
+- `--help` checks no table, and prints to standard output even beside `--repair-only`.
 - The evidence leaves out variables whose weight is 0. Its weights have no common factor, and the
   first is positive. They're usually short, but needn't be the shortest or the fewest.
 - A possible table that's singular is reported with its rank.
