@@ -133,6 +133,17 @@ pub fn suggest(sheet: Sheet, kept: Kept, needed: Shrinkage, places: Size) -> Rep
   }
 }
 
+// The repair for a table that's possible already, which is the table itself unless rounding would
+// make it impossible.
+pub fn restate(sheet: Sheet, kept: Kept, places: Size) -> Repair {
+  proved require sheet.is_valid(), kept.size() == sheet.table.size(), is_semidefinite(sheet.table)
+
+  // Floating point isn't asked first, since it can't judge a singular table.
+  unshrunk = shrink_and_print(sheet, kept, 0, places)
+  if passes_as_printed(unshrunk.csv) { return unshrunk }
+  suggest(sheet, kept, 1, places)
+}
+
 // If a kept group is singular, a repair passes only where its rounding happens to fit the relation
 // among the group's variables. Those shrinkages are scattered, so bisecting would skip them.
 fn nearby_repair(sheet: Sheet, kept: Kept, needed: Shrinkage, places: Size) -> Repair? {

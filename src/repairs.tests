@@ -1,8 +1,11 @@
-import ./samples { has_no_negative_minor, random_kept, random_table, table_of }
+import ./samples { has_no_negative_minor, random_kept, random_table, real_table, table_of }
+
+fn sheet_of(table: Table) -> Sheet {
+  Sheet { names: List.filled_by(table.size(), i => "v{i}"), table }
+}
 
 fn repair_keeping(table: Table, kept: Kept, places: Size) -> Repair {
-  sheet = Sheet { names: List.filled_by(table.size(), i => "v{i}"), table }
-  suggest(sheet, kept, shrinking.least_needed(table, kept), places)
+  suggest(sheet_of(table), kept, shrinking.least_needed(table, kept), places)
 }
 
 fn repair_of(table: Table, places: Size) -> Repair {
@@ -101,5 +104,40 @@ test "beside a singular group, the repair is the first that survives rounding" {
   expect repair.shrinkage <= 1500
   for less in shrinking.least_needed(table, kept)..repair.shrinkage {
     expect not has_no_negative_minor(Table.of(rounded(table, kept, less, places)))
+  }
+}
+
+test "a possible table is only rounded, toward 0" {
+  expect restate(sheet_of(table_of("1; .456 1; -.004 -.319 1")), Kept.nothing(3), 2) == Repair {
+    shrinkage: 0,
+    places: 2,
+    csv: ",v0,v1,v2\nv0,1.00,0.45,0.00\nv1,0.45,1.00,-0.31\nv2,0.00,-0.31,1.00\n",
+  }
+}
+
+test "a possible table is shrunk if rounding would make it impossible" {
+  expect not has_no_negative_minor(table_of("1; .6 1; .9 .9 1"))
+  repair = restate(sheet_of(table_of("1; .69 1; .91 .91 1")), Kept.nothing(3), 1)
+  expect repair.shrinkage == 110
+  expect sheets.parse(repair.csv).table == table_of("1; .6 1; .8 .8 1")
+}
+
+test "a possible table's repair passes, keeps what it's told to, and shrinks only for rounding" (
+  seed: Int,
+  size: u8,
+) {
+  table = real_table(seed, 1 + size % 5, 4)
+  kept = each(Kept.nothing(table.size()), random_kept(seed, table.size()))
+  places = each(0..4)
+  repair = restate(sheet_of(table), kept, places)
+  printed = sheets.parse(repair.csv).table
+  expect has_no_negative_minor(printed)
+  expect (repair.shrinkage == 0) == has_no_negative_minor(Table.of(rounded(table, kept, 0, places)))
+  for i in 0..table.size() {
+    for j in 0..i {
+      before = table.at(i, j).mul(decimals.power_of_ten(printed.places))
+      after = printed.at(i, j).mul(decimals.power_of_ten(table.places))
+      expect after == before or not kept.has(i, j) and places < table.places
+    }
   }
 }
