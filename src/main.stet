@@ -1,16 +1,17 @@
-// corrcheck [--places N] [--keep NAMES... | --doubt NAMES... | --suspects] [FILE]
+// corrcheck [--places N] [--keep NAMES... | --doubt NAMES... | --suspects] [--repair-only] [FILE]
 //
 // Reads a table of correlations, and says whether any real data could have them.
 import big { Integer }
 import cli
 import io
 import system
+import unix { Stderr }
 import ./correlations { Table, are_against, is_semidefinite }
 import ./elimination
 import ./evidence
 import ./grids { grid_of }
 import ./keeping { Kept }
-import ./repairs
+import ./repairs { Repair }
 import ./report
 import ./requests { Request }
 import ./sheets { Sheet }
@@ -30,8 +31,11 @@ data Options {
   doubt: List<Text>,
   // list each variable that --doubt could name alone, in place of a repair
   suspects: Bool,
+  // print just the repair, even for a possible table, and all else on standard error
+  repair_only: Bool,
 }
-  where Int(keep.size > 0) + Int(doubt.size > 0) + Int(suspects) <= 1,
+  where not (repair_only and suspects), "--repair-only and --suspects can't be used together",
+    Int(keep.size > 0) + Int(doubt.size > 0) + Int(suspects) <= 1,
     "--keep, --doubt and --suspects can't be used together"
 
 Options is cli.Cli {
@@ -43,6 +47,18 @@ table Outcome | exit_code: u8 {
   impossible  | 1
   unreadable  | 2
   output_lost | 3
+}
+
+// What standard output is for. The rest of the report goes to standard error.
+type Output = whole_report | repair_only
+
+// Prints any part of the report but a repair's table.
+fn Output.tell(self, words: Str) {
+  match self {
+    :whole_report => io.write_stdout(words)
+    // The table is what was asked for, so it's printed even if nobody is reading these.
+    :repair_only => _ = Stderr.write(words)
+  }
 }
 
 fn read_sheet(file: cli.FileOrDash?) -> Sheet {
@@ -79,7 +95,7 @@ fn request_in(options: Options, names: [Text]) -> Request {
   if options.suspects { :suspects } else { :shrink_all }
 }
 
-fn check(sheet: Sheet, request: Request, places: Size) -> Outcome {
+fn check(sheet: Sheet, request: Request, places: Size, output: Output) -> Outcome {
   proved require sheet.is_valid()
   proved require if request is :keep(kept) { kept.size() == sheet.table.size() }
   claim if succeeds {
@@ -103,7 +119,10 @@ fn check(sheet: Sheet, request: Request, places: Size) -> Outcome {
       and last repairs.suggest returned repair
       and repair.is_right_for(sheet, Kept.nothing(sheet.table.size()), needed, places)
       and io.printed()
-        == report.impossible(sheet.names, found) + report.shrinkage(needed) + report.repair(repair)
+        == report.impossible(sheet.names, found)
+          + report.shrinkage(needed)
+          + report.repair_heading(repair)
+          + repair.csv
   }
 
   // So it does if some correlations are kept, so long as they leave room for a repair.
@@ -121,7 +140,8 @@ fn check(sheet: Sheet, request: Request, places: Size) -> Outcome {
       and io.printed()
         == report.impossible(sheet.names, found)
           + report.shrinkage_of_rest(kept, needed)
-          + report.repair(repair)
+          + report.repair_heading(repair)
+          + repair.csv
   }
 
   // If they don't, it prints weights that show that from kept correlations alone.
@@ -150,14 +170,15 @@ fn check(sheet: Sheet, request: Request, places: Size) -> Outcome {
 
   match elimination.decide(sheet.table) {
     :possible(rank) => {
-      io.write_stdout(report.possible(sheet.table.size(), rank))
+      output.tell(report.possible(sheet.table.size(), rank))
+      if output is :repair_only { restate(sheet, request, places, output) }
       :possible
     }
     :impossible(weights) => {
       match request {
-        :shrink_all => repair_all(sheet, weights, places)
-        :keep(kept) => repair_rest(sheet, weights, kept, places)
-        :suspects => list_suspects(sheet, weights)
+        :shrink_all => repair_all(sheet, weights, places, output)
+        :keep(kept) => repair_rest(sheet, weights, kept, places, output)
+        :suspects => list_suspects(sheet, weights, output)
       }
 
       :impossible
@@ -165,48 +186,66 @@ fn check(sheet: Sheet, request: Request, places: Size) -> Outcome {
   }
 }
 
+fn restate(sheet: Sheet, request: Request, places: Size, output: Output) {
+  proved require sheet.is_valid(), is_semidefinite(sheet.table)
+  proved require if request is :keep(kept) { kept.size() == sheet.table.size() }
+
+  kept = if request is :keep(asked) { asked } else { Kept.nothing(sheet.table.size()) }
+  repair = repairs.restate(sheet, kept, places)
+  if repair.shrinkage > 0 {
+    output.tell(report.spoiled_by_rounding + report.repair_heading(repair))
+  }
+
+  io.write_stdout(repair.csv)
+}
+
 spec fn is_refuted(sheet: Sheet, weights: [Integer]) -> Bool {
   sheet.is_valid() and not is_semidefinite(sheet.table) and are_against(weights, sheet.table)
 }
 
 // Each part is printed as soon as it's known, since the later ones take longer on a large table.
-fn repair_all(sheet: Sheet, weights: [Integer], places: Size) {
+fn repair_all(sheet: Sheet, weights: [Integer], places: Size, output: Output) {
   proved require is_refuted(sheet, weights)
 
-  print_evidence(sheet.names, sheet.table, weights)
+  print_evidence(sheet.names, sheet.table, weights, output)
   kept = Kept.nothing(sheet.table.size())
   proof keeping.diagonal_allows_repair(kept, sheet.table)
   needed = shrinking.least_needed(sheet.table, kept)
-  io.write_stdout(report.shrinkage(needed))
-  io.write_stdout(report.repair(repairs.suggest(sheet, kept, needed, places)))
+  output.tell(report.shrinkage(needed))
+  print_repair(repairs.suggest(sheet, kept, needed, places), output)
 }
 
-fn repair_rest(sheet: Sheet, weights: [Integer], kept: Kept, places: Size) {
+fn repair_rest(sheet: Sheet, weights: [Integer], kept: Kept, places: Size, output: Output) {
   proved require is_refuted(sheet, weights), kept.size() == sheet.table.size()
 
   if kept.first_conflict(sheet.table) is some(conflict) {
-    print_evidence(conflict.names(sheet.names), conflict.table, conflict.weights)
-    io.write_stdout(report.no_repair)
+    print_evidence(conflict.names(sheet.names), conflict.table, conflict.weights, output)
+    output.tell(report.no_repair)
     return
   }
 
-  print_evidence(sheet.names, sheet.table, weights)
+  print_evidence(sheet.names, sheet.table, weights, output)
   needed = shrinking.least_needed(sheet.table, kept)
-  io.write_stdout(report.shrinkage_of_rest(kept, needed))
-  io.write_stdout(report.repair(repairs.suggest(sheet, kept, needed, places)))
+  output.tell(report.shrinkage_of_rest(kept, needed))
+  print_repair(repairs.suggest(sheet, kept, needed, places), output)
 }
 
-fn list_suspects(sheet: Sheet, weights: [Integer]) {
+fn list_suspects(sheet: Sheet, weights: [Integer], output: Output) {
   proved require is_refuted(sheet, weights)
 
-  print_evidence(sheet.names, sheet.table, weights)
-  io.write_stdout(report.suspect_list(sheet.names, suspects.find(sheet.table)))
+  print_evidence(sheet.names, sheet.table, weights, output)
+  output.tell(report.suspect_list(sheet.names, suspects.find(sheet.table)))
 }
 
-fn print_evidence(names: [Text], table: Table, weights: [Integer]) {
+fn print_evidence(names: [Text], table: Table, weights: [Integer], output: Output) {
   proved require are_against(weights, table), names.size == table.size()
 
-  io.write_stdout(report.impossible(names, evidence.simplest(table, weights)))
+  output.tell(report.impossible(names, evidence.simplest(table, weights)))
+}
+
+fn print_repair(repair: Repair, output: Output) {
+  output.tell(report.repair_heading(repair))
+  io.write_stdout(repair.csv)
 }
 
 // Prints the message on standard error, with any control characters escaped.
@@ -216,9 +255,9 @@ fn stop(outcome: Outcome, message: Str) -> u8 {
 
 fn main() -> u8 {
   // The table that's checked is the one that was read, and the exit code is its verdict.
-  claim before check(sheet, _, _) { last read_sheet returned read and identical(read, sheet) }
+  claim before check(sheet, _, _, _) { last read_sheet returned read and identical(read, sheet) }
   claim check.calls.size <= 1
-  claim before check(sheet, request, _) {
+  claim before check(sheet, request, _, _) {
     last request_in(_, names) returned asked and identical(asked, request) and names == sheet.names
   }
 
@@ -246,7 +285,8 @@ fn main() -> u8 {
   sheet = read_sheet(options.file) catch e { return stop(:unreadable, "{e}") }
   request = request_in(options, sheet.names) catch e { return stop(:unreadable, "{e}") }
   places = options.places else repairs.default_places(sheet.table)
-  outcome = check(sheet, request, places) catch e {
+  output: Output = if options.repair_only { :repair_only } else { :whole_report }
+  outcome = check(sheet, request, places, output) catch e {
     return stop(:output_lost, "the output is incomplete: {e}")
   }
 

@@ -253,7 +253,7 @@ test "different options together are refused" with scenarios {
 test "the help names the options" with scenarios {
   with_tool(() => {
     expect run_command("--help").stdout
-      .contains(each("--keep NAMES", "--doubt NAMES", "--suspects"))
+      .contains(each("--keep NAMES", "--doubt NAMES", "--suspects", "--repair-only"))
   })
 }
 
@@ -305,5 +305,106 @@ test "suspects are aligned on the widest percentage, and --places has no effect"
       each("--suspects", "--suspects --places 0"),
       input: "1\n0,1\n.1,1,1\n",
     ).stdout.ends_with("shrink by:\n    0.50%  x3\n    0.51%  x2\n  100.00%  x1\n")
+  })
+}
+
+test "--repair-only prints the repair, and the rest of the report on standard error"
+    with scenarios {
+  (options, rows) = each(
+    ("", "stocks,1.0000,0.5615,0.4991\nbonds,0.5615,1.0000,-0.4367\ngold,0.4991,-0.4367,1.0000\n"),
+    (
+      "--doubt gold",
+      "stocks,1.0000,0.9000,0.2384\nbonds,0.9000,1.0000,-0.2086\ngold,0.2384,-0.2086,1.0000\n",
+    ),
+  )
+
+  with_tool(() => {
+    result = run_command("markets.csv --repair-only {options}")
+    expect result.exit_code == 1 and result.stdout == ",stocks,bonds,gold\n{rows}"
+    expect result.stderr + result.stdout == run_command("markets.csv {options}").stdout
+  })
+}
+
+test "--repair-only prints nothing where no repair can pass" with scenarios {
+  command = "markets.csv --keep stocks,bonds,gold"
+  with_tool(() => {
+    expect run_command("{command} --repair-only")
+      == CommandResult { exit_code: 1, stderr: run_command(command).stdout }
+  })
+}
+
+test "--repair-only prints a possible table in a repair's form" with scenarios {
+  (options, input, expected) = each(
+    (
+      "",
+      "stocks,1\nbonds,.2,1\ngold,1e-1,-0.3,1\n",
+      ",stocks,bonds,gold\nstocks,1.0000,0.2000,0.1000\nbonds,0.2000,1.0000,-0.3000\n"
+        + "gold,0.1000,-0.3000,1.0000\n",
+    ),
+    (
+      "--places 2",
+      "1\n0.456789,1\n-0.004,-0.3199,1\n",
+      ",x1,x2,x3\nx1,1.00,0.45,0.00\nx2,0.45,1.00,-0.31\nx3,0.00,-0.31,1.00\n",
+    ),
+    (
+      "",
+      "a,1\nb,1,1\nc,0.123456,0.123456,1\n",
+      ",a,b,c\na,1.000000,1.000000,0.123456\nb,1.000000,1.000000,0.123456\n"
+        + "c,0.123456,0.123456,1.000000\n",
+    ),
+    (
+      "--places 2 --keep US,Europe",
+      "US,1\nEurope,0.875,1\n\"Gilts, 10y\",0.216,0.109,1\n",
+      ",US,Europe,\"Gilts, 10y\"\nUS,1.00,0.875,0.21\nEurope,0.875,1.00,0.10\n"
+        + "\"Gilts, 10y\",0.21,0.10,1.00\n",
+    ),
+    ("--places 0", "1\n", ",x1\nx1,1\n"),
+  )
+
+  with_tool(() => {
+    expect run_command("--repair-only {options}", input)
+      == CommandResult { stdout: expected, stderr: run_command(options, input).stdout }
+  })
+}
+
+test "--repair-only shrinks a possible table that rounding would spoil, and says so"
+    with scenarios {
+  with_tool(() => {
+    result = run_command("--repair-only --places 1", input: "1\n.69,1\n.91,.91,1\n")
+    expect result == CommandResult {
+      stdout: ",x1,x2,x3\nx1,1.0,0.6,0.8\nx2,0.6,1.0,0.8\nx3,0.8,0.8,1.0\n",
+      stderr: possible
+        + "\nRounding alone would make it impossible.\n"
+        + "Shrunk by 1.10% and rounded toward 0 at 1 place, this table passes exactly as printed:\n\n",
+    }
+
+    expect run_command("", input: result.stdout) == CommandResult { stdout: possible }
+  })
+}
+
+test "--repair-only with --suspects is refused, even for a possible table" with scenarios {
+  input = each(markets, "stocks,1\nbonds,0.2,1\n")
+  with_tool(() => {
+    result = run_command("--repair-only --suspects {each("", "--doubt bonds")}", input)
+    expect result.exit_code == 2 and result.stdout == ""
+    expect result.stderr.contains("--repair-only and --suspects can't be used together")
+  })
+}
+
+test "--repair-only doesn't change a refusal" with scenarios {
+  with_tool(() => {
+    command = each("missing.csv", "markets.csv --keep stocks,bonds,")
+    result = run_command("{command} --repair-only")
+    expect result.exit_code == 2 and result.stdout == "" and result == run_command(command)
+  })
+}
+
+test "--repair-only says if its table was lost" with scenarios {
+  with_tool(() => {
+    write_file("possible.csv", "1\n.5,1\n")
+    process = start_command("--repair-only {each("markets.csv", "possible.csv")}")
+    process.close_output()
+    expect process.wait_for_exit(1m) == 3
+    expect process.stderr().contains("corrcheck: the output is incomplete")
   })
 }

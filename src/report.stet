@@ -95,8 +95,11 @@ pub fn shrinkage_of_rest(kept: Kept, needed: Shrinkage) -> Text {
 
 pub const no_repair = "\nThese correlations are all kept, so no repair can pass.\n"
 
-// The table comes last, after a blank line, so that it's easy to cut out.
-pub fn repair(found: Repair) -> Text {
+// Why a possible table was shrunk.
+pub const spoiled_by_rounding = "\nRounding alone would make it impossible.\n"
+
+// The repair's table comes next, after this heading's blank line.
+pub fn repair_heading(found: Repair) -> Text {
   claim result
     == "Shrunk by "
       + percent(found.shrinkage)
@@ -104,12 +107,10 @@ pub fn repair(found: Repair) -> Text {
       + decimal_with_commas(found.places)
       + (if found.places == 1 { " place" } else { " places" })
       + ", this table passes exactly as printed:\n\n"
-      + found.csv
 
   places = found.places.with_noun("place", "places")
   "Shrunk by {percent(found.shrinkage)} and rounded toward 0 at {places}, "
     + "this table passes exactly as printed:\n\n"
-    + found.csv
 }
 
 const no_suspects = "\nDoubting one variable isn't enough, whichever it is.\n"
