@@ -19,10 +19,14 @@ REJECTION = re.compile(
 )
 
 
-def run(text, *arguments):
-    done = subprocess.run(
+def run_process(text, *arguments):
+    return subprocess.run(
         [os.environ["PROGRAM"], *arguments], input=text, capture_output=True, text=True
     )
+
+
+def run(text, *arguments):
+    done = run_process(text, *arguments)
     assert done.stderr == "", done.stderr
     return done.returncode, done.stdout
 
@@ -195,17 +199,27 @@ def check_least(table, groups, percent):
     assert not is_possible(shrunk(table, Fraction(percent) - Fraction(1, 100), groups))
 
 
+def as_repair(table, names, places):
+    lines = [[""] + names] + [[n] + [printed(x, places) for x in r] for n, r in zip(names, table)]
+    return "".join(as_row(line) + "\n" for line in lines)
+
+
+def random_lists(names, option):
+    """The arguments for --keep or --doubt, and the groups that they keep."""
+    order, lists = random.sample(range(len(names)), len(names)), []
+    while len(order) >= 2 and (not lists or random.random() < 0.5):
+        count = random.randint(2, len(order)) if option == "--keep" else random.randint(1, 2)
+        lists, order = lists + [order[:count]], order[count:]
+    arguments = [word for listed in lists for word in (option, as_row(names[i] for i in listed))]
+    return arguments, lists if option == "--keep" else [order]
+
+
 def check_keeping(units, places, option):
     """Checks all that's printed for random lists of names, and returns the kind of answer."""
     table, size = [[Fraction(x, 10**places) for x in row] for row in units], len(units)
     text, names = laid_out(units, places)
-    order, lists = random.sample(range(size), size), []
-    while len(order) >= 2 and (not lists or random.random() < 0.5):
-        count = random.randint(2, len(order)) if option == "--keep" else random.randint(1, 2)
-        lists, order = lists + [order[:count]], order[count:]
-    groups = lists if option == "--keep" else [order]
+    arguments, groups = random_lists(names, option)
     asked = random.randint(0, 6)
-    arguments = [word for listed in lists for word in (option, as_row(names[i] for i in listed))]
     code, output = run(text, "--places", str(asked), *arguments)
     if is_possible(table):
         assert (code, output) == run(text)
@@ -226,14 +240,13 @@ def check_keeping(units, places, option):
     assert (used == needed) == is_possible(rounded(table, needed, groups, asked))
     repair = rounded(table, used, groups, asked)
     assert is_possible(repair) and Fraction(used) >= Fraction(needed)
-    lines = [[""] + names] + [[n] + [printed(x, asked) for x in r] for n, r in zip(names, repair)]
     assert output == (
         evidence_in(run(text)[1])
         + f"To pass with {sum(math.comb(len(g), 2) for g in groups)} of {math.comb(size, 2)} "
         + f"correlations kept, the rest have to shrink toward 0 by {needed}%. "
         + f"{too_little}% isn't enough.\nShrunk by {used}% and rounded toward 0 at {asked} "
         + f"place{'' if asked == 1 else 's'}, this table passes exactly as printed:\n\n"
-        + "".join(as_row(line) + "\n" for line in lines)
+        + as_repair(repair, names, asked)
     )
     return "repair" if used == needed else "further"
 
@@ -262,6 +275,40 @@ def check_suspects(units, places):
         ending += "".join(f"  {needed:>{width}}%  {names[i]}\n" for _, i, needed in sorted(found))
     assert (code, output) == (1, evidence_in(run(text)[1]) + ending)
     return "suspects" if found else "no suspects"
+
+
+def check_repair_only(units, places, option):
+    """Checks both streams against a run without the option, and returns the kind of answer."""
+    table = [[Fraction(x, 10**places) for x in row] for row in units]
+    text, names = laid_out(units, places)
+    arguments, groups = random_lists(names, option) if option else ([], [])
+    asked = random.choice([0, 1, 1, 2, 3, None])
+    if asked is None:
+        asked = default_places(units, places)
+    else:
+        arguments += ["--places", str(asked)]
+
+    code, report = run(text, *arguments)
+    done = run_process(text, "--repair-only", *arguments)
+    assert done.returncode == code == (0 if is_possible(table) else 1)
+    if code == 1:
+        assert done.stderr + done.stdout == report
+        assert done.stdout == report.partition("exactly as printed:\n\n")[2]
+        return "repair" if done.stdout else "nothing"
+
+    used = "0"
+    if not is_possible(rounded(table, used, groups, asked)):
+        used = re.search(r"Shrunk by (\S+)%", done.stderr)[1]
+        report += (
+            "\nRounding alone would make it impossible.\n"
+            + f"Shrunk by {used}% and rounded toward 0 at {asked} "
+            + f"place{'' if asked == 1 else 's'}, this table passes exactly as printed:\n\n"
+        )
+
+    repair = rounded(table, used, groups, asked)
+    assert is_possible(repair)
+    assert (done.stdout, done.stderr) == (as_repair(repair, names, asked), report)
+    return "shrunk" if used != "0" else "itself" if repair == table else "rounded"
 
 
 def real_table(size, dimensions, nonzero, coordinate, places):
@@ -316,3 +363,14 @@ for _ in range(40):
 
 # Each kind of answer was checked several times.
 assert len(answers) == 6 and min(answers.values()) >= 3, answers
+
+answers = Counter()
+for _ in range(40):
+    size, places = random.randint(2, 8), random.choice([1, 2, 5, 17])
+    reach = int(10**places * random.uniform(0.5, 2) / size**0.5)
+    noise = symmetric(size, lambda i, j: 10**places if i == j else random.randint(-reach, reach))
+    singular = real_table(random.randint(3, 8), random.randint(4, 5), 4, 5, 2)
+    for sample in [(noise, places), (singular, 2)]:
+        answers.update(check_repair_only(*sample, option) for option in [None, "--keep", "--doubt"])
+
+assert len(answers) == 5 and min(answers.values()) >= 3, answers

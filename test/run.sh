@@ -26,6 +26,13 @@ printf '1\n-0.5,1\n-0.5,-0.500000000000000000000001,1\n' > impossible.csv
 expect_exit 1 "$PROGRAM" < impossible.csv
 expect_text out 'exactly -0.000000000000000000000002,'
 
+# With --repair-only, a table that can't be written is lost output, but a report isn't.
+expect_exit 3 sh -c '"$PROGRAM" --repair-only singular.csv > /dev/full'
+expect_text err 'the output is incomplete'
+expect_exit 1 sh -c '"$PROGRAM" --repair-only impossible.csv 2> /dev/full'
+mv out repaired.csv
+expect_exit 0 "$PROGRAM" repaired.csv
+
 expect_exit 2 "$PROGRAM" missing
 expect_text err 'no such file or folder'
 
@@ -41,6 +48,10 @@ rows[5][2] = "1e-300"
 for row in rows: print(*row)
 ' > tiny.csv
 expect_exit 0 timeout 30 "$PROGRAM" tiny.csv
+
+# Its default places are 300, but the zeros that pad the rest cost nothing when it's checked again.
+expect_exit 0 timeout 30 "$PROGRAM" --repair-only tiny.csv
+[ "$(wc -l < out)" -eq 201 ] || { echo "expected 201 lines, but got $(wc -l < out)"; exit 1; }
 
 # In this table every variable is a suspect, so each one needs a search for its shrinkage.
 python3 -c '
