@@ -61,6 +61,17 @@ fn Output.tell(self, words: Str) {
   }
 }
 
+// All that's been written to standard error, apart from the reason for stopping.
+spec fn told() -> [u8] { Stderr.write.calls.flat_map(call => call.args.bytes) }
+
+// Whether just these words and this table have been printed, each where it belongs.
+spec fn Output.has_printed(self, words: [u8], csv: [u8]) -> Bool {
+  match self {
+    :whole_report => io.printed() == words + csv and told() == ""
+    :repair_only => io.printed() == csv and told() == words
+  }
+}
+
 fn read_sheet(file: cli.FileOrDash?) -> Sheet {
   claim if succeeds {
     result.is_valid() and any io.Reader.read_all(_) returned bytes {
@@ -105,8 +116,30 @@ fn check(sheet: Sheet, request: Request, places: Size, output: Output) -> Outcom
   // Only lost output keeps it from a verdict.
   claim fails == (io.write_stdout failed)
 
-  claim if succeeds and result is :possible {
-    io.printed() is some(page) and page.starts_with("Possible: ")
+  // A lone table is written all at once, so not even a panic can leave a part of it.
+  claim if output is :repair_only { io.write_stdout.calls.size <= 1 }
+
+  claim if succeeds and result is :possible and output is :whole_report {
+    io.printed() is some(page) and page.starts_with("Possible: ") and told() == ""
+  }
+
+  // A possible table's repair is never shrunk without saying so.
+  claim if succeeds and result is :possible and output is :repair_only {
+    last report.possible returned verdict
+      and last repairs.restate(_, kept, _) returned repair
+      and (if request is :keep(asked) {
+        kept == asked
+      } else {
+        kept.is_nothing(sheet.table.size())
+      })
+      and repair.is_right_for(sheet, kept, 0, places)
+      and (places < sheet.table.places or repair.changes_nothing(sheet.table))
+      and io.printed() == repair.csv
+      and if repair.shrinkage == 0 {
+        told() == verdict
+      } else {
+        told() == verdict + report.spoiled_by_rounding + report.repair_heading(repair)
+      }
   }
 
   // A plain rejection prints its evidence, the least shrinkage and a repair, and nothing else.
@@ -118,11 +151,12 @@ fn check(sheet: Sheet, request: Request, places: Size, output: Output) -> Outcom
       and shrinking.is_least_for(sheet.table, Kept.nothing(sheet.table.size()), needed)
       and last repairs.suggest returned repair
       and repair.is_right_for(sheet, Kept.nothing(sheet.table.size()), needed, places)
-      and io.printed()
-        == report.impossible(sheet.names, found)
+      and output.has_printed(
+        report.impossible(sheet.names, found)
           + report.shrinkage(needed)
-          + report.repair_heading(repair)
-          + repair.csv
+          + report.repair_heading(repair),
+        repair.csv,
+      )
   }
 
   // So it does if some correlations are kept, so long as they leave room for a repair.
@@ -137,11 +171,12 @@ fn check(sheet: Sheet, request: Request, places: Size, output: Output) -> Outcom
       and shrinking.is_least_for(sheet.table, kept, needed)
       and last repairs.suggest returned repair
       and repair.is_right_for(sheet, kept, needed, places)
-      and io.printed()
-        == report.impossible(sheet.names, found)
+      and output.has_printed(
+        report.impossible(sheet.names, found)
           + report.shrinkage_of_rest(kept, needed)
-          + report.repair_heading(repair)
-          + repair.csv
+          + report.repair_heading(repair),
+        repair.csv,
+      )
   }
 
   // If they don't, it prints weights that show that from kept correlations alone.
@@ -153,7 +188,10 @@ fn check(sheet: Sheet, request: Request, places: Size, output: Output) -> Outcom
       and conflict.is_among(sheet.table, kept)
       and last evidence.simplest returned found
       and evidence.refutes(found, conflict.table)
-      and io.printed() == report.impossible(conflict.names(sheet.names), found) + report.no_repair
+      and output.has_printed(
+        report.impossible(conflict.names(sheet.names), found) + report.no_repair,
+        "",
+      )
   }
 
   // Or it prints its evidence and all the suspects.
@@ -162,8 +200,10 @@ fn check(sheet: Sheet, request: Request, places: Size, output: Output) -> Outcom
       and evidence.refutes(found, sheet.table)
       and last suspects.find returned listed
       and suspects.are_all_for(sheet.table, listed)
-      and io.printed()
-        == report.impossible(sheet.names, found) + report.suspect_list(sheet.names, listed)
+      and output.has_printed(
+        report.impossible(sheet.names, found) + report.suspect_list(sheet.names, listed),
+        "",
+      )
   }
 
   claim never panics except [triangles.numbers_are_too_long, "deep recursion"]
@@ -239,13 +279,24 @@ fn list_suspects(sheet: Sheet, weights: [Integer], output: Output) {
 
 fn print_evidence(names: [Text], table: Table, weights: [Integer], output: Output) {
   proved require are_against(weights, table), names.size == table.size()
+  claim if succeeds {
+    last evidence.simplest returned found
+      and evidence.refutes(found, table)
+      and output.has_printed(report.impossible(names, found), "")
+  }
 
   output.tell(report.impossible(names, evidence.simplest(table, weights)))
 }
 
 fn print_repair(repair: Repair, output: Output) {
-  output.tell(report.repair_heading(repair))
-  io.write_stdout(repair.csv)
+  heading = report.repair_heading(repair)
+  match output {
+    :whole_report => io.write_stdout(heading + repair.csv)
+    :repair_only => {
+      output.tell(heading)
+      io.write_stdout(repair.csv)
+    }
+  }
 }
 
 // Prints the message on standard error, with any control characters escaped.
@@ -259,6 +310,10 @@ fn main() -> u8 {
   claim check.calls.size <= 1
   claim before check(sheet, request, _, _) {
     last request_in(_, names) returned asked and identical(asked, request) and names == sheet.names
+  }
+
+  claim before check(_, _, _, output) {
+    last cli.read<Options> returned options and options.repair_only == (output is :repair_only)
   }
 
   claim every read_sheet(_) returned sheet {

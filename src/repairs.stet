@@ -95,6 +95,15 @@ pub spec fn is_weaker(printed: Exact, given: Exact) -> Bool {
   )
 }
 
+// Whether every number in the repair's text is exactly the table's.
+pub spec fn Repair.changes_nothing(self, table: Table) -> Bool {
+  every i in 0..table.size() {
+    every j in 0..table.size() {
+      decimals.spells(grid_of(@csv).number(i, j), table.exact(i, j))
+    }
+  }
+}
+
 // Starts from the shrinkage that's needed without rounding, and adds more until the text passes.
 pub fn suggest(sheet: Sheet, kept: Kept, needed: Shrinkage, places: Size) -> Repair {
   require needed > 0
@@ -137,10 +146,24 @@ pub fn suggest(sheet: Sheet, kept: Kept, needed: Shrinkage, places: Size) -> Rep
 // make it impossible.
 pub fn restate(sheet: Sheet, kept: Kept, places: Size) -> Repair {
   proved require sheet.is_valid(), kept.size() == sheet.table.size(), is_semidefinite(sheet.table)
+  claim result.is_right_for(sheet, kept, 0, places)
+  claim (result.shrinkage == 0) == passes_as_printed(shrink_and_print(sheet, kept, 0, places).csv)
+
+  // With as many places as the table needs, no correlation changes.
+  claim if places >= sheet.table.places { result.changes_nothing(sheet.table) }
+
+  claim never panics except [triangles.numbers_are_too_long, "deep recursion"]
+  claim terminates
 
   // Floating point isn't asked first, since it can't judge a singular table.
   unshrunk = shrink_and_print(sheet, kept, 0, places)
-  if passes_as_printed(unshrunk.csv) { return unshrunk }
+  survives_rounding = passes_as_printed(unshrunk.csv)
+  proof if places >= sheet.table.places {
+    unrounded_table_passes(unshrunk, sheet, kept, sheets.parse(unshrunk.csv).table)
+  }
+
+  if survives_rounding { return unshrunk }
+  proof keeping.no_repair_is_missed(kept, sheet.table, sheet.table)
   suggest(sheet, kept, 1, places)
 }
 
