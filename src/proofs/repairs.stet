@@ -81,7 +81,6 @@ proof fn unrounded_table_passes(repair: Repair, sheet: Sheet, kept: Kept, read_b
         and decimals.is_same(table.exact(i, j), read_back.exact(i, j))
     }
   } by {
-    prove decimals.spells(grid.number(i, j), read_back.exact(i, j))
     if written(grid.number(i, j)) is some(printed) {
       if not kept.has(i, j) { more_places_round_nothing(printed, table.exact(i, j)) }
       decimals.same_is_transitive(table.exact(i, j), printed, read_back.exact(i, j))
