@@ -26,14 +26,30 @@ it reads standard input.
     gold,0.4991,-0.4367,1.0000
 
 `--places` sets the repair's decimal places. By default it has as many as the table needs, and at
-least 4. To keep just the repair, cut from the line that begins with a comma:
-
-    $ tmp/corrcheck --places 2 markets.csv | sed -n '/^,/,$p' > repaired.csv
-    $ tmp/corrcheck repaired.csv
-    Possible: real data can have these correlations.
+least 4.
 
 It exits with 0 if the table is possible, 1 if it's impossible, 2 if it can't be read or the options
 are refused, and 3 if the output was lost.
+
+## Handing the table on
+With `--repair-only`, standard output has just the repair, and the rest goes to standard error:
+
+    $ tmp/corrcheck --repair-only --places 2 markets.csv > use.csv 2> report.txt
+    $ tmp/corrcheck use.csv
+    Possible: real data can have these correlations.
+
+A possible table comes out in the same form, rounded toward 0. If it wouldn't be possible once it's
+rounded, it's shrunk until it passes, and you're told. That never happens at the default places.
+
+    $ printf '1\n0.69,1\n0.91,0.91,1\n' | tmp/corrcheck --repair-only --places 1 > use.csv
+    Possible: real data can have these correlations.
+
+    Rounding alone would make it impossible.
+    Shrunk by 1.10% and rounded toward 0 at 1 place, this table passes exactly as printed:
+
+The exit code is still the verdict on the table that you gave, so a repaired one exits with 1. It
+works with `--keep` and `--doubt`, below, and standard output is empty if no repair can pass. It's
+refused with `--suspects`.
 
 ## Repairing only what's in doubt
 One bad estimate needn't weaken the rest. `--suspects` lists each variable whose correlations could
@@ -96,7 +112,8 @@ On four cores with AVX-512:
 | 1,000 | 2 | 31 s, in 320 MB | not timed (700 variables take 64 s) |
 
 `--suspects` eliminates the table without each variable in turn. At 4 places, that takes up to about
-1.5 s for 100 variables, and 25 s for 200.
+1.5 s for 100 variables, and 25 s for 200. `--repair-only` doubles the time to accept a table, since
+what it prints is checked again.
 
 ## What's proved, checked and tested
 Here a table is *possible* if no whole-number weights give it a negative variance.
@@ -122,6 +139,13 @@ Here a table is *possible* if no whole-number weights give it a negative varianc
   with each other are all kept. No possible table has those correlations, whatever its others are.
 - **The suspects.** A variable is listed just if doubting it alone gets a repair, and then once, with
   its least shrinkage. The least comes first, and ties are in the table's order.
+- **Just the table.** With `--repair-only`, once a table is checked, standard output has one whole
+  repair, or nothing if none can pass, unless the exit code says that output was lost. The verdict
+  and its exit code are the same as without it. The rest of a rejection's text is written to standard
+  error, though nothing says that it arrives.
+- **A possible table's repair.** It passes, keeps and weakens as any repair does. It's shrunk just if
+  it wouldn't pass when it's only rounded, and you're then told by how much. With as many places as
+  the table needs, every number is exactly yours.
 - **There's always an answer.** The elimination and the searches end, and the command doesn't panic,
   apart from the limits below.
 
@@ -148,8 +172,8 @@ Here a table is *possible* if no whole-number weights give it a negative varianc
 - The rank that's reported for a singular table, and the wording after "Possible:".
 - That the weights are short and in lowest terms, and that a repair shrinks further only if rounding
   would undo it. It's then usually by little, but NOTES.md has an exception for a singular group.
-- Reading the options, which lists of names are refused, which file is opened, the default places,
-  and the reason that's given for a refusal.
+- Reading the options, which of them and which lists of names are refused, which file is opened, the
+  default places, the reason that's given for a refusal, and that it leaves standard output empty.
 - That an impossible group is the first on the command line, and gets the same evidence as its own
   table would. That the suspects' percentages line up.
 - The guesses in floating point, and which variables are rescaled. A wrong choice only costs time, or
