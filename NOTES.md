@@ -6,8 +6,9 @@
   `--places 1` they'd be 0.6, 0.9 and 0.9, which aren't. Rule 6 comes first, so just such a table is
   shrunk until it passes, like any repair. Standard error says by how much, and the exit code is
   still 0. More places, or no table, would also keep the rule.
-- **With `--repair-only`, is a report that can't be written lost output?** Here it isn't, by rule 12.
-  If standard error is closed or full, the table is still printed, and the exit code is the verdict.
+- **With `--repair-only`, is a report that can't be written lost output?** Here it isn't, by rule
+  12. If standard error is closed or full, the table is still printed, and the exit code is the
+  verdict.
 
 ## Rules that must always hold
 1. My numbers are read exactly as I wrote them, or I'm told why they can't be.

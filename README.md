@@ -141,11 +141,11 @@ Here a table is *possible* if no whole-number weights give it a negative varianc
   its least shrinkage. The least comes first, and ties are in the table's order.
 - **Just the table.** With `--repair-only`, once a table is checked, standard output has one whole
   repair, or nothing if none can pass, unless the exit code says that output was lost. The verdict
-  and its exit code are the same as without it. The rest of a rejection's text is written to standard
-  error, though nothing says that it arrives.
-- **A possible table's repair.** It passes, keeps and weakens as any repair does. It's shrunk just if
-  it wouldn't pass when it's only rounded, and you're then told by how much. With as many places as
-  the table needs, every number is exactly yours.
+  and its exit code are the same as without it. The rest of a rejection's text is written to
+  standard error, though nothing says that it arrives.
+- **A possible table's repair.** It passes, keeps and weakens as any repair does. It's shrunk just
+  if it wouldn't pass when it's only rounded, and you're then told by how much. With as many places
+  as the table needs, every number is exactly yours.
 - **There's always an answer.** The elimination and the searches end, and the command doesn't panic,
   apart from the limits below.
 

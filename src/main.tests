@@ -375,7 +375,8 @@ test "--repair-only shrinks a possible table that rounding would spoil, and says
       stdout: ",x1,x2,x3\nx1,1.0,0.6,0.8\nx2,0.6,1.0,0.8\nx3,0.8,0.8,1.0\n",
       stderr: possible
         + "\nRounding alone would make it impossible.\n"
-        + "Shrunk by 1.10% and rounded toward 0 at 1 place, this table passes exactly as printed:\n\n",
+        + "Shrunk by 1.10% and rounded toward 0 at 1 place, "
+        + "this table passes exactly as printed:\n\n",
     }
 
     expect run_command("", input: result.stdout) == CommandResult { stdout: possible }

@@ -1,5 +1,5 @@
-// Suggests a possible table to replace an impossible one. Rounding can make a shrunken table
-// impossible again, so a repair is judged by its printed text, and by nothing else.
+// Suggests a possible table to use in place of the given one. Rounding can make any table
+// impossible, so a repair is judged by its printed text, and by nothing else.
 import big { Integer }
 import ./correlations { Table, is_semidefinite }
 import ./decimals { Exact, Number, written }
