@@ -129,27 +129,32 @@ Here a table is *possible* if no whole-number weights give it a negative varianc
   variance that it prints is exactly theirs, and is negative.
 - **What's kept.** If your lists of names are accepted, the correlations that are kept are just those
   that `--keep` or `--doubt` describes, and the count that's printed is theirs.
-- **The shrinkage.** Shrinking those that aren't kept by the percentage that's printed makes the
-  table possible, and so does any larger one up to 100%. No smaller one does, in steps of 0.01%.
-- **The repair.** Its text has your names, and each kept correlation's exact value, at the places
-  above it or as many more as it needs. The others are shrunk by the percentage above it and rounded
-  toward 0 at those places. None is stronger than yours, or of the opposite sign. That text can be
-  read back, and is then possible.
+- **The least shrinkage.** The percentage in the line that begins "To pass" is enough to make the
+  table possible, before any rounding. So is any larger one up to 100%. No smaller one is, in steps
+  of 0.01%.
+- **The repair.** It passes if you feed it back. It has your names, and each kept correlation's
+  exact value. The others are shrunk and rounded toward 0 just as its "Shrunk by" line says. None is
+  stronger than yours, or of the opposite sign.
 - **No repair.** You're told that none can pass only with weights for variables whose correlations
   with each other are all kept. No possible table has those correlations, whatever its others are.
 - **The suspects.** A variable is listed just if doubting it alone gets a repair, and then once, with
   its least shrinkage. The least comes first, and ties are in the table's order.
-- **Just the table.** With `--repair-only`, once a table is checked, standard output has one whole
-  repair, or nothing if none can pass, unless the exit code says that output was lost. The verdict
-  and its exit code are the same as without it. The rest of a rejection's text is written to
-  standard error, though nothing says that it arrives.
-- **A possible table's repair.** It passes, keeps and weakens as any repair does. It's shrunk just
-  if it wouldn't pass when it's only rounded, and you're then told by how much. With as many places
-  as the table needs, every number is exactly yours.
+- **Just the table.** With `--repair-only`, once your table and options are accepted for checking,
+  standard output gets one whole repair, or nothing if none can pass. If that output is lost, the
+  exit code says so. Otherwise the verdict and exit code are the same as without the option. The
+  rest of the report is written to standard error.
+- **A possible table's repair.** The rules for a repair hold here too. It's shrunk only if rounding
+  alone would make it impossible, and the report then says by how much. With as many places as the
+  table needs, every number is exactly yours.
 - **There's always an answer.** The elimination and the searches end, and the command doesn't panic,
   apart from the limits below.
 
 **Where the proofs stop**
+- Nothing proves that a repair stays close to your table. To survive rounding, it may shrink by more
+  than the least, so read its "Shrunk by" line. If some kept variables are exact or nearly exact
+  combinations of each other, that can be as much as 100% where 1% would do (see REVIEWS.md).
+- Nothing proves that what's written to standard error arrives. If it's lost, you aren't told, and
+  with `--repair-only` that includes the warning that a possible table was shrunk.
 - They rest on these definitions, which are for a reader to judge: `is_semidefinite`
   (src/correlations.stet), `is_enough_for` (src/shrinking.stet), `written` for a number
   (src/decimals.stet), `is_in` for a list of names (src/requests.stet), and src/grids.stet for a
@@ -170,10 +175,12 @@ Here a table is *possible* if no whole-number weights give it a negative varianc
 
 **Only tested**
 - The rank that's reported for a singular table, and the wording after "Possible:".
-- That the weights are short and in lowest terms, and that a repair shrinks further only if rounding
-  would undo it. It's then usually by little, but NOTES.md has an exception for a singular group.
-- Reading the options, which of them and which lists of names are refused, which file is opened, the
-  default places, the reason that's given for a refusal, and that it leaves standard output empty.
+- That the weights are short and in lowest terms.
+- That an impossible table's repair shrinks by more than the least only if rounding would undo it.
+- That your options are read and used as you gave them, including the file and the repair's places,
+  and that the default places are right.
+- Which options and lists of names are refused, the reason that's given for any refusal, and that it
+  leaves standard output empty.
 - That an impossible group is the first on the command line, and gets the same evidence as its own
   table would. That the suspects' percentages line up.
 - The guesses in floating point, and which variables are rescaled. A wrong choice only costs time, or
