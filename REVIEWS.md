@@ -53,3 +53,79 @@ README.md or NOTES.md names each of these gaps, but they could hurt a user.
 - Streams that are closed, full, broken, slow or non-blocking, a limit on file size, and signals
   while reading, working and writing. A lost table always gave exit code 3.
 - Times for up to 300 variables, with long numbers and singular kept groups. 1,000 weren't tried.
+
+## 2027-01-09, a second review, at a605e9f
+Two bugs were found, and both are minutes of work where seconds would do. No answer was wrong, and
+nothing panicked. The code hasn't changed since the review above, so its bug is still open. Times
+are on four cores with AVX-512.
+
+### Bug: `--suspects` takes five minutes to find three suspects among 400 variables
+This prints small correlations at 4 places, with one impossible trio:
+
+    import random
+    random.seed(1)
+    R = [[f"{random.randint(-150, 150)}e-4" for _ in range(i)] for i in range(400)]
+    R[1], R[2] = [0.9], [0.9, -0.9]
+    for row in R: print(*row, 1, sep=",")
+
+- **The right answer** is x3, x2 and x1, in about 10 s. The evidence has only those three, so no
+  other variable can be a suspect, and `--doubt` takes 2.6 s on each of them.
+- **The program** prints that evidence, and then the right list after 293 s. Without `--suspects`,
+  the whole report and repair take 3.6 s.
+- **Why it's wrong.** One bad estimate in a large table is what the option is for. README.md says
+  that every variable is tried, and gives 25 s for 200, but a user can get the same list by hand in
+  a few seconds.
+
+A sample's correlations among 300 variables, with one of them spoiled, took 58 s, against 1 s
+without the option.
+
+### Bug: `--places 6` makes a 12-second repair take eight minutes
+This prints 300 variables at full precision. x3 is the total of x1 and x2, and x300's correlations
+are too strong:
+
+    import random
+    random.seed(1)
+    r = 0.7071067811865475
+    R = [[random.uniform(-.03, .03) for _ in range(i)] for i in range(300)]
+    R[1], R[2], R[-1] = [0], [r, r], [5 * c for c in R[-1]]
+    for row in R[3:]: row[2] = (row[0] + row[1]) * r
+    for row in R: print(*row, 1)
+
+With `--doubt x300`, it needs to shrink by 37.02%.
+
+| Places | Time | Shrunk by |
+|-|-:|-:|
+| the default | 12 s | 37.02% |
+| `--places 4` | 33 s | 99.75% |
+| `--places 6` | 497 s | 100.00% |
+| `--places 8` | stopped after 120 s | |
+
+- **The right answer** is a repair in about the time that the default takes. Asking for shorter
+  numbers shouldn't cost 40 times as much, and neither README.md nor NOTES.md says that it can.
+- **The program** is silent for eight minutes after its "To pass" line, and then sets all of x300's
+  correlations to 0. README.md warns of that loss, but not of the time.
+
+Two samples of 200 variables, each with such a total, took 33 s and 42 s at `--places 6`, against
+1.4 s at the default.
+
+### For the owner to decide
+1. **The evidence can bury a plain typo.** NOTES.md says that the weights needn't be the fewest. In
+   90 samples of 30 to 200 variables, one correlation was set to 1.05, which two weights would show.
+   In 12 the evidence had over ten variables, and in one it had 72. Nothing in the report says that
+   a correlation is beyond 1.
+2. **A lower triangle that's cut short at the end of a row is checked as a smaller table,** unless
+   it has names along the top. `a,1\nb,.9,1\nc,.8,-.7,1\n` is impossible, and without its last line
+   it's possible. No program could tell, but "Possible" doesn't say how many variables were read, so
+   the user can't either.
+
+### What was tried
+- 600 tables of 15 to 70 variables at up to 30 places, most of them singular or nearly so, against
+  an elimination in Python's integers: the verdict, rank, weights, least shrinkage and repair.
+- About 8,400 repairs with `--doubt` at the default places, of yield curves, near duplicates, totals
+  and shares of a whole. None was shrunk by over 1 point more than the least.
+- Samples at full precision, including some with fewer observations than variables.
+- 1,000 variables at 2 places. Accepting took 14 s and 314 MB, and a repair took 179 s and 804 MB.
+- Files reached through links, named pipes and `/dev/stdin`, with odd names, replaced during a run,
+  and cut at every byte in five layouts. The program's output piped back into it.
+- Tables as R, pandas, NumPy, Markdown and journals print them, and misspelled or repeated options.
+- One core, 16 runs at once, and Valgrind's processor, which has no AVX-512. The output was the same.
