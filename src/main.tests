@@ -409,3 +409,44 @@ test "--repair-only says if its table was lost" with scenarios {
     expect process.stderr().contains("corrcheck: the output is incomplete")
   })
 }
+
+test "beside a kept total, a possible table is shrunk no more than rounding needs" with scenarios {
+  input = "1\n0.6346,1\n0.8902,0.9170,1\n0.5690,0.5962,0.6451,1\n"
+  with_tool(() => {
+    result = run_command("--repair-only --places 2 --keep x1,x2,x3", input)
+    expect result.exit_code == 0 and result.stderr.contains("Shrunk by 1.04% ")
+    expect result.stdout
+      == ",x1,x2,x3,x4\nx1,1.00,0.6346,0.8902,0.56\nx2,0.6346,1.00,0.917,0.58\n"
+        + "x3,0.8902,0.917,1.00,0.63\nx4,0.56,0.58,0.63,1.00\n"
+  })
+}
+
+test "beside a kept total, an impossible table is shrunk no more than rounding needs"
+    with scenarios {
+  input = "1\n0.2090,1\n0.7179,0.8308,1\n0.3445,0.3932,0.4810,1\n"
+  expected = """
+    Impossible: no real data has these correlations.
+
+    Standardize these variables, multiply each by its weight, and add them up:
+        567  x1
+        710  x2
+      -1000  x3
+          7  x4
+    The sum's variance would be exactly -13.2910, which is below zero.
+
+    To pass with 3 of 6 correlations kept, the rest have to shrink toward 0 by 19.85%. 19.84% isn't enough.
+    Shrunk by 21.16% and rounded toward 0 at 2 places, this table passes exactly as printed:
+
+    ,x1,x2,x3,x4
+    x1,1.00,0.209,0.7179,0.27
+    x2,0.209,1.00,0.8308,0.30
+    x3,0.7179,0.8308,1.00,0.37
+    x4,0.27,0.30,0.37,1.00
+
+    """
+
+  with_tool(() => {
+    expect run_command("--places 2 --doubt x4", input)
+      == CommandResult { exit_code: 1, stdout: expected }
+  })
+}
