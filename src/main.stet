@@ -133,6 +133,7 @@ fn check(sheet: Sheet, request: Request, places: Size, output: Output) -> Outcom
         kept.is_nothing(sheet.table.size())
       })
       and repair.is_right_for(sheet, kept, 0, places)
+      and (kept.count() == 0 or repairs.none_passes(sheet, kept, places, 0, repair.shrinkage))
       and (places < sheet.table.places or repair.changes_nothing(sheet.table))
       and io.printed() == repair.csv
       and if repair.shrinkage == 0 {
@@ -171,6 +172,7 @@ fn check(sheet: Sheet, request: Request, places: Size, output: Output) -> Outcom
       and shrinking.is_least_for(sheet.table, kept, needed)
       and last repairs.suggest returned repair
       and repair.is_right_for(sheet, kept, needed, places)
+      and (kept.count() == 0 or repairs.none_passes(sheet, kept, places, needed, repair.shrinkage))
       and output.has_printed(
         report.impossible(sheet.names, found)
           + report.shrinkage_of_rest(kept, needed)

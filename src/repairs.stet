@@ -42,6 +42,21 @@ pub spec fn Repair.is_right_for(
     and @only_weakens(sheet.table)
 }
 
+// Whether no repair at these places passes with a shrinkage from `start` up to, but not at, `end`.
+pub spec fn none_passes(
+  sheet: Sheet,
+  kept: Kept,
+  places: Size,
+  start: Shrinkage,
+  end: Int,
+) -> Bool {
+  opaque
+
+  every other: Repair {
+    other.shrinkage >= end or not other.is_right_for(sheet, kept, start, places)
+  }
+}
+
 // Whether the repair's text has the sheet's names, and each of its correlations kept, or else
 // shrunk and rounded just as the repair says.
 pub spec fn Repair.is_made_from(self, sheet: Sheet, kept: Kept) -> Bool {
@@ -111,6 +126,7 @@ pub fn suggest(sheet: Sheet, kept: Kept, needed: Shrinkage, places: Size) -> Rep
     kept.size() == sheet.table.size(),
     kept.allows_repair(sheet.table)
   claim result.is_right_for(sheet, kept, needed, places)
+  claim if kept.count() > 0 { none_passes(sheet, kept, places, needed, result.shrinkage) }
 
   // There's always a repair, if only the table with just the kept correlations.
   claim never panics except [triangles.numbers_are_too_long, "deep recursion"]
@@ -147,6 +163,7 @@ pub fn suggest(sheet: Sheet, kept: Kept, needed: Shrinkage, places: Size) -> Rep
 pub fn restate(sheet: Sheet, kept: Kept, places: Size) -> Repair {
   proved require sheet.is_valid(), kept.size() == sheet.table.size(), is_semidefinite(sheet.table)
   claim result.is_right_for(sheet, kept, 0, places)
+  claim if kept.count() > 0 { none_passes(sheet, kept, places, 0, result.shrinkage) }
   claim (result.shrinkage == 0) == passes_as_printed(shrink_and_print(sheet, kept, 0, places).csv)
 
   // With as many places as the table needs, no correlation changes.

@@ -107,6 +107,31 @@ test "beside a singular group, the repair is the first that survives rounding" {
   }
 }
 
+// The first shrinkage from `start` whose rounded table is possible by determinants.
+fn first_to_survive(table: Table, kept: Kept, start: Shrinkage, places: Size) -> Shrinkage {
+  var failed: Table? = none
+  for shrinkage in start..total {
+    candidate = Table.of(rounded(table, kept, shrinkage, places))
+    if failed != candidate and has_no_negative_minor(candidate) { return shrinkage }
+    failed = candidate
+  }
+
+  total
+}
+
+test "beside a kept total, the repair is the first that survives rounding, however far off" {
+  table = samples.table_with_total(each(0..20), 5, 4)
+  (kept, places) = (Kept { group_of: [0, 0, 0, each(0, 1), 2] }, each(1, 2))
+  if not has_no_negative_minor(shrinking.shrunk(table, kept, total)) { return }
+  (start, repair) = if has_no_negative_minor(table) {
+    (0, restate(sheet_of(table), kept, places))
+  } else {
+    (shrinking.least_needed(table, kept), repair_keeping(table, kept, places))
+  }
+
+  expect repair.shrinkage == first_to_survive(table, kept, start, places)
+}
+
 test "a possible table is only rounded, toward 0" {
   expect restate(sheet_of(table_of("1; .456 1; -.004 -.319 1")), Kept.nothing(3), 2) == Repair {
     shrinkage: 0,

@@ -1,5 +1,6 @@
 // Tables for the other tests to use.
 import big { Integer }
+import math
 import random
 import ./correlations { Table }
 import ./decimals
@@ -58,6 +59,19 @@ pub fn real_table(seed: Int, size: Size, dimensions: Size) -> Table {
     var dot = 0
     for d, x in vectors[i] { dot += x * vectors[j][d] }
     Integer.from_int(dot)
+  })
+}
+
+// The correlations of a few observations, at these places, in which the third variable is the total
+// of the first two. Rounding leaves those three nearly singular, and sometimes impossible.
+pub fn table_with_total(seed: Int, size: Size, places: Size) -> Table {
+  var rng = random.new(seed)
+  var columns = List.filled_by(size, _ => List.filled_by(size + 1, _ => rng.float() - 0.4))
+  columns[2] = List.filled_by(size + 1, k => columns[0][k] + columns[1][k])
+  lengths = columns.map(column => math.dot(column, column).sqrt())
+  table_by(size, places, (i, j) => {
+    correlation = math.dot(columns[i], columns[j]) / (lengths[i] * lengths[j])
+    Integer.from_float((correlation * F64(10.pow(places))).round()) else panic("a column is all 0")
   })
 }
 
