@@ -1,14 +1,9 @@
 # Notes
 
 ## Open questions about the spec
-- **What should `--repair-only` print for a possible table that rounding makes impossible?** The
-  ticket asks for the table itself, rounded toward 0. But 0.69, 0.91 and 0.91 are possible, and at
-  `--places 1` they'd be 0.6, 0.9 and 0.9, which aren't. Rule 6 comes first, so just such a table is
-  shrunk until it passes, like any repair. Standard error says by how much, and the exit code is
-  still 0. More places, or no table, would also keep the rule.
-- **With `--repair-only`, is a report that can't be written lost output?** Here it isn't, by rule
-  12. If standard error is closed or full, the table is still printed, and the exit code is the
-  verdict.
+- **Does rule 13 count shrinkages below the "To pass" figure?** Here it doesn't, since the ticket
+  says to count from that figure. Rounding toward 0 weakens correlations too, so at few places a
+  smaller shrinkage can happen to pass. A repair never states less than the "To pass" line does.
 
 ## Rules that must always hold
 1. My numbers are read exactly as I wrote them, or I'm told why they can't be.
@@ -25,6 +20,8 @@
 11. With `--repair-only`, standard output is one whole table or nothing, unless I'm told that output
     was lost.
 12. `--repair-only` never changes the verdict or its exit code.
+13. When something is kept, no smaller shrinkage than my repair's would pass at its places, counting
+    in steps of 0.01% from the "To pass" figure, or from 0 for a possible table.
 
 ## Other rules
 - The correlations that aren't kept all move toward 0 by the same percentage. The nearest possible
@@ -45,13 +42,14 @@
   at the end of NAMES is a blank name.
 - With `--repair-only`, a possible table that needs no shrinking gets just its usual verdict on
   standard error, even if it was rounded.
+- With `--repair-only`, a report that can't be written to standard error isn't lost output. The
+  table is still printed, and the exit code is the verdict.
 - `--help` checks no table, and prints to standard output even beside `--repair-only`.
 - The evidence leaves out variables whose weight is 0. Its weights have no common factor, and the
   first is positive. They're usually short, but needn't be the shortest or the fewest.
 - A possible table that's singular is reported with its rank.
-- A repair shrinks further than the stated minimum if rounding would undo it. It needn't use the
-  least shrinkage that would survive rounding, unless something is kept and that's less than 1% more.
-  Beyond that, a singular kept group can take it as far as 100%. With 4 more places than the table
+- A repair shrinks further than the stated minimum if rounding would undo it. With nothing kept, it
+  needn't use the least shrinkage that would survive rounding. With 4 more places than the table
   needs, nothing is rounded.
 - `--places` has no limit. A huge one runs until it's stopped or memory runs out.
 - Zeros at the end of a number don't count toward the places that a table needs.

@@ -86,6 +86,9 @@ Choose the one whose estimates you trust least, and give it to `--doubt`:
 A kept correlation is never rounded, whatever `--places` says. If a group is impossible by itself,
 no repair can pass, and you get weights for that group alone.
 
+When something is kept, the repair has the least shrinkage that passes once it's rounded, counting
+from the "To pass" figure, or from 0 for a possible table.
+
 ## Input
 - Cells are separated by commas, semicolons, tabs or spaces, and may be quoted as in CSV.
 - Give the whole square or either triangle. The diagonal has to be exactly 1, and a correlation

@@ -5,6 +5,7 @@ import ./correlations { Table, is_semidefinite }
 import ./decimals { Exact, Number, written }
 import ./elimination
 import ./estimates
+import ./evidence
 import ./grids { grid_of }
 import ./keeping { Kept }
 import ./sheets { Printout, Sheet }
@@ -15,10 +16,6 @@ part proofs/repairs
 
 // With fewer places than this, rounding would often move a correlation more than shrinking does.
 const least_default_places = 4
-
-// How many shrinkages to try one at a time, if anything is kept. They include a whole percentage,
-// at which two more places than the table's leave nothing to round.
-const single_steps = 100
 
 pub data Repair { shrinkage: Shrinkage, places: Size, csv: Text }
 
@@ -132,9 +129,17 @@ pub fn suggest(sheet: Sheet, kept: Kept, needed: Shrinkage, places: Size) -> Rep
   claim never panics except [triangles.numbers_are_too_long, "deep recursion"]
   claim terminates
 
-  if kept.count() > 0 and nearby_repair(sheet, kept, needed, places) is some(repair) {
-    return repair
-  }
+  if kept.count() == 0 { return leap_to_repair(sheet, kept, needed, places) }
+  first_to_pass(sheet, kept, places, needed, total) else leap_to_repair(sheet, kept, total, places)
+}
+
+// Finds a repair in a few tries, but may leap over one that shrinks less.
+fn leap_to_repair(sheet: Sheet, kept: Kept, needed: Shrinkage, places: Size) -> Repair {
+  require needed > 0
+  proved require sheet.is_valid(),
+    kept.size() == sheet.table.size(),
+    kept.allows_repair(sheet.table)
+  claim result.is_right_for(sheet, kept, needed, places)
 
   var shrinkage = needed, stride = 1
   loop {
@@ -184,14 +189,30 @@ pub fn restate(sheet: Sheet, kept: Kept, places: Size) -> Repair {
   suggest(sheet, kept, 1, places)
 }
 
-// If a kept group is singular, a repair passes only where its rounding happens to fit the relation
-// among the group's variables. Those shrinkages are scattered, so bisecting would skip them.
-fn nearby_repair(sheet: Sheet, kept: Kept, needed: Shrinkage, places: Size) -> Repair? {
+// If a kept group is singular, or nearly so, a repair passes only where its rounding happens to fit
+// the relation among the group's variables. Those shrinkages are scattered, so each one is tried.
+fn first_to_pass(
+  sheet: Sheet,
+  kept: Kept,
+  places: Size,
+  start: Shrinkage,
+  end: Shrinkage,
+) -> Repair? {
   proved require sheet.is_valid(), kept.size() == sheet.table.size()
-  claim if result is some(repair) { repair.is_right_for(sheet, kept, needed, places) }
+  claim if result is some(repair) {
+    repair.is_right_for(sheet, kept, start, places) and repair.shrinkage < end
+  }
 
-  for shrinkage in needed..min(needed + single_steps, total) {
-    if not looks_possible(sheet.table, kept, shrinkage, places) { continue }
+  claim none_passes(sheet, kept, places, start, result?.shrinkage else end)
+
+  for shrinkage in start..end {
+    // A guess isn't enough to skip a shrinkage, but weights that check out are.
+    candidate = Table.of(rounded(sheet.table, kept, shrinkage, places))
+    if estimates.weights_against(candidate) is some(weights)
+        and evidence.check(candidate, weights) is not none {
+      continue
+    }
+
     repair = shrink_and_print(sheet, kept, shrinkage, places)
     if passes_as_printed(repair.csv) { return repair }
   }
