@@ -450,3 +450,98 @@ test "beside a kept total, an impossible table is shrunk no more than rounding n
       == CommandResult { exit_code: 1, stdout: expected }
   })
 }
+
+// The first three variables are shares of a whole, so each later row's first three add up to 0.
+const shares = """
+  1
+  -0.5,1
+  -0.5,-0.5,1
+  0.1414,-0.0781,-0.0633,1
+  0.1342,-0.0856,-0.0486,0,1
+  -0.1968,0.0303,0.1665,0.4,-0.6,1
+  0.0059,-0.2435,0.2376,0.3,0.1,-0.2,1
+  0.1462,0.155,-0.3012,0.6,0.5,0.4,0.1,1
+
+  """
+
+test "a repair gets more places where the default ones would cost a point of shrinkage"
+    with scenarios {
+  expected = """
+    Impossible: no real data has these correlations.
+
+    Standardize these variables, multiply each by its weight, and add them up:
+       3  x5
+       3  x6
+       1  x7
+      -3  x8
+    The sum's variance would be exactly -0.2000, which is below zero.
+
+    To pass with 3 of 28 correlations kept, the rest have to shrink toward 0 by 7.85%. 7.84% isn't enough.
+    Shrunk by 7.85% and rounded toward 0 at 8 places, this table passes exactly as printed:
+
+    ,x1,x2,x3,x4,x5,x6,x7,x8
+    x1,1.00000000,-0.50000000,-0.50000000,0.13030010,0.12366530,-0.18135120,0.00543685,0.13472330
+    x2,-0.50000000,1.00000000,-0.50000000,-0.07196915,-0.07888040,0.02792145,-0.22438525,0.14283250
+    x3,-0.50000000,-0.50000000,1.00000000,-0.05833095,-0.04478490,0.15342975,0.21894840,-0.27755580
+    x4,0.13030010,-0.07196915,-0.05833095,1.00000000,0.00000000,0.36860000,0.27645000,0.55290000
+    x5,0.12366530,-0.07888040,-0.04478490,0.00000000,1.00000000,-0.55290000,0.09215000,0.46075000
+    x6,-0.18135120,0.02792145,0.15342975,0.36860000,-0.55290000,1.00000000,-0.18430000,0.36860000
+    x7,0.00543685,-0.22438525,0.21894840,0.27645000,0.09215000,-0.18430000,1.00000000,0.09215000
+    x8,0.13472330,0.14283250,-0.27755580,0.55290000,0.46075000,0.36860000,0.09215000,1.00000000
+
+    """
+
+  with_tool(() => {
+    expect run_command("--keep x1,x2,x3", input: shares)
+      == CommandResult { exit_code: 1, stdout: expected }
+  })
+}
+
+test "places that are given are obeyed, whatever they cost" with scenarios {
+  expected = """
+    ,x1,x2,x3,x4,x5,x6,x7,x8
+    x1,1.0000,-0.5000,-0.5000,0.1283,0.1218,-0.1786,0.0053,0.1327
+    x2,-0.5000,1.0000,-0.5000,-0.0709,-0.0777,0.0275,-0.2210,0.1407
+    x3,-0.5000,-0.5000,1.0000,-0.0574,-0.0441,0.1511,0.2157,-0.2734
+    x4,0.1283,-0.0709,-0.0574,1.0000,0.0000,0.3632,0.2724,0.5448
+    x5,0.1218,-0.0777,-0.0441,0.0000,1.0000,-0.5448,0.0908,0.4540
+    x6,-0.1786,0.0275,0.1511,0.3632,-0.5448,1.0000,-0.1816,0.3632
+    x7,0.0053,-0.2210,0.2157,0.2724,0.0908,-0.1816,1.0000,0.0908
+    x8,0.1327,0.1407,-0.2734,0.5448,0.4540,0.3632,0.0908,1.0000
+
+    """
+
+  with_tool(() => {
+    result = run_command("--repair-only --places 4 --keep x1,x2,x3", input: shares)
+    expect result.exit_code == 1 and result.stdout == expected
+    expect result.stderr.contains("Shrunk by 9.20% ")
+  })
+}
+
+test "a repair keeps the default places where they cost less than a point" with scenarios {
+  input = "1\n-0.5,1\n-0.5,-0.5,1\n0.17,0.1338,-0.3038,1\n-0.2883,-0.2174,0.5057,0.7,1\n"
+  expected = """
+    Impossible: no real data has these correlations.
+
+    Standardize these variables, multiply each by its weight, and add them up:
+       1  x3
+       1  x4
+      -1  x5
+    The sum's variance would be exactly -0.0190, which is below zero.
+
+    To pass with 3 of 10 correlations kept, the rest have to shrink toward 0 by 2.47%. 2.46% isn't enough.
+    Shrunk by 2.52% and rounded toward 0 at 4 places, this table passes exactly as printed:
+
+    ,x1,x2,x3,x4,x5
+    x1,1.0000,-0.5000,-0.5000,0.1657,-0.2810
+    x2,-0.5000,1.0000,-0.5000,0.1304,-0.2119
+    x3,-0.5000,-0.5000,1.0000,-0.2961,0.4929
+    x4,0.1657,0.1304,-0.2961,1.0000,0.6823
+    x5,-0.2810,-0.2119,0.4929,0.6823,1.0000
+
+    """
+
+  with_tool(() => {
+    expect run_command("--keep x1,x2,x3", input) == CommandResult { exit_code: 1, stdout: expected }
+  })
+}
