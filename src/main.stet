@@ -106,7 +106,7 @@ fn request_in(options: Options, names: [Text]) -> Request {
   if options.suspects { :suspects } else { :shrink_all }
 }
 
-fn check(sheet: Sheet, request: Request, places: Size, output: Output) -> Outcome {
+fn check(sheet: Sheet, request: Request, places: Size?, output: Output) -> Outcome {
   proved require sheet.is_valid()
   proved require if request is :keep(kept) { kept.size() == sheet.table.size() }
   claim if succeeds {
@@ -132,9 +132,8 @@ fn check(sheet: Sheet, request: Request, places: Size, output: Output) -> Outcom
       } else {
         kept.is_nothing(sheet.table.size())
       })
-      and repair.is_right_for(sheet, kept, 0, places)
-      and (kept.count() == 0 or repairs.none_passes(sheet, kept, places, 0, repair.shrinkage))
-      and (places < sheet.table.places or repair.changes_nothing(sheet.table))
+      and repair.is_best_for(sheet, kept, 0, places)
+      and (repair.places < sheet.table.places or repair.changes_nothing(sheet.table))
       and io.printed() == repair.csv
       and if repair.shrinkage == 0 {
         told() == verdict
@@ -151,7 +150,7 @@ fn check(sheet: Sheet, request: Request, places: Size, output: Output) -> Outcom
       and needed > 0
       and shrinking.is_least_for(sheet.table, Kept.nothing(sheet.table.size()), needed)
       and last repairs.suggest returned repair
-      and repair.is_right_for(sheet, Kept.nothing(sheet.table.size()), needed, places)
+      and repair.is_best_for(sheet, Kept.nothing(sheet.table.size()), needed, places)
       and output.has_printed(
         report.impossible(sheet.names, found)
           + report.shrinkage(needed)
@@ -171,8 +170,7 @@ fn check(sheet: Sheet, request: Request, places: Size, output: Output) -> Outcom
       and needed > 0
       and shrinking.is_least_for(sheet.table, kept, needed)
       and last repairs.suggest returned repair
-      and repair.is_right_for(sheet, kept, needed, places)
-      and (kept.count() == 0 or repairs.none_passes(sheet, kept, places, needed, repair.shrinkage))
+      and repair.is_best_for(sheet, kept, needed, places)
       and output.has_printed(
         report.impossible(sheet.names, found)
           + report.shrinkage_of_rest(kept, needed)
@@ -228,7 +226,7 @@ fn check(sheet: Sheet, request: Request, places: Size, output: Output) -> Outcom
   }
 }
 
-fn restate(sheet: Sheet, request: Request, places: Size, output: Output) {
+fn restate(sheet: Sheet, request: Request, places: Size?, output: Output) {
   proved require sheet.is_valid(), is_semidefinite(sheet.table)
   proved require if request is :keep(kept) { kept.size() == sheet.table.size() }
 
@@ -246,7 +244,7 @@ spec fn is_refuted(sheet: Sheet, weights: [Integer]) -> Bool {
 }
 
 // Each part is printed as soon as it's known, since the later ones take longer on a large table.
-fn repair_all(sheet: Sheet, weights: [Integer], places: Size, output: Output) {
+fn repair_all(sheet: Sheet, weights: [Integer], places: Size?, output: Output) {
   proved require is_refuted(sheet, weights)
 
   print_evidence(sheet.names, sheet.table, weights, output)
@@ -257,7 +255,7 @@ fn repair_all(sheet: Sheet, weights: [Integer], places: Size, output: Output) {
   print_repair(repairs.suggest(sheet, kept, needed, places), output)
 }
 
-fn repair_rest(sheet: Sheet, weights: [Integer], kept: Kept, places: Size, output: Output) {
+fn repair_rest(sheet: Sheet, weights: [Integer], kept: Kept, places: Size?, output: Output) {
   proved require is_refuted(sheet, weights), kept.size() == sheet.table.size()
 
   if kept.first_conflict(sheet.table) is some(conflict) {
@@ -314,8 +312,10 @@ fn main() -> u8 {
     last request_in(_, names) returned asked and identical(asked, request) and names == sheet.names
   }
 
-  claim before check(_, _, _, output) {
-    last cli.read<Options> returned options and options.repair_only == (output is :repair_only)
+  claim before check(_, _, places, output) {
+    last cli.read<Options> returned options
+      and options.places == places
+      and options.repair_only == (output is :repair_only)
   }
 
   claim every read_sheet(_) returned sheet {
@@ -341,9 +341,8 @@ fn main() -> u8 {
   options = cli.read<Options>("corrcheck") catch e { return cli.report(e) }
   sheet = read_sheet(options.file) catch e { return stop(:unreadable, "{e}") }
   request = request_in(options, sheet.names) catch e { return stop(:unreadable, "{e}") }
-  places = options.places else repairs.default_places(sheet.table)
   output: Output = if options.repair_only { :repair_only } else { :whole_report }
-  outcome = check(sheet, request, places, output) catch e {
+  outcome = check(sheet, request, options.places, output) catch e {
     return stop(:output_lost, "the output is incomplete: {e}")
   }
 

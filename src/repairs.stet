@@ -19,7 +19,30 @@ const least_default_places = 4
 
 pub data Repair { shrinkage: Shrinkage, places: Size, csv: Text }
 
-pub fn default_places(table: Table) -> Size { max(table.places, least_default_places) }
+fn default_places(table: Table) -> Size { max(table.places, least_default_places) }
+
+// Whether the repair is right, and has the places and the shrinkage that it should. `asked` is the
+// places that the user gave.
+pub spec fn Repair.is_best_for(
+  self,
+  sheet: Sheet,
+  kept: Kept,
+  needed: Shrinkage,
+  asked: Size?,
+) -> Bool {
+  opaque
+
+  usual: Size = asked else max(sheet.table.places, 4)
+  @is_right_for(sheet, kept, needed, @places)
+    and (kept.count() == 0 or none_passes(sheet, kept, @places, needed, @shrinkage))
+    and if kept.count() == 0 or asked is not none {
+      @places == usual
+    } else if none_passes(sheet, kept, usual, needed, needed + 100) {
+      @places == sheet.table.places + 4 and @shrinkage == needed
+    } else {
+      @places == usual and @shrinkage < needed + 100
+    }
+}
 
 // Whether the repair passes if it's fed back, is what it says it is, and strengthens nothing.
 pub spec fn Repair.is_right_for(
@@ -116,18 +139,33 @@ pub spec fn Repair.changes_nothing(self, table: Table) -> Bool {
   }
 }
 
+// The repair for an impossible table, given the shrinkage that's needed without rounding.
+pub fn suggest(sheet: Sheet, kept: Kept, needed: Shrinkage, asked: Size?) -> Repair {
+  require needed > 0
+  proved require sheet.is_valid(),
+    kept.size() == sheet.table.size(),
+    kept.allows_repair(sheet.table)
+  proved require shrinking.is_enough_for(sheet.table, kept, needed)
+  claim result.is_best_for(sheet, kept, needed, asked)
+
+  // Places that the user didn't choose cost less than 1 percentage point.
+  claim if asked is none and kept.count() > 0 { result.shrinkage < needed + 100 }
+
+  // There's always a repair, if only the table with just the kept correlations.
+  claim never panics except [triangles.numbers_are_too_long, "deep recursion"]
+  claim terminates
+
+  repair_at(sheet, kept, needed, asked else default_places(sheet.table))
+}
+
 // Starts from the shrinkage that's needed without rounding, and adds more until the text passes.
-pub fn suggest(sheet: Sheet, kept: Kept, needed: Shrinkage, places: Size) -> Repair {
+fn repair_at(sheet: Sheet, kept: Kept, needed: Shrinkage, places: Size) -> Repair {
   require needed > 0
   proved require sheet.is_valid(),
     kept.size() == sheet.table.size(),
     kept.allows_repair(sheet.table)
   claim result.is_right_for(sheet, kept, needed, places)
   claim if kept.count() > 0 { none_passes(sheet, kept, places, needed, result.shrinkage) }
-
-  // There's always a repair, if only the table with just the kept correlations.
-  claim never panics except [triangles.numbers_are_too_long, "deep recursion"]
-  claim terminates
 
   if kept.count() == 0 { return leap_to_repair(sheet, kept, needed, places) }
   first_to_pass(sheet, kept, places, needed, total) else leap_to_repair(sheet, kept, total, places)
@@ -165,19 +203,20 @@ fn leap_to_repair(sheet: Sheet, kept: Kept, needed: Shrinkage, places: Size) -> 
 
 // The repair for a table that's possible already, which is the table itself unless rounding would
 // make it impossible.
-pub fn restate(sheet: Sheet, kept: Kept, places: Size) -> Repair {
+pub fn restate(sheet: Sheet, kept: Kept, asked: Size?) -> Repair {
   proved require sheet.is_valid(), kept.size() == sheet.table.size(), is_semidefinite(sheet.table)
-  claim result.is_right_for(sheet, kept, 0, places)
-  claim if kept.count() > 0 { none_passes(sheet, kept, places, 0, result.shrinkage) }
-  claim (result.shrinkage == 0) == passes_as_printed(shrink_and_print(sheet, kept, 0, places).csv)
+  claim result.is_best_for(sheet, kept, 0, asked)
+  claim (result.shrinkage == 0)
+    == passes_as_printed(shrink_and_print(sheet, kept, 0, result.places).csv)
 
   // With as many places as the table needs, no correlation changes.
-  claim if places >= sheet.table.places { result.changes_nothing(sheet.table) }
+  claim if result.places >= sheet.table.places { result.changes_nothing(sheet.table) }
 
   claim never panics except [triangles.numbers_are_too_long, "deep recursion"]
   claim terminates
 
   // Floating point isn't asked first, since it can't judge a singular table.
+  places = asked else default_places(sheet.table)
   unshrunk = shrink_and_print(sheet, kept, 0, places)
   survives_rounding = passes_as_printed(unshrunk.csv)
   proof if places >= sheet.table.places {
@@ -186,7 +225,7 @@ pub fn restate(sheet: Sheet, kept: Kept, places: Size) -> Repair {
 
   if survives_rounding { return unshrunk }
   proof keeping.no_repair_is_missed(kept, sheet.table, sheet.table)
-  suggest(sheet, kept, 1, places)
+  repair_at(sheet, kept, 1, places)
 }
 
 // If a kept group is singular, or nearly so, a repair passes only where its rounding happens to fit

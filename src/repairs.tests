@@ -132,6 +132,23 @@ test "beside a kept total, the repair is the first that survives rounding, howev
   expect repair.shrinkage == first_to_survive(table, kept, start, places)
 }
 
+test "with no places given, shares of a whole cost less than a point of shrinkage" {
+  table = samples.table_with_shares(each(0..10), each(6, 12), each(2, 3, 4, 6))
+  if elimination.is_possible(table) { return }
+  kept = Kept { group_of: List.filled_by(table.size(), i => max(i, 2)) }
+  needed = shrinking.least_needed(table, kept)
+  (repair, usual) = (suggest(sheet_of(table), kept, needed, none), max(table.places, 4))
+  expect repair.shrinkage < needed + 100
+
+  first = List
+    .filled_by(100, step => min(needed + step, total))
+    .first_where(
+      shrinkage => elimination.is_possible(Table.of(rounded(table, kept, shrinkage, usual)))
+    )
+  expect (repair.shrinkage, repair.places)
+    == if first is some(shrinkage) { (shrinkage, usual) } else { (needed, table.places + 4) }
+}
+
 test "a possible table is only rounded, toward 0" {
   expect restate(sheet_of(table_of("1; .456 1; -.004 -.319 1")), Kept.nothing(3), 2) == Repair {
     shrinkage: 0,

@@ -75,6 +75,20 @@ pub fn table_with_total(seed: Int, size: Size, places: Size) -> Table {
   })
 }
 
+// Random correlations, but the first three variables are shares of a whole, whose sum is constant.
+pub fn table_with_shares(seed: Int, size: Size, places: Size) -> Table {
+  var rng = random.new(seed)
+  half = 10.pow(places) / 2
+  rows = List.filled_by(size, i => {
+    if i < 3 { return List.filled(i, -half) }
+    var row = List.filled_by(i, _ => rng.between(-half, half))
+    row[2] = -row[0] - row[1]
+    row
+  })
+
+  table_by(size, places, (i, j) => Integer.from_int(rows[i][j]))
+}
+
 // A model of what's possible, for small tables: no set of variables has a negative determinant.
 pub fn has_no_negative_minor(table: Table) -> Bool {
   for members in 0..1 << table.size() {
