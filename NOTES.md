@@ -22,6 +22,8 @@
 12. `--repair-only` never changes the verdict or its exit code.
 13. When something is kept, no smaller shrinkage than my repair's would pass at its places, counting
     in steps of 0.01% from the "To pass" figure, or from 0 for a possible table.
+14. When something is kept and I give no `--places`, rounding costs me less than 1 percentage point
+    of shrinkage.
 
 ## Other rules
 - The correlations that aren't kept all move toward 0 by the same percentage. The nearest possible

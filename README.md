@@ -26,7 +26,7 @@ it reads standard input.
     gold,0.4991,-0.4367,1.0000
 
 `--places` sets the repair's decimal places. By default it has as many as the table needs, and at
-least 4.
+least 4. With `--keep` or `--doubt`, below, it may get more.
 
 It exits with 0 if the table is possible, 1 if it's impossible, 2 if it can't be read or the options
 are refused, and 3 if the output was lost.
@@ -87,7 +87,10 @@ A kept correlation is never rounded, whatever `--places` says. If a group is imp
 no repair can pass, and you get weights for that group alone.
 
 When something is kept, the repair has the least shrinkage that passes once it's rounded, counting
-from the "To pass" figure, or from 0 for a possible table.
+from the "To pass" figure, or from 0 for a possible table. That can be far more if some kept
+variables are combinations of each other, like a total and its parts. So if you give no `--places`,
+and the default ones would cost 1 percentage point or more, the repair has the "To pass" figure
+itself, at 4 more places than the table needs. Places that you give are obeyed, whatever they cost.
 
 ## Input
 - Cells are separated by commas, semicolons, tabs or spaces, and may be quoted as in CSV.

@@ -23,7 +23,7 @@ import ./triangles
 // exits with 0 if the table is possible, 1 if it's impossible, and 2 if it can't be read.
 data Options {
   file: cli.FileOrDash?,
-  // decimal places in a repair (default: as many as the table needs, and at least 4)
+  // a repair gets 4 or more decimal places, to suit the table, unless you ask for N
   places: Size?,
   // keep the correlations among these comma-separated variables, as one group
   keep: List<Text>,

@@ -257,6 +257,10 @@ test "the help names the options" with scenarios {
   })
 }
 
+test "the help gives just one lower limit for --places" with scenarios {
+  with_tool(() => { expect run_command("--help").stdout.count("at least") == 1 })
+}
+
 test "--suspects lists the variables to doubt, least shrinkage first" with scenarios {
   input = "oil,1\ngas,0.7,1\ncoal,0.3,0.2,1\npower,0.7,-0.2,0.2,1\nsteel,0.3,0.2,0.4,0.2,1\n"
   expected = """
@@ -543,5 +547,25 @@ test "a repair keeps the default places where they cost less than a point" with 
 
   with_tool(() => {
     expect run_command("--keep x1,x2,x3", input) == CommandResult { exit_code: 1, stdout: expected }
+  })
+}
+
+test "the default places are given up at a cost of 1 point, and not at 0.99" with scenarios {
+  group = "1\n-0.5,1\n-0.5,-0.5,1\n"
+  costly = group
+    + "0.3452,0.0053,-0.3505,1\n0.1067,0.0587,-0.1654,0.5,1\n"
+    + "-0.146,-0.3185,0.4645,-0.2,-0.4,1\n-0.206,-0.3957,0.6017,0.3,0.2,-0.4,1\n"
+  cheaper = group
+    + "-0.2009,0.342,-0.1411,1\n0.0909,0.4157,-0.5066,0,1\n"
+    + "-0.0053,0.2337,-0.2284,-0.3,-0.4,1\n0.4708,0.4287,-0.8995,0,-0.3,0.3,1\n"
+
+  (input, options, expected) = each(
+    (costly, "--places 4", "7.58% isn't enough.\nShrunk by 8.59% and rounded toward 0 at 4 "),
+    (costly, "", "7.58% isn't enough.\nShrunk by 7.59% and rounded toward 0 at 8 "),
+    (cheaper, "", "18.70% isn't enough.\nShrunk by 19.70% and rounded toward 0 at 4 "),
+  )
+
+  with_tool(() => {
+    expect run_command("--keep x1,x2,x3 {options}", input).stdout.contains(expected)
   })
 }

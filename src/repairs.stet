@@ -17,6 +17,9 @@ part proofs/repairs
 // With fewer places than this, rounding would often move a correlation more than shrinking does.
 const least_default_places = 4
 
+// When something is kept, the default places are given up if they'd cost this much more shrinkage.
+const percentage_point = 100
+
 pub data Repair { shrinkage: Shrinkage, places: Size, csv: Text }
 
 fn default_places(table: Table) -> Size { max(table.places, least_default_places) }
@@ -155,7 +158,24 @@ pub fn suggest(sheet: Sheet, kept: Kept, needed: Shrinkage, asked: Size?) -> Rep
   claim never panics except [triangles.numbers_are_too_long, "deep recursion"]
   claim terminates
 
-  repair_at(sheet, kept, needed, asked else default_places(sheet.table))
+  places = asked else default_places(sheet.table)
+  too_much = needed + percentage_point
+  if asked is not none or kept.count() == 0 or too_much > total {
+    return repair_at(sheet, kept, needed, places)
+  }
+
+  first_to_pass(sheet, kept, places, needed, too_much) else unrounded_repair(sheet, kept, needed)
+}
+
+// Shrinks by just what's needed, and has enough places to leave nothing to round.
+fn unrounded_repair(sheet: Sheet, kept: Kept, needed: Shrinkage) -> Repair {
+  proved require sheet.is_valid(), shrinking.is_enough_for(sheet.table, kept, needed)
+  claim result.shrinkage == needed
+    and result.is_right_for(sheet, kept, needed, sheet.table.places + 4)
+
+  repair = shrink_and_print(sheet, kept, needed, sheet.table.places + shrinking.total_places)
+  if not passes_as_printed(repair.csv) { panic("a table that was shrunk by enough was rejected") }
+  repair
 }
 
 // Starts from the shrinkage that's needed without rounding, and adds more until the text passes.

@@ -12,7 +12,7 @@ part proofs/shrinking
 
 // Shrinkage is counted in hundredths of a percent. This much leaves only the kept correlations.
 pub const total = 10_000
-const total_places = 4
+pub const total_places = 4
 
 pub type Shrinkage = Int where 0 <= it <= total
 
