@@ -569,3 +569,23 @@ test "the default places are given up at a cost of 1 point, and not at 0.99" wit
     expect run_command("--keep x1,x2,x3 {options}", input).stdout.contains(expected)
   })
 }
+
+test "an export whose last variable was constant isn't read as a smaller table" with scenarios {
+  with_tool(() => {
+    result = run_command(each("--repair-only", ""), input: "1.0,0.5,\n0.5,1.0,\n,,\n")
+    expect result.exit_code == 2 and result.stdout == ""
+    expect result.stderr.contains("line 3: ") and result.stderr.contains("blank")
+  })
+}
+
+test "a narrower blank row is padding, and so is any below a table with names" with scenarios {
+  (input, expected) = each(
+    ("1.0,0.5,\n0.5,1.0,\n,\n\n", ",x1,x2\nx1,1.0000,0.5000\nx2,0.5000,1.0000\n"),
+    (",a,b,\na,1.0,0.5,\nb,0.5,1.0,\n,,,\n", ",a,b\na,1.0000,0.5000\nb,0.5000,1.0000\n"),
+  )
+
+  with_tool(() => {
+    expect run_command("--repair-only", input)
+      == CommandResult { stdout: expected, stderr: possible }
+  })
+}
