@@ -9,10 +9,13 @@ import ./sheets
 // The rows that aren't blank. Their cells are trimmed, and the last cell of each isn't blank.
 pub spec data Grid { rows: List<List<List<u8>>> }
 
-// `csv.table_of` is the library's definition of CSV.
 pub spec fn grid_of(text: [u8]) -> Grid {
-  separator = separator_of(text)
-  Grid { rows: tidy_rows(csv.table_of(csv.without_bom(text, true), separator), separator) }
+  Grid { rows: tidy_rows(rows_of(text), separator_of(text)) }
+}
+
+// The rows as they were written. `csv.table_of` is the library's definition of CSV.
+pub spec fn rows_of(text: [u8]) -> [List<List<u8>>] {
+  csv.table_of(csv.without_bom(text, true), separator_of(text))
 }
 
 // The last comma, semicolon or tab in the last line that isn't inside quotes, or else a space.
@@ -110,6 +113,22 @@ pub spec fn Grid.shows(self, printout: sheets.Printout) -> Bool {
 pub spec fn is_readable(text: [u8]) -> Bool {
   csv.is_table(csv.without_bom(text, true), separator_of(text), system.no_limit)
     and grid_of(text).is_well_formed()
+    and not could_hide_variable(text)
+}
+
+// Whether a blank row below the numbers has room for one more variable, and no names say otherwise.
+pub spec fn could_hide_variable(text: [u8]) -> Bool {
+  grid = grid_of(text)
+  grid.top() == 0
+    and grid.left() == 0
+    and any width in blank_widths(rows_of(text), separator_of(text)) { width > grid.size() }
+}
+
+// How many cells are in each of the blank rows at the end. Between spaces there are no blank cells.
+pub spec fn blank_widths(rows: [List<List<u8>>], separator: u8) -> [Int] {
+  last = rows.last() else return []
+  if separator == ' ' or tidy_row(last, separator).size > 0 { return [] }
+  blank_widths(rows[..rows.size - 1], separator) + [last.size]
 }
 
 pub spec fn Grid.is_well_formed(self) -> Bool {

@@ -114,6 +114,20 @@ test "a word in place of any of the numbers gets the table refused, in every lay
   expect accepted.size == 1
 }
 
+test "an export is read whole or refused, whichever of its variables are constant" {
+  (size, separator) = (each(2..5), each(",", ";", "\t"))
+  (blank, ending) = (each("", "\"\""), each("", "\n", "\r\n\n"))
+  for constants in 0..1 << size {
+    is_constant = List.filled_by(size, i => ((constants >> i) & 1) == 1)
+    rows: List<List<Text>> = List.filled_by(size, i => List.filled_by(size, j => {
+      if is_constant[i] or is_constant[j] { "{blank}" } else if i == j { "1" } else { ".5" }
+    }))
+
+    text = rows.map(row => row.join(separator)).join("\n") + ending
+    expect (text, problem_with(text) == "nothing") == (text, constants == 0)
+  }
+}
+
 test "damaged text is read or refused, without a panic" (changes: List<(u8, Ascii?)>) {
   var bytes = copy ",a,\"b\",c\na,1,.5,\nb,5e-1,1,0\nc,-.25,0,1\n".bytes
   for (position, byte) in changes.first_items(4) {
