@@ -4,6 +4,9 @@
 - **Does rule 13 count shrinkages below the "To pass" figure?** Here it doesn't, since the ticket
   says to count from that figure. Rounding toward 0 weakens correlations too, so at few places a
   smaller shrinkage can happen to pass. A repair never states less than the "To pass" line does.
+- **Can a blank line get a table refused if its separator is the space?** Here it can't, since
+  between spaces there are no blank cells to count, and a stray line of spaces is common. So an
+  export with no names that's separated by spaces can still lose a constant last variable.
 
 ## Rules that must always hold
 1. My numbers are read exactly as I wrote them, or I'm told why they can't be.
@@ -64,9 +67,12 @@
 - The separator is the last comma, semicolon or tab in the last line that isn't inside quotes, or
   spaces if there's none. So between spaces, a last name with a comma in it has to be quoted.
 - Between spaces there are no blank cells. Even a quoted one is skipped, and the rest move left.
-- Input is UTF-8. Blank rows are skipped, spaces around an unquoted cell or just inside its quotes
-  are ignored, and a decimal comma is refused.
+- Input is UTF-8. Spaces around an unquoted cell or just inside its quotes are ignored, and a
+  decimal comma is refused.
 - Noise in a last digit is refused, as in a diagonal of 0.9999999999999999 or halves that differ.
 - These layouts are refused: a space outside a cell's quotes, as in `"a", "b"`, a tab after each
   comma, lines that end in a lone CR, and R's `[1,]` and `[,1]` labels.
-- A blank last row and column without a name are padding, and are left out with no warning.
+- If several blank rows could be a variable, the first is named. A table that's refused for any
+  other reason gets that reason instead.
+- A lone 1 with no other separator has its blank rows' cells counted by tabs. Blank rows above it are
+  skipped, so a tab-separated export in which only the last variable isn't constant is read as one.

@@ -99,6 +99,14 @@ itself, at 4 more places than the table needs. Places that you give are obeyed, 
 - Names may run along the top, down the side, or both. Without any, they're x1, x2 and so on.
 - Numbers are decimals of any length, such as `-.25` or `2.5e-01`, with an exponent from -9999 to
   9999.
+- A table with no names is refused if, below its last row of numbers, there's a row of only blank
+  cells, with more cells than the table has variables. That's how an export shows a last variable
+  that was constant. Cells are counted by the table's own separator, and between spaces there are no
+  blank ones. Other blank rows and trailing separators are skipped, as is padding around a table
+  with names.
+
+**A triangle that's cut short at the end of a row is read as a smaller table,** unless it has names
+along the top. Give it those if it could arrive incomplete.
 
 ## How it works
 The decimals become integers, and Bareiss's elimination removes one variable at a time from one
@@ -166,8 +174,7 @@ Here a table is *possible* if no whole-number weights give it a negative varianc
   (src/decimals.stet), `is_in` for a list of names (src/requests.stet), and src/grids.stet for a
   well-formed table and its layout. That a semidefinite table can come from real data is a textbook
   fact, which isn't proved here.
-- The layout is worked out from the text, and no proof says that it's the one you meant. A last
-  variable with no name and only blank cells is taken for padding, and left out.
+- The layout is worked out from the text, and no proof says that it's the one you meant.
 - They assume the claims of Stet's libraries for long integers, CSV and text, which are proved
   separately, and that library code with no claims returns. They also assume that parallel work has
   a plain loop's result.

@@ -117,18 +117,29 @@ pub spec fn is_readable(text: [u8]) -> Bool {
 }
 
 // Whether a blank row below the numbers has room for one more variable, and no names say otherwise.
+// Between spaces there are no blank cells. But a lone number only seems to be between spaces, for
+// want of any other separator, so the tabs below it count.
 pub spec fn could_hide_variable(text: [u8]) -> Bool {
   grid = grid_of(text)
   grid.top() == 0
     and grid.left() == 0
+    and (separator_of(text) != ' ' or grid.size() == 1)
     and any width in blank_widths(rows_of(text), separator_of(text)) { width > grid.size() }
 }
 
-// How many cells are in each of the blank rows at the end. Between spaces there are no blank cells.
+// How many cells are in each of the blank rows at the end.
 pub spec fn blank_widths(rows: [List<List<u8>>], separator: u8) -> [Int] {
   last = rows.last() else return []
-  if separator == ' ' or tidy_row(last, separator).size > 0 { return [] }
-  blank_widths(rows[..rows.size - 1], separator) + [last.size]
+  if tidy_row(last, separator).size > 0 { return [] }
+  blank_widths(rows[..rows.size - 1], separator) + [width_of(last, separator)]
+}
+
+pub spec fn width_of(row: [List<u8>], separator: u8) -> Int {
+  if separator == ' ' {
+    row.flat_map(cell => cell).count(byte => byte == '\t') + 1
+  } else {
+    row.size
+  }
 }
 
 pub spec fn Grid.is_well_formed(self) -> Bool {

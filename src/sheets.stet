@@ -47,6 +47,12 @@ data Row { line: Size, cells: List<Text> } where cells.size > 0
 
 fn Row.error(self, reason: Text) -> Unreadable { Unreadable { line: @line, reason } }
 
+// A row of only blank cells, and how many it has.
+data Blank { line: Size, width: Int }
+
+// The rows that aren't blank, and the blank ones below the last of them.
+data Split { rows: List<Row>, blanks: List<Blank> }
+
 pub fn parse(text: Str) -> Sheet {
   // The numbers and names are exactly those that were written.
   claim if succeeds {
@@ -60,7 +66,11 @@ pub fn parse(text: Str) -> Sheet {
   claim never panics except ["deep recursion"]
   claim terminates
 
-  sheet = sheet_of(split_rows(text))
+  split = split_rows(text)
+  sheet = sheet_of(split.rows)
+  has_names = decimals.parse(split.rows[0].cells[0]) is none
+  has_blank_cells = find_separator(text) != ' ' or sheet.names.size == 1
+  if has_blank_cells and not has_names { check_blanks(split.blanks, sheet.names.size) }
   prove every i in 0..sheet.names.size { sheet.names[i].bytes.trim() == sheet.names[i] } by {
     name_is_trimmed(text, i)
   }
@@ -173,13 +183,17 @@ fn find_separator(text: Str) -> csv.Separator {
   ' '
 }
 
-fn split_rows(text: Str) -> List<Row> {
+fn split_rows(text: Str) -> Split {
   spec body = csv.without_bom(text, true)
   claim succeeds == csv.is_table(body, grids.separator_of(text), system.no_limit)
-  claim if succeeds { as_grid(result) == grid_of(text) }
+  claim if succeeds { as_grid(result.rows) == grid_of(text) }
+  claim if succeeds {
+    widths(result.blanks) == grids.blank_widths(grids.rows_of(text), grids.separator_of(text))
+  }
 
   separator = find_separator(text)
-  var reader = csv.reader(text, separator), rows = List<Row>()
+  var reader = csv.reader(text, separator), rows = List<Row>(), blanks = List<Blank>()
+  spec var done: List<List<List<u8>>> = []
   loop {
     invariant reader.names.size == 0
       and reader.max_cells == system.no_limit
@@ -189,17 +203,25 @@ fn split_rows(text: Str) -> List<Row> {
     invariant as_grid(rows).rows
         + grids.tidy_rows(csv.table_of(reader.remaining(), separator), separator)
       == grid_of(text).rows
+    invariant done + csv.table_of(reader.remaining(), separator) == grids.rows_of(text)
+    invariant widths(blanks) == grids.blank_widths(done, separator)
 
     spec unread = reader.remaining()
     has_row = reader.next() catch e {
       fail Unreadable { line: e.line, reason: "{e.kind.message()}" }
     }
 
-    if not has_row { return rows }
+    if not has_row { return Split { rows, blanks } }
 
     cells = tidy_cells(reader.row, separator)
     proof one_more_row(rows, reader.row, cells, unread, reader.remaining(), separator)
-    if not cells.is_empty() { rows.push(Row { line: reader.line, cells }) }
+    spec done = done + [as_bytes(reader.row)]
+    if not cells.is_empty() {
+      rows.push(Row { line: reader.line, cells })
+      blanks.clear()
+    } else {
+      blanks.push(Blank { line: reader.line, width: width_of(reader.row, separator) })
+    }
   }
 }
 
@@ -211,6 +233,13 @@ fn tidy_cells(row: [Text], separator: csv.Separator) -> List<Text> {
   if separator == ' ' { return cells.filter(cell => not cell.is_empty()) }
   cells.truncate((cells.find_last_where(cell => not cell.is_empty()) else -1) + 1)
   cells
+}
+
+fn width_of(row: [Text], separator: csv.Separator) -> Int {
+  claim result == grids.width_of(as_bytes(row), separator)
+
+  if separator != ' ' { return row.size }
+  row.flat_map(cell => copy cell.bytes).count(byte => byte == '\t') + 1
 }
 
 fn is_name(cell: Str) -> Bool {
@@ -285,6 +314,19 @@ fn check_not_correlations(rows: [Row], names: [Text], has_corner: Bool) {
 
   if has_corner and names.find_where(name => decimals.parse(name) is not none) is some(i) {
     fail rows[i].error("\"{names[i]}\" could be a correlation, or a name that needs a blank corner")
+  }
+}
+
+// A constant variable is exported as a row and a column of blanks. If it comes last and there are
+// no names, all that shows of it is a blank row that's wider than the rest of the table.
+fn check_blanks(blanks: [Blank], size: Size) {
+  claim fails == any width in widths(blanks) { width > size }
+
+  blank = blanks.first_where(blank => blank.width > size) else return
+  variables = size.with_noun("variable", "variables")
+  fail Unreadable {
+    line: blank.line,
+    reason: "the table has {variables}, but this row of {blank.width} blank cells could be another",
   }
 }
 

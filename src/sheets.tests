@@ -65,6 +65,24 @@ test "says what's wrong with the numbers" {
   expect problem_with("1\n\"0,1") == "line 2: a quote isn't closed"
 }
 
+test "says which blank row could be a variable" {
+  expect problem_with("1\n,,,\n.5,1\n\n,\n , ,\"\"\n,,,\n")
+    == "line 6: the table has 2 variables, but this row of 3 blank cells could be another"
+}
+
+test "any other blank row is skipped" {
+  text = each(
+    ",,,,\n1,,,,\n,,,,\n.5,1,,,\n-.25,0,1,,\n",
+    "1\n.5,1\n-.25,0,1\n\t\t\t\t\n      \n",
+    "1\n.5 1\n-.25 0 1\t\n\t\t\t\t\n      \n",
+    "x1,x2,x3\n1\n.5,1\n-.25,0,1\n,,,,,\n",
+    "x1,1\nx2,.5,1\nx3,-.25,0,1\n,,,,,\n",
+  )
+
+  expect parse(text) == sample(["x1", "x2", "x3"])
+  expect parse(each("1\t\n", "1\n  \n", "\t1\t", "x1\n1\t\n\t\n", "x1 1\t\n\t\n")).names == ["x1"]
+}
+
 test "says what's wrong with the names" {
   expect problem_with(",a,b\nb,1\na,0,1") == "line 2: expected the row for \"a\", but found \"b\""
   expect problem_with(each("a,b,c,d\n1\n0,1", "a\n1\n0,1", ",a\na,1\nb,0,1"))
@@ -124,7 +142,10 @@ test "an export is read whole or refused, whichever of its variables are constan
     }))
 
     text = rows.map(row => row.join(separator)).join("\n") + ending
-    expect (text, problem_with(text) == "nothing") == (text, constants == 0)
+
+    // This is an indented 1 with no blank row below it, which is a table of one variable.
+    is_lone = text.trim() == "1" and not is_constant[size - 1]
+    expect (text, problem_with(text) == "nothing") == (text, constants == 0 or is_lone)
   }
 }
 

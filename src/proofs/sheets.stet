@@ -5,6 +5,8 @@ spec fn as_bytes(cells: [Text]) -> [List<u8>] { cells.map(cell => cell.bytes) }
 
 spec fn as_grid(rows: [Row]) -> Grid { Grid { rows: rows.map(row => as_bytes(row.cells)) } }
 
+spec fn widths(blanks: [Blank]) -> [Int] { blanks.map(blank => blank.width) }
+
 proof fn one_more_row(
   rows: [Row],
   row: [Text],
