@@ -125,9 +125,10 @@ On four cores with AVX-512:
 | 500 | 2 | 1.5 s | 13 s |
 | 1,000 | 2 | 31 s, in 320 MB | not timed (700 variables take 64 s) |
 
-`--suspects` eliminates the table without each variable in turn. At 4 places, that takes up to about
-1.5 s for 100 variables, and 25 s for 200. `--repair-only` doubles the time to accept a table, since
-what it prints is checked again.
+Only a variable in the evidence can be a suspect, so `--suspects` eliminates the table without each
+of those in turn, which is quicker than `--doubt` on each. If the evidence has every variable, then
+at 4 places that takes about 1.5 s for 100 variables, and 25 s for 200. `--repair-only` doubles the
+time to accept a table, since what it prints is checked again.
 
 ## What's proved, checked and tested
 Here a table is *possible* if no whole-number weights give it a negative variance.

@@ -8,7 +8,7 @@ import system
 import unix { Stderr }
 import ./correlations { Table, are_against, is_semidefinite }
 import ./elimination
-import ./evidence
+import ./evidence { Evidence }
 import ./grids { grid_of }
 import ./keeping { Kept }
 import ./repairs { Repair }
@@ -247,7 +247,7 @@ spec fn is_refuted(sheet: Sheet, weights: [Integer]) -> Bool {
 fn repair_all(sheet: Sheet, weights: [Integer], places: Size?, output: Output) {
   proved require is_refuted(sheet, weights)
 
-  print_evidence(sheet.names, sheet.table, weights, output)
+  _ = print_evidence(sheet.names, sheet.table, weights, output)
   kept = Kept.nothing(sheet.table.size())
   proof keeping.diagonal_allows_repair(kept, sheet.table)
   needed = shrinking.least_needed(sheet.table, kept)
@@ -259,12 +259,12 @@ fn repair_rest(sheet: Sheet, weights: [Integer], kept: Kept, places: Size?, outp
   proved require is_refuted(sheet, weights), kept.size() == sheet.table.size()
 
   if kept.first_conflict(sheet.table) is some(conflict) {
-    print_evidence(conflict.names(sheet.names), conflict.table, conflict.weights, output)
+    _ = print_evidence(conflict.names(sheet.names), conflict.table, conflict.weights, output)
     output.tell(report.no_repair)
     return
   }
 
-  print_evidence(sheet.names, sheet.table, weights, output)
+  _ = print_evidence(sheet.names, sheet.table, weights, output)
   needed = shrinking.least_needed(sheet.table, kept)
   output.tell(report.shrinkage_of_rest(kept, needed))
   print_repair(repairs.suggest(sheet, kept, needed, places), output)
@@ -273,19 +273,22 @@ fn repair_rest(sheet: Sheet, weights: [Integer], kept: Kept, places: Size?, outp
 fn list_suspects(sheet: Sheet, weights: [Integer], output: Output) {
   proved require is_refuted(sheet, weights)
 
-  print_evidence(sheet.names, sheet.table, weights, output)
-  output.tell(report.suspect_list(sheet.names, suspects.find(sheet.table)))
+  found = print_evidence(sheet.names, sheet.table, weights, output)
+  output.tell(report.suspect_list(sheet.names, suspects.find(sheet.table, found.weights)))
 }
 
-fn print_evidence(names: [Text], table: Table, weights: [Integer], output: Output) {
+fn print_evidence(names: [Text], table: Table, weights: [Integer], output: Output) -> Evidence {
   proved require are_against(weights, table), names.size == table.size()
   claim if succeeds {
     last evidence.simplest returned found
+      and identical(found, result)
       and evidence.refutes(found, table)
       and output.has_printed(report.impossible(names, found), "")
   }
 
-  output.tell(report.impossible(names, evidence.simplest(table, weights)))
+  shown = evidence.simplest(table, weights)
+  output.tell(report.impossible(names, shown))
+  shown
 }
 
 fn print_repair(repair: Repair, output: Output) {

@@ -1,5 +1,6 @@
 // Finds the variables whose correlations could be shrunk alone to make a table possible.
-import ./correlations { Table, is_semidefinite }
+import big { Integer }
+import ./correlations { Table, are_against, is_semidefinite }
 import ./keeping { Kept }
 import ./shrinking { Shrinkage }
 
@@ -37,8 +38,11 @@ spec fn are_all_before(table: Table, listed: [Suspect], end: Int) -> Bool {
     }
 }
 
-pub fn find(table: Table) -> List<Suspect> {
+// Weights against the table don't depend on the correlations of a variable that they leave out, so
+// doubting that one can't help. The fewer variables they have, the fewer are tried.
+pub fn find(table: Table, weights: [Integer]) -> List<Suspect> {
   proved require table.size() > 0, table.has_unit_diagonal(), not is_semidefinite(table)
+  proved require are_against(weights, table)
   claim are_all_for(table, result)
   claim terminates
 
@@ -50,7 +54,11 @@ pub fn find(table: Table) -> List<Suspect> {
     }
 
     kept = doubting(table.size(), variable)
-    if kept.first_conflict(table) is none {
+    proof if weights[variable].is_zero() {
+      keeping.kept_weights_allow_no_repair(kept, table, weights)
+    }
+
+    if not weights[variable].is_zero() and kept.first_conflict(table) is none {
       found.push(Suspect { variable, needed: shrinking.least_needed(table, kept) })
     }
   }

@@ -1,7 +1,14 @@
+import ./elimination
+import ./evidence
 import ./samples { has_no_negative_minor, random_table, table_of }
 
+fn suspects_in(table: Table) -> List<Suspect> {
+  :impossible(weights) = elimination.decide(table) else panic("the table is possible")
+  find(table, evidence.simplest(table, weights).weights)
+}
+
 fn listed(text: Str) -> List<(Size, Shrinkage)> {
-  find(table_of(text)).map(suspect => (suspect.variable, suspect.needed))
+  suspects_in(table_of(text)).map(suspect => (suspect.variable, suspect.needed))
 }
 
 test "either variable of a correlation beyond 1 is a suspect, and no other is" {
@@ -23,7 +30,7 @@ fn with_one_shrunk(table: Table, variable: Size, shrinkage: Shrinkage) -> Table 
 test "by determinants, the suspects and their shrinkages are right" (seed: Int, size: u8) {
   table = random_table(seed, 3 + size % 3, 90)
   if has_no_negative_minor(table) { return }
-  found = find(table)
+  found = suspects_in(table)
   expect found.map(suspect => (suspect.needed, suspect.variable)).is_sorted()
   for variable in 0..table.size() {
     expect found.count(suspect => suspect.variable == variable)

@@ -270,6 +270,29 @@ proof fn covariances_match(
   sums_match(ours, theirs, unit, other_unit)
 }
 
+// If every correlation among the variables with a weight is kept, so is their negative variance.
+pub proof fn kept_weights_allow_no_repair(kept: Kept, table: Table, weights: [Integer]) {
+  spec n = kept.size()
+
+  require are_against(weights, table), n == table.size()
+  require every i in 0..n {
+    every j in 0..n {
+      kept.has(i, j) or weights[i].value() == 0 or weights[j].value() == 0
+    }
+  }
+
+  claim not kept.allows_repair(table)
+
+  prove every i in 0..n {
+    weights[i].value() * covariance_of(table, weights, i)
+      == weights[i].value() * kept.covariance(table, weights, i)
+  } by {
+    if weights[i].value() != 0 { covariances_match(kept, table, table, weights, weights, i) }
+  }
+
+  prove variance_of(table, weights) == kept.variance(table, weights)
+}
+
 // Giving up loses nothing. If any possible table at all has the kept correlations, however it
 // changes the rest, then a repair is allowed.
 pub proof fn no_repair_is_missed(kept: Kept, table: Table, other: Table) {
