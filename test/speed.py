@@ -4,6 +4,8 @@ import random
 
 from timing import by_hand, suspects_in, timed
 
+ONE = 10**17
+
 
 def check_suspects(size, count, correlation):
     """A few variables, anywhere in the table, have a correlation that they can't all share."""
@@ -19,6 +21,33 @@ def check_suspects(size, count, correlation):
     assert suspects_in(output) == expected and len(expected) == count, output
 
 
+def check_places(size, parts, weight, correlation, option):
+    """A variable is the sum of `parts` others times `weight`, and all of them are kept."""
+    units = [[random.randint(-(10**15), 10**15) * 4 for _ in range(i)] for i in range(size)]
+    square = [[units[max(i, j)][min(i, j)] if i != j else 0 for j in range(size)] for i in range(size)]
+    doubted, total, *members = random.sample(range(size), parts + 2)
+    for i in range(size):
+        square[i][doubted] = square[doubted][i] = 4 * square[i][doubted]
+    for i in members:
+        for j in members:
+            square[i][j] = correlation if i != j else ONE
+    for i in range(size):
+        square[i][total] = square[total][i] = sum(square[i][j] for j in members) * weight // ONE
+
+    rows = [[f"{x}e-17" for x in row[:i]] for i, row in enumerate(square)]
+    named = [doubted] if option == "--doubt" else [total, *members]
+    arguments = [option, ",".join(f"x{i + 1}" for i in named)]
+    _, seconds = timed(rows, *arguments, "--places", "21")  # Nothing is rounded.
+    for places in [[], *(["--places", str(n)] for n in [2, 6, 8, 9, 16])]:
+        output, _ = timed(rows, *arguments, *places, limit=3 * seconds)
+        assert "Shrunk by" in output, output
+
+
 random.seed(1)
 for count, correlation in [(2, 1.5), (3, -0.9), (3, -0.6), (4, -0.45), (5, -0.3)]:
     check_suspects(180, count, correlation)
+
+for option in ["--doubt", "--keep"]:
+    check_places(150, 2, 70710678118654750, 0, option)  # A total, which is nearly singular.
+    check_places(150, 2, -ONE, -ONE // 2, option)  # Shares of a whole, which are singular.
+check_places(150, 20, 22360679774997890, 0, "--doubt")
