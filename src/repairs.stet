@@ -1,16 +1,17 @@
 // Suggests a possible table to use in place of the given one. Rounding can make any table
 // impossible, so a repair is judged by its printed text, and by nothing else.
-import big { Integer }
+import big
 import ./correlations { Table, is_semidefinite }
 import ./decimals { Exact, Number, written }
 import ./elimination
 import ./estimates
-import ./evidence
 import ./grids { grid_of }
 import ./keeping { Kept }
+import ./roundings { Rounding }
 import ./sheets { Printout, Sheet }
 import ./shrinking { Shrinkage, total }
 import ./triangles
+import ./witnesses { Witness }
 
 part proofs/repairs
 
@@ -127,7 +128,7 @@ pub spec fn Repair.only_weakens(self, table: Table) -> Bool {
 }
 
 pub spec fn is_weaker(printed: Exact, given: Exact) -> Bool {
-  is_between_zero_and(
+  roundings.is_between_zero_and(
     printed.units * big.power(10, given.places),
     given.units * big.power(10, printed.places),
   )
@@ -264,16 +265,25 @@ fn first_to_pass(
 
   claim none_passes(sheet, kept, places, start, result?.shrinkage else end)
 
+  table = sheet.table
+  kept_pairs = F64(kept.count())
+  var recent = List<Witness>()
   for shrinkage in start..end {
     // A guess isn't enough to skip a shrinkage, but weights that check out are.
-    candidate = Table.of(rounded(sheet.table, kept, shrinkage, places))
-    if estimates.weights_against(candidate) is some(weights)
-        and evidence.check(candidate, weights) is not none {
-      continue
+    rounding = Rounding.new(table.places, shrinkage, places)
+    if recent.any(witness => witness.refutes(table, kept, rounding)) { continue }
+    if estimates.weights_against(Table.of(rounded(table, kept, shrinkage, places)))
+        is some(weights) {
+      guess = Witness.new(table, kept, weights)
+      if guess.refutes(table, kept, rounding) {
+        witnesses.remember(edit recent, guess, kept_pairs)
+        continue
+      }
     }
 
     repair = shrink_and_print(sheet, kept, shrinkage, places)
-    if passes_as_printed(repair.csv) { return repair }
+    :impossible(weights) = verdict_on(repair.csv) else return repair
+    witnesses.remember(edit recent, Witness.new(table, kept, weights), kept_pairs)
   }
 
   none
@@ -309,13 +319,19 @@ fn looks_possible(table: Table, kept: Kept, shrinkage: Shrinkage, places: Size) 
   estimates.looks_possible(Table.of(rounded(table, kept, shrinkage, places)))
 }
 
-// Treats the text just as the command would if it were given it.
 pub fn passes_as_printed(csv: Str) -> Bool {
   proved require grids.is_readable(csv)
   claim result == is_semidefinite(sheets.parse(csv).table)
 
+  verdict_on(csv) is :possible(_)
+}
+
+// Treats the text just as the command would if it were given it.
+fn verdict_on(csv: Str) -> elimination.Verdict {
+  proved require grids.is_readable(csv)
+
   sheet = sheets.parse(csv) catch _ { panic("a repair couldn't be read back") }
-  elimination.is_possible(sheet.table)
+  elimination.decide(sheet.table)
 }
 
 // The repair's lower triangle.
@@ -329,15 +345,14 @@ fn rounded(table: Table, kept: Kept, shrinkage: Shrinkage, places: Size) -> List
     }
   }
 
-  old_unit = decimals.power_of_ten(table.places)
-  new_unit = decimals.power_of_ten(places)
+  rounding = Rounding.new(table.places, shrinkage, places)
   List.filled_by(table.size(), i => List.filled_by(i + 1, j => {
     printed = if i == j {
-      Number { units: new_unit, places }
+      Number { units: rounding.new_unit, places }
     } else if kept.has(i, j) {
       Number { units: table.at(i, j), places: table.places }.with_at_least(places)
     } else {
-      Number { units: weakened(table.at(i, j), old_unit, shrinkage, new_unit), places }
+      Number { units: rounding.apply(table.at(i, j)), places }
     }
 
     proof decimals.compare_at(table.exact(i, j), printed.exact(), table.places + printed.places)
@@ -346,23 +361,3 @@ fn rounded(table: Table, kept: Kept, shrinkage: Shrinkage, places: Size) -> List
     printed
   }))
 }
-
-// Shrinks the correlation `units / old_unit`, and rounds it toward 0 to a count of `1 / new_unit`.
-fn weakened(units: Integer, old_unit: Integer, shrinkage: Shrinkage, new_unit: Integer) -> Integer {
-  require old_unit.sign() > 0, new_unit.sign() > 0
-
-  claim big.is_rounded_quotient(
-    result.value(),
-    units.value() * new_unit.value() * (10_000 - shrinkage),
-    old_unit.value() * 10_000,
-    :down,
-  )
-
-  // The new correlation lies between 0 and the old one.
-  claim is_between_zero_and(result.value() * old_unit.value(), units.value() * new_unit.value())
-
-  exact = units.mul(new_unit).mul_int(total - shrinkage)
-  exact.div_rounded(old_unit.mul_int(total), :down) else panic("a unit isn't zero")
-}
-
-pub spec fn is_between_zero_and(x: Int, end: Int) -> Bool { 0 <= x <= end or end <= x <= 0 }
