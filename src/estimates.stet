@@ -11,38 +11,47 @@ const tolerance = 1e-11
 // Whole-number weights keep about as many digits as the floats had.
 const weight_scale = 1e16
 
-pub fn looks_possible(table: Table) -> Bool { cholesky_rows(table).breakdown is none }
+pub fn looks_possible(table: Table) -> Bool { factor_of(table).breakdown is none }
 
 // Weights whose variance is probably negative, if the table looks impossible.
 pub fn weights_against(table: Table) -> List<Integer>? {
-  factor = cholesky_rows(table)
-  var residual = try factor.breakdown
-  var weights = List.filled(table.size(), Integer.from_int(0))
-  weights[residual.size] = try Integer.from_float(weight_scale)
-  for i, row in reverse factor.rows {
-    weight = -residual[i] / row[i]
-    for j in 0..i { residual[j] += weight * row[j] }
-    weights[i] = try Integer.from_float(weight * weight_scale)
-  }
-
+  var weights = try factor_of(table).weights_against()
+  weights.grow_to(table.size(), Integer.from_int(0))
   weights
+}
+
+// Whether these variables would still look possible if their correlations were this much stronger.
+pub fn has_margin(table: Table, members: [Size], margin: F64) -> Bool {
+  unit = decimals.power_of_ten(table.places)
+  factor = Factor.empty().extended(
+    members.size,
+    (i, j) => as_float(table.at(members[i], members[j]), unit) * (1.0 + margin),
+  )
+  factor.breakdown is none
+}
+
+fn factor_of(table: Table) -> Factor {
+  unit = decimals.power_of_ten(table.places)
+  Factor.empty().extended(table.size(), (i, j) => as_float(table.at(i, j), unit))
+}
+
+pub fn as_float(units: Integer, unit: Integer) -> F64 {
+  units.divide_to_float(unit) else F64.infinity()
 }
 
 // The rows of a Cholesky factor. If it stopped at a pivot that wasn't positive, `breakdown` is the
 // rest of that pivot's row.
-data Factor { rows: List<List<F64>>, breakdown: List<F64>? }
+pub type Factor { rows: List<List<F64>>, breakdown: List<F64>? }
 
-fn cholesky_rows(table: Table) -> Factor {
-  claim every i, row in result.rows { row.size == i + 1 }
-  claim if result.breakdown is some(row) { row.size == result.rows.size < table.size() }
+pub fn Factor.empty() -> Factor { Factor { rows: [], breakdown: none } }
 
-  unit = decimals.power_of_ten(table.places)
-  var rows = List<List<F64>>()
-  for i in 0..table.size() {
+// The factor of `size` variables, which begin with those that this one has rows for.
+pub fn Factor.extended(self, size: Size, correlation: fn(Size, Size) -> F64) -> Factor {
+  var rows = copy @rows
+  for i in @rows.size..size {
     var row = List<F64>()
     for j, above in rows {
-      correlation = table.at(i, j).divide_to_float(unit) else F64.infinity()
-      row.push((correlation - math.dot(row, above[..j])) / above[j])
+      row.push((correlation(i, j) - math.dot(row, above[..j])) / above[j])
     }
 
     pivot = 1.0 + tolerance - math.dot(row, row)
@@ -52,4 +61,18 @@ fn cholesky_rows(table: Table) -> Factor {
   }
 
   Factor { rows, breakdown: none }
+}
+
+// Weights for the variables up to the breakdown, whose variance is probably negative.
+pub fn Factor.weights_against(self) -> List<Integer>? {
+  var residual = copy try @breakdown
+  var weights = List.filled(residual.size + 1, Integer.from_int(0))
+  weights[residual.size] = try Integer.from_float(weight_scale)
+  for i, row in reverse @rows {
+    weight = -residual[i] / row[i]
+    for j in 0..i { residual[j] += weight * row[j] }
+    weights[i] = try Integer.from_float(weight * weight_scale)
+  }
+
+  weights
 }

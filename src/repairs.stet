@@ -1,6 +1,7 @@
 // Suggests a possible table to use in place of the given one. Rounding can make any table
 // impossible, so a repair is judged by its printed text, and by nothing else.
 import big
+import ./axes { Axes }
 import ./correlations { Table, is_semidefinite }
 import ./decimals { Exact, Number, written }
 import ./elimination
@@ -267,13 +268,13 @@ fn first_to_pass(
 
   table = sheet.table
   kept_pairs = F64(kept.count())
+  axes = Axes.new(table, kept, places)
   var recent = List<Witness>()
   for shrinkage in start..end {
     // A guess isn't enough to skip a shrinkage, but weights that check out are.
     rounding = Rounding.new(table.places, shrinkage, places)
     if recent.any(witness => witness.refutes(table, kept, rounding)) { continue }
-    if estimates.weights_against(Table.of(rounded(table, kept, shrinkage, places)))
-        is some(weights) {
+    if axes.weights_against(table, rounding) is some(weights) {
       guess = Witness.new(table, kept, weights)
       if guess.refutes(table, kept, rounding) {
         witnesses.remember(edit recent, guess, kept_pairs)
