@@ -30,21 +30,37 @@ data Axis { group: Size, terms: List<Term> }
 // An axis for each variable. The largest group comes first, and its factor never changes.
 pub type Axes { all: List<Axis>, first_group: Factor }
 
+pub spec fn Axes.are_for(self, table: Table) -> Bool {
+  @first_group.size() <= @all.size and every axis in @all { axis.is_in(table) }
+}
+
+spec fn Axis.is_in(self, table: Table) -> Bool {
+  every term in @terms { term.variable < table.size() }
+}
+
 // `places` are the repair's, whose rounding errors the remainders have to be fine enough to show.
 pub fn Axes.new(table: Table, kept: Kept, places: Size) -> Axes {
+  proved require kept.size() == table.size()
+  claim result.are_for(table)
+
   groups = List
     .filled_by((kept.group_of.max() else 0) + 1, group => kept.members(group))
     .sorted_by(members => -members.size)
 
   all = groups.flat_map(members => axes_of(table, kept, members, places))
   unchanged = Rounding.new(table.places, 0, table.places)
-  first_group =
-    Factor.empty().extended(groups[0].size, (i, j) => correlation(all[i], all[j], table, unchanged))
+  first_group = Factor.empty().extended(
+    all.count(axis => axis.group == all[0].group),
+    (i, j) => correlation(all[i], all[j], table, unchanged),
+  )
   Axes { all, first_group }
 }
 
 // Weights whose variance is probably negative, if the rounded table looks impossible.
 pub fn Axes.weights_against(self, table: Table, rounding: Rounding) -> List<Integer>? {
+  proved require @are_for(table)
+  claim if result is some(weights) { weights.size == table.size() }
+
   factor =
     @first_group.extended(@all.size, (i, j) => correlation(@all[i], @all[j], table, rounding))
   var weights = List.filled(table.size(), Integer.from_int(0))
@@ -82,6 +98,9 @@ fn entry(a: Term, b: Term, is_kept: Bool, table: Table, rounding: Rounding) -> I
 }
 
 fn axes_of(table: Table, kept: Kept, members: [Size], places: Size) -> List<Axis> {
+  proved require kept.size() == table.size(), every member in members { member < table.size() }
+  claim result.size == members.size and every axis in result { axis.is_in(table) }
+
   var axes = members.map(variable => Axis {
     group: kept.group_of[variable],
     terms: [Term { variable, weight: Integer.from_int(scale) }],
@@ -105,6 +124,11 @@ fn axes_of(table: Table, kept: Kept, members: [Size], places: Size) -> List<Axis
 
 // The rows of the members' Cholesky factor, in counts of `1 / unit`.
 fn long_factor(table: Table, members: [Size], unit: Integer) -> List<List<Integer>>? {
+  proved require every member in members { member < table.size() }
+  claim if result is some(rows) {
+    rows.size == members.size and every i, row in rows { row.size == i + 1 }
+  }
+
   (square, table_unit) = (unit.pow(2), power_of_ten(table.places))
   var rows = List<List<Integer>>()
   for member in members {
@@ -126,6 +150,9 @@ fn long_factor(table: Table, members: [Size], unit: Integer) -> List<List<Intege
 
 // The weights of the last row's variable, less all that the earlier ones explain of it.
 fn remainder(rows: [List<Integer>], unit: Integer) -> List<Integer>? {
+  proved require rows.size > 0, every i, row in rows { row.size == i + 1 }
+  claim if result is some(weights) { weights.size == rows.size }
+
   var sums = List.filled(rows.size, Integer.from_int(0))
   sums[rows.size - 1] = unit.pow(2)
   for i, row in reverse rows {
@@ -138,6 +165,8 @@ fn remainder(rows: [List<Integer>], unit: Integer) -> List<Integer>? {
 }
 
 fn dot(a: [Integer], b: [Integer]) -> Integer {
+  proved require a.size == b.size
+
   var sum = Integer.from_int(0)
   for i, x in a { sum = sum.add(x.mul(b[i])) }
   sum

@@ -22,6 +22,8 @@ pub fn weights_against(table: Table) -> List<Integer>? {
 
 // Whether these variables would still look possible if their correlations were this much stronger.
 pub fn has_margin(table: Table, members: [Size], margin: F64) -> Bool {
+  require every member in members { member < table.size() }
+
   unit = decimals.power_of_ten(table.places)
   factor = Factor.empty().extended(
     members.size,
@@ -42,13 +44,23 @@ pub fn as_float(units: Integer, unit: Integer) -> F64 {
 // The rows of a Cholesky factor. If it stopped at a pivot that wasn't positive, `breakdown` is the
 // rest of that pivot's row.
 pub type Factor { rows: List<List<F64>>, breakdown: List<F64>? }
+  claim every i, row in @rows { row.size == i + 1 }
+  claim if @breakdown is some(row) { row.size == @rows.size }
+
+// How many variables it has got to, counting one that it broke down at.
+pub spec fn Factor.size(self) -> Int { @rows.size + Int(@breakdown is not none) }
 
 pub fn Factor.empty() -> Factor { Factor { rows: [], breakdown: none } }
 
 // The factor of `size` variables, which begin with those that this one has rows for.
 pub fn Factor.extended(self, size: Size, correlation: fn(Size, Size) -> F64) -> Factor {
+  proved require @size() <= size
+  claim result.size() <= size
+
   var rows = copy @rows
   for i in @rows.size..size {
+    invariant rows.size == i and every k, done in rows { done.size == k + 1 }
+
     var row = List<F64>()
     for j, above in rows {
       row.push((correlation(i, j) - math.dot(row, above[..j])) / above[j])
@@ -65,6 +77,8 @@ pub fn Factor.extended(self, size: Size, correlation: fn(Size, Size) -> F64) -> 
 
 // Weights for the variables up to the breakdown, whose variance is probably negative.
 pub fn Factor.weights_against(self) -> List<Integer>? {
+  claim if result is some(weights) { weights.size == @size() }
+
   var residual = copy try @breakdown
   var weights = List.filled(residual.size + 1, Integer.from_int(0))
   weights[residual.size] = try Integer.from_float(weight_scale)

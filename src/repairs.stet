@@ -8,7 +8,7 @@ import ./elimination
 import ./estimates
 import ./grids { grid_of }
 import ./keeping { Kept }
-import ./roundings { Rounding }
+import ./roundings { Rounding, Rule, rule_for }
 import ./sheets { Printout, Sheet }
 import ./shrinking { Shrinkage, total }
 import ./triangles
@@ -42,10 +42,11 @@ pub spec fn Repair.is_best_for(
     and (kept.count() == 0 or none_passes(sheet, kept, @places, needed, @shrinkage))
     and if kept.count() == 0 or asked is not none {
       @places == usual
-    } else if none_passes(sheet, kept, usual, needed, needed + 100) {
-      @places == sheet.table.places + 4 and @shrinkage == needed
     } else {
       @places == usual and @shrinkage < needed + 100
+        or none_passes(sheet, kept, usual, needed, needed + 100)
+          and @places == sheet.table.places + 4
+          and @shrinkage == needed
     }
 }
 
@@ -68,18 +69,23 @@ pub spec fn Repair.is_right_for(
 }
 
 // Whether no repair at these places passes with a shrinkage from `start` up to, but not at, `end`.
-pub spec fn none_passes(
-  sheet: Sheet,
-  kept: Kept,
-  places: Size,
-  start: Shrinkage,
-  end: Int,
-) -> Bool {
+pub spec fn none_passes(sheet: Sheet, kept: Kept, places: Size, start: Int, end: Int) -> Bool {
   opaque
 
   every other: Repair {
-    other.shrinkage >= end or not other.is_right_for(sheet, kept, start, places)
+    every read_back: Table {
+      if start <= other.shrinkage < end
+          and other.places == places
+          and other.reads_as(read_back, sheet, kept) {
+        not is_semidefinite(read_back)
+      }
+    }
   }
+}
+
+// Whether the repair is what it says it is, and its text holds this table.
+pub spec fn Repair.reads_as(self, read_back: Table, sheet: Sheet, kept: Kept) -> Bool {
+  @is_made_from(sheet, kept) and grid_of(@csv).holds(read_back)
 }
 
 // Whether the repair's text has the sheet's names, and each of its correlations kept, or else
@@ -175,8 +181,11 @@ fn unrounded_repair(sheet: Sheet, kept: Kept, needed: Shrinkage) -> Repair {
   claim result.shrinkage == needed
     and result.is_right_for(sheet, kept, needed, sheet.table.places + 4)
 
+  proof shrinking.places_fit_in_memory(sheet.table)
   repair = shrink_and_print(sheet, kept, needed, sheet.table.places + shrinking.total_places)
-  if not passes_as_printed(repair.csv) { panic("a table that was shrunk by enough was rejected") }
+  passes = passes_as_printed(repair.csv)
+  proof exactly_shrunk_table_passes(repair, sheet, kept, sheets.parse(repair.csv).table)
+  if not passes { panic("a table that was shrunk by enough was rejected") }
   repair
 }
 
@@ -246,7 +255,13 @@ pub fn restate(sheet: Sheet, kept: Kept, asked: Size?) -> Repair {
   }
 
   if survives_rounding { return unshrunk }
-  proof keeping.no_repair_is_missed(kept, sheet.table, sheet.table)
+  proof {
+    keeping.no_repair_is_missed(kept, sheet.table, sheet.table)
+    rule = rule_for(sheet.table.places, 0, places)
+    rejected_text_settles_it(unshrunk, sheet, kept, rule, sheets.parse(unshrunk.csv).table)
+    one_more_fails(sheet, kept, places, 0, 0)
+  }
+
   repair_at(sheet, kept, 1, places)
 }
 
@@ -267,27 +282,50 @@ fn first_to_pass(
   claim none_passes(sheet, kept, places, start, result?.shrinkage else end)
 
   table = sheet.table
-  kept_pairs = F64(kept.count())
   axes = Axes.new(table, kept, places)
   var recent = List<Witness>()
   for shrinkage in start..end {
-    // A guess isn't enough to skip a shrinkage, but weights that check out are.
+    invariant none_passes(sheet, kept, places, start, shrinkage)
+    invariant every witness in recent { witness.is_for(table, kept) }
+
     rounding = Rounding.new(table.places, shrinkage, places)
-    if recent.any(witness => witness.refutes(table, kept, rounding)) { continue }
-    if axes.weights_against(table, rounding) is some(weights) {
-      guess = Witness.new(table, kept, weights)
-      if guess.refutes(table, kept, rounding) {
-        witnesses.remember(edit recent, guess, kept_pairs)
-        continue
-      }
+    if not rule_out(table, kept, rounding, axes, edit recent) {
+      repair = shrink_and_print(sheet, kept, shrinkage, places)
+      :impossible(weights) = verdict_on(repair.csv) else return repair
+      proof rejected_text_settles_it(
+        repair,
+        sheet,
+        kept,
+        rounding.rule(),
+        sheets.parse(repair.csv).table,
+      )
+      witnesses.remember(edit recent, Witness.new(table, kept, weights))
     }
 
-    repair = shrink_and_print(sheet, kept, shrinkage, places)
-    :impossible(weights) = verdict_on(repair.csv) else return repair
-    witnesses.remember(edit recent, Witness.new(table, kept, weights), kept_pairs)
+    proof one_more_fails(sheet, kept, places, start, shrinkage)
   }
 
   none
+}
+
+// Whether weights can be found, without eliminating, that show the rounded table to be impossible.
+fn rule_out(
+  table: Table,
+  kept: Kept,
+  rounding: Rounding,
+  axes: Axes,
+  edit recent: List<Witness>,
+) -> Bool {
+  proved require kept.size() == table.size(), axes.are_for(table)
+  proved require every witness in recent { witness.is_for(table, kept) }
+  claim every witness in recent { witness.is_for(table, kept) }
+  claim if result { witnesses.is_impossible(table, kept, rounding.rule()) }
+
+  if recent.any(witness => witness.refutes(table, kept, rounding)) { return true }
+  guess = Witness.new(table, kept, axes.weights_against(table, rounding) else return false)
+  if not guess.refutes(table, kept, rounding) { return false }
+  witnesses.remember(edit recent, guess)
+  true
 }
 
 fn shrink_and_print(sheet: Sheet, kept: Kept, shrinkage: Shrinkage, places: Size) -> Repair {
@@ -330,6 +368,8 @@ pub fn passes_as_printed(csv: Str) -> Bool {
 // Treats the text just as the command would if it were given it.
 fn verdict_on(csv: Str) -> elimination.Verdict {
   proved require grids.is_readable(csv)
+  claim (result is :possible(_)) == is_semidefinite(sheets.parse(csv).table)
+  claim if result is :impossible(weights) { weights.size == grid_of(csv).size() }
 
   sheet = sheets.parse(csv) catch _ { panic("a repair couldn't be read back") }
   elimination.decide(sheet.table)

@@ -3,56 +3,98 @@
 // Weights against one shrinkage's table are often against the next ones' too. The kept
 // correlations' share of their variance never changes, so only the rest has to be added up again.
 import big { Integer }
-import ./correlations { Table }
+import ./correlations { Table, is_semidefinite, variance_of }
 import ./keeping { Kept }
-import ./roundings { Rounding }
+import ./roundings { Rounding, Rule }
+
+part proofs/witnesses
 
 // Weights, the kept correlations' share of their variance, and how many other pairs they involve.
 pub data Witness { weights: List<Integer>, kept_share: Integer, other_pairs: F64 }
 
-pub fn Witness.new(table: Table, kept: Kept, weights: List<Integer>) -> Witness {
-  var other_pairs = 0.0
-  kept_share = variance_by(weights, (i, j) => {
-    if kept.has(i, j) { return table.at(i, j) }
-    other_pairs += 1.0
-    none
-  })
+pub spec fn Witness.is_for(self, table: Table, kept: Kept) -> Bool {
+  @weights.size == table.size() == kept.size()
+    and @kept_share.value() == share_of(table, kept, none, @weights, @weights.size)
+}
 
+pub fn Witness.new(table: Table, kept: Kept, weights: List<Integer>) -> Witness {
+  proved require weights.size == table.size(), kept.size() == table.size()
+  claim result.is_for(table, kept)
+
+  kept_share = share(table, kept, none, weights)
+  used = List.filled_by(weights.size, i => Size(i)).filter(i => not weights[i].is_zero())
+  other_pairs = used.sum(i => F64(used.count(j => j < i and not kept.has(i, j))))
   Witness { weights, kept_share, other_pairs }
 }
 
 // Whether the weights have a negative variance once the table is shrunk and rounded.
 pub fn Witness.refutes(self, table: Table, kept: Kept, rounding: Rounding) -> Bool {
-  rest = variance_by(@weights, (i, j) => {
-    if kept.has(i, j) { none } else { rounding.apply(table.at(i, j)) }
-  })
+  proved require @is_for(table, kept)
+  claim if result { is_impossible(table, kept, rounding.rule()) }
 
-  @kept_share.mul(rounding.new_unit).add(rest.mul(rounding.old_unit)).negative
+  rest = share(table, kept, rounding, @weights)
+  variance = @kept_share.mul(rounding.new_unit).add(rest.mul(rounding.old_unit))
+  prove variance.value()
+    == rounding.new_unit.value() * @kept_share.value() + rounding.old_unit.value() * rest.value()
+  prove rest.value() == share_of(table, kept, rounding.rule(), @weights, @weights.size)
+  is_negative = variance.compare(Integer.from_int(0)) < 0
+  prove is_negative == (variance.value() < 0)
+  proof if is_negative {
+    shares_refute(table, kept, rounding.rule(), @weights, @kept_share.value(), rest.value())
+  }
+
+  is_negative
 }
 
-// The weights' variance, where `entry` gives each covariance in the lower triangle that counts.
-fn variance_by(weights: [Integer], entry: fn(Size, Size) -> Integer?) -> Integer {
+// Whether the table is impossible once it's shrunk and rounded, at whatever places it's then held.
+pub spec fn is_impossible(table: Table, kept: Kept, rule: Rule) -> Bool {
+  opaque
+
+  every other: Table {
+    not (rule.gives(other, table, kept) and is_semidefinite(other))
+  }
+}
+
+// The kept correlations' share of the weights' variance, or with a rounding, the others' share.
+fn share(table: Table, kept: Kept, rounding: Rounding?, weights: [Integer]) -> Integer {
+  spec rule = rounding?.rule()
+  proved require weights.size == table.size(), kept.size() == table.size()
+  claim result.value() == share_of(table, kept, rule, weights, weights.size)
+
   var total = Integer.from_int(0)
   for i, weight in weights {
+    invariant total.value() == share_of(table, kept, rule, weights, i)
+
     if weight.is_zero() { continue }
     var below = Integer.from_int(0)
     for j in 0..i {
-      if not weights[j].is_zero() and entry(i, j) is some(units) {
-        below = below.add(units.mul(weights[j]))
-      }
+      invariant below.value() == row_share(table, kept, rule, weights, i, j)
+
+      if kept.has(i, j) != (rounding is none) or weights[j].is_zero() { continue }
+      units = if rounding is some(given) { given.apply(table.at(i, j)) } else { table.at(i, j) }
+      below = below.add(units.mul(weights[j]))
     }
 
     var row = below.mul_int(2)
-    if entry(i, i) is some(units) { row = row.add(units.mul(weight)) }
+    if rounding is none { row = row.add(table.at(i, i).mul(weight)) }
     total = total.add(weight.mul(row))
   }
 
   total
 }
 
-// Puts a witness first, and forgets the oldest ones once trying them all would cost more than the
-// kept share that each one saves.
-pub fn remember(edit recent: List<Witness>, take witness: Witness, kept_pairs: F64) {
+// Puts a witness first, and forgets the oldest ones once trying them all would cost more than
+// finding another, which takes a step for each pair of its variables.
+pub fn remember(edit recent: List<Witness>, take witness: Witness) {
+  claim every each in recent {
+    identical(each, old witness) or any other in old recent { identical(each, other) }
+  }
+
+  used = F64(witness.weights.count(weight => not weight.is_zero()))
   recent.insert(0, witness)
-  while recent.size > 1 and recent.sum(each => each.other_pairs) > kept_pairs { _ = recent.pop() }
+  while recent.size > 1 and recent.sum(each => each.other_pairs) > used * used / 2.0 {
+    decreases recent.size
+
+    _ = recent.pop()
+  }
 }

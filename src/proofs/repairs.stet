@@ -99,3 +99,118 @@ proof fn more_places_round_nothing(printed: Exact, given: Exact) {
 
   big.exponents_add(10, given.places, printed.places - given.places)
 }
+
+// Any repair's text reads as the rounded table.
+proof fn text_reads_as_rounded(
+  repair: Repair,
+  sheet: Sheet,
+  kept: Kept,
+  rule: Rule,
+  read_back: Table,
+) {
+  spec grid = grid_of(repair.csv)
+  spec table = sheet.table
+  spec unit = big.power(10, read_back.places)
+
+  require repair.is_made_from(sheet, kept), grid.holds(read_back)
+  require rule == rule_for(table.places, repair.shrinkage, repair.places)
+
+  claim rule.gives(read_back, table, kept)
+
+  prove written("") is none
+  prove every i in 0..kept.size() {
+    every j in 0..=i {
+      if kept.has(i, j) {
+        read_back.entry(i, j) * rule.old_unit == table.entry(i, j) * unit
+      } else {
+        read_back.entry(i, j) * rule.new_unit == rule.of(table.entry(i, j)) * unit
+      }
+    }
+  } by {
+    prove decimals.spells(grid.number(i, j), read_back.exact(i, j))
+    if written(grid.number(i, j)) is some(printed) {
+      if kept.has(i, j) {
+        decimals.same_is_transitive(table.exact(i, j), printed, read_back.exact(i, j))
+        decimals.compare_at(
+          table.exact(i, j),
+          read_back.exact(i, j),
+          table.places + read_back.places,
+        )
+      } else {
+        roundings.quotient_is_unique(
+          printed.units,
+          table.entry(i, j) * rule.new_unit * (10_000 - rule.shrinkage),
+          rule.old_unit * 10_000,
+        )
+        prove printed.units == rule.of(table.entry(i, j))
+        decimals.compare_at(printed, read_back.exact(i, j), printed.places + read_back.places)
+      }
+    }
+  }
+}
+
+proof fn one_more_fails(sheet: Sheet, kept: Kept, places: Size, start: Int, shrinkage: Int) {
+  spec rule = rule_for(sheet.table.places, shrinkage, places)
+
+  require none_passes(sheet, kept, places, start, shrinkage)
+  require witnesses.is_impossible(sheet.table, kept, rule)
+
+  claim none_passes(sheet, kept, places, start, shrinkage + 1)
+
+  prove every other: Repair {
+    every read_back: Table {
+      if other.shrinkage == shrinkage
+          and other.places == places
+          and other.reads_as(read_back, sheet, kept) {
+        not is_semidefinite(read_back)
+      }
+    }
+  } by {
+    if other.shrinkage == shrinkage
+        and other.places == places
+        and other.reads_as(read_back, sheet, kept) {
+      text_reads_as_rounded(other, sheet, kept, rule, read_back)
+    }
+  }
+}
+
+// If one repair's text is impossible, so is any other's with the same shrinkage and places.
+proof fn rejected_text_settles_it(
+  repair: Repair,
+  sheet: Sheet,
+  kept: Kept,
+  rule: Rule,
+  read_back: Table,
+) {
+  require repair.is_made_from(sheet, kept), grid_of(repair.csv).holds(read_back)
+  require rule == rule_for(sheet.table.places, repair.shrinkage, repair.places)
+  require not is_semidefinite(read_back)
+  claim witnesses.is_impossible(sheet.table, kept, rule)
+
+  text_reads_as_rounded(repair, sheet, kept, rule, read_back)
+  witnesses.one_table_settles_it(read_back, sheet.table, kept, rule)
+}
+
+// With four more places than the table's, the text reads as the table that's shrunk exactly.
+proof fn exactly_shrunk_table_passes(repair: Repair, sheet: Sheet, kept: Kept, read_back: Table) {
+  spec table = sheet.table
+
+  require repair.places == table.places + 4
+  require repair.is_made_from(sheet, kept), grid_of(repair.csv).holds(read_back)
+  require shrinking.is_enough_for(table, kept, repair.shrinkage)
+
+  claim is_semidefinite(read_back)
+
+  rule = rule_for(table.places, repair.shrinkage, repair.places)
+  text_reads_as_rounded(repair, sheet, kept, rule, read_back)
+  big.exponents_add(10, table.places, 4)
+  prove rule.new_unit == rule.old_unit * 10_000
+  prove every i in 0..table.size() {
+    every j in 0..=i {
+      rule.of(table.entry(i, j)) == table.entry(i, j) * (10_000 - repair.shrinkage)
+    }
+  }
+
+  unit = big.power(10, read_back.places)
+  shrinking.enough_at_any_places(read_back, table, kept, repair.shrinkage, rule.new_unit, unit)
+}

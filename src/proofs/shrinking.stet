@@ -6,11 +6,44 @@ pub proof fn enough_means_possible(smaller: Table, table: Table, kept: Kept, shr
   require is_shrunk(smaller, table, kept, shrinkage)
   claim is_semidefinite(smaller) == is_enough_for(table, kept, shrinkage)
 
+  enough_at_any_places(smaller, table, kept, shrinkage, 1, 1)
+}
+
+// Whether x times each entry of `smaller` is y times the table's, once that's shrunk.
+pub spec fn is_shrunk_at(
+  smaller: Table,
+  table: Table,
+  kept: Kept,
+  shrinkage: Int,
+  x: Int,
+  y: Int,
+) -> Bool {
+  smaller.size() == table.size() == kept.size() and every i in 0..table.size() {
+    every j in 0..=i {
+      x * smaller.entry(i, j)
+        == y * table.entry(i, j) * (if kept.has(i, j) { 10_000 } else { 10_000 - shrinkage })
+    }
+  }
+}
+
+pub proof fn enough_at_any_places(
+  smaller: Table,
+  table: Table,
+  kept: Kept,
+  shrinkage: Int,
+  x: Int,
+  y: Int,
+) {
+  require is_shrunk_at(smaller, table, kept, shrinkage, x, y), x > 0, y > 0
+  claim is_semidefinite(smaller) == is_enough_for(table, kept, shrinkage)
+
   prove every weights: List<Integer> {
-    weights.size != table.size()
-      or variance_of(smaller, weights) == blended(table, kept, weights, shrinkage)
+    if weights.size == table.size() {
+      (variance_of(smaller, weights) >= 0) == (blended(table, kept, weights, shrinkage) >= 0)
+    }
   } by {
-    variance_is_blended(smaller, table, kept, shrinkage, weights, weights.size)
+    variance_is_blended(smaller, table, kept, shrinkage, x, y, weights, weights.size)
+    prove x * variance_of(smaller, weights) == y * blended(table, kept, weights, shrinkage)
   }
 }
 
@@ -19,22 +52,26 @@ proof fn variance_is_blended(
   table: Table,
   kept: Kept,
   shrinkage: Int,
+  x: Int,
+  y: Int,
   weights: [Integer],
   count: Int,
 ) {
-  require is_shrunk(smaller, table, kept, shrinkage),
+  require is_shrunk_at(smaller, table, kept, shrinkage, x, y),
     weights.size == table.size(),
     0 <= count <= weights.size
-  claim range_list(0, count)
+  claim x * range_list(0, count)
       .sum(i => weights[i].value() * correlations.covariance_of(smaller, weights, i))
-    == (10_000 - shrinkage) * range_list(0, count)
-        .sum(i => weights[i].value() * correlations.covariance_of(table, weights, i))
-      + shrinkage * range_list(0, count)
-        .sum(i => weights[i].value() * kept.covariance(table, weights, i))
+    == y * (
+      (10_000 - shrinkage) * range_list(0, count)
+          .sum(i => weights[i].value() * correlations.covariance_of(table, weights, i))
+        + shrinkage * range_list(0, count)
+          .sum(i => weights[i].value() * kept.covariance(table, weights, i))
+    )
 
   if count > 0 {
-    variance_is_blended(smaller, table, kept, shrinkage, weights, count - 1)
-    covariance_is_blended(smaller, table, kept, shrinkage, weights, count - 1, weights.size)
+    variance_is_blended(smaller, table, kept, shrinkage, x, y, weights, count - 1)
+    covariance_is_blended(smaller, table, kept, shrinkage, x, y, weights, count - 1, weights.size)
   }
 }
 
@@ -43,25 +80,62 @@ proof fn covariance_is_blended(
   table: Table,
   kept: Kept,
   shrinkage: Int,
+  x: Int,
+  y: Int,
   weights: [Integer],
   i: Int,
   count: Int,
 ) {
-  require is_shrunk(smaller, table, kept, shrinkage), weights.size == table.size()
+  require is_shrunk_at(smaller, table, kept, shrinkage, x, y), weights.size == table.size()
   require 0 <= i < weights.size, 0 <= count <= weights.size
-  claim range_list(0, count)
+  claim x * range_list(0, count)
       .sum(j => smaller.rows[max(i, j)][min(i, j)].value() * weights[j].value())
-    == (10_000 - shrinkage) * range_list(0, count)
-        .sum(j => table.rows[max(i, j)][min(i, j)].value() * weights[j].value())
-      + shrinkage * range_list(0, count).sum(j => kept.entry(table, i, j) * weights[j].value())
+    == y * (
+      (10_000 - shrinkage) * range_list(0, count)
+          .sum(j => table.rows[max(i, j)][min(i, j)].value() * weights[j].value())
+        + shrinkage * range_list(0, count).sum(j => kept.entry(table, i, j) * weights[j].value())
+    )
 
   if count > 0 {
     j = count - 1
-    covariance_is_blended(smaller, table, kept, shrinkage, weights, i, j)
-    prove smaller.rows[max(i, j)][min(i, j)].value()
-      == table.rows[max(i, j)][min(i, j)].value()
-        * (if kept.has(i, j) { 10_000 } else { 10_000 - shrinkage })
+    covariance_is_blended(smaller, table, kept, shrinkage, x, y, weights, i, j)
+    (given, weight) = (table.rows[max(i, j)][min(i, j)].value(), weights[j].value())
+    entry = smaller.rows[max(i, j)][min(i, j)].value()
+    prove x * entry == y * given * (if kept.has(i, j) { 10_000 } else { 10_000 - shrinkage })
+    prove x * entry == y * ((10_000 - shrinkage) * given + shrinkage * kept.entry(table, i, j))
+    one_more_term(
+      x,
+      y,
+      shrinkage,
+      weight,
+      range_list(0, j).sum(k => smaller.rows[max(i, k)][min(i, k)].value() * weights[k].value()),
+      entry,
+      range_list(0, j).sum(k => table.rows[max(i, k)][min(i, k)].value() * weights[k].value()),
+      given,
+      range_list(0, j).sum(k => kept.entry(table, i, k) * weights[k].value()),
+      kept.entry(table, i, j),
+    )
   }
+}
+
+proof fn one_more_term(
+  x: Int,
+  y: Int,
+  shrinkage: Int,
+  weight: Int,
+  sum: Int,
+  term: Int,
+  given_sum: Int,
+  given: Int,
+  kept_sum: Int,
+  kept: Int,
+) {
+  require x * sum == y * ((10_000 - shrinkage) * given_sum + shrinkage * kept_sum)
+  require x * term == y * ((10_000 - shrinkage) * given + shrinkage * kept)
+  claim x * (sum + term * weight)
+    == y * (
+      (10_000 - shrinkage) * (given_sum + given * weight) + shrinkage * (kept_sum + kept * weight)
+    )
 }
 
 proof fn more_is_enough(table: Table, kept: Kept, shrinkage: Int, more: Int) {
@@ -85,7 +159,7 @@ proof fn boundary_is_least(table: Table, kept: Kept, needed: Int) {
 }
 
 // The diagonal holds 10^places, so four more places can't overflow.
-proof fn places_fit_in_memory(table: Table) {
+pub proof fn places_fit_in_memory(table: Table) {
   require table.size() > 0, table.has_unit_diagonal()
   claim table.places <= 1 << 54
 
