@@ -34,11 +34,7 @@ pub fn Witness.refutes(self, table: Table, kept: Kept, rounding: Rounding) -> Bo
 
   rest = share(table, kept, rounding, @weights)
   variance = @kept_share.mul(rounding.new_unit).add(rest.mul(rounding.old_unit))
-  prove variance.value()
-    == rounding.new_unit.value() * @kept_share.value() + rounding.old_unit.value() * rest.value()
-  prove rest.value() == share_of(table, kept, rounding.rule(), @weights, @weights.size)
   is_negative = variance.compare(Integer.from_int(0)) < 0
-  prove is_negative == (variance.value() < 0)
   proof if is_negative {
     shares_refute(table, kept, rounding.rule(), @weights, @kept_share.value(), rest.value())
   }

@@ -290,6 +290,7 @@ pub proof fn kept_weights_allow_no_repair(kept: Kept, table: Table, weights: [In
     if weights[i].value() != 0 { covariances_match(kept, table, table, weights, weights, i) }
   }
 
+  // So these weights are against the table even at a shrinkage of 100%.
   prove variance_of(table, weights) == kept.variance(table, weights)
 }
 

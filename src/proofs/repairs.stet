@@ -142,7 +142,6 @@ proof fn text_reads_as_rounded(
           table.entry(i, j) * rule.new_unit * (10_000 - rule.shrinkage),
           rule.old_unit * 10_000,
         )
-        prove printed.units == rule.of(table.entry(i, j))
         decimals.compare_at(printed, read_back.exact(i, j), printed.places + read_back.places)
       }
     }
@@ -204,7 +203,6 @@ proof fn exactly_shrunk_table_passes(repair: Repair, sheet: Sheet, kept: Kept, r
   rule = rule_for(table.places, repair.shrinkage, repair.places)
   text_reads_as_rounded(repair, sheet, kept, rule, read_back)
   big.exponents_add(10, table.places, 4)
-  prove rule.new_unit == rule.old_unit * 10_000
   prove every i in 0..table.size() {
     every j in 0..=i {
       rule.of(table.entry(i, j)) == table.entry(i, j) * (10_000 - repair.shrinkage)

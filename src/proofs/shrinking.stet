@@ -43,7 +43,6 @@ pub proof fn enough_at_any_places(
     }
   } by {
     variance_is_blended(smaller, table, kept, shrinkage, x, y, weights, weights.size)
-    prove x * variance_of(smaller, weights) == y * blended(table, kept, weights, shrinkage)
   }
 }
 
@@ -102,7 +101,6 @@ proof fn covariance_is_blended(
     (given, weight) = (table.rows[max(i, j)][min(i, j)].value(), weights[j].value())
     entry = smaller.rows[max(i, j)][min(i, j)].value()
     prove x * entry == y * given * (if kept.has(i, j) { 10_000 } else { 10_000 - shrinkage })
-    prove x * entry == y * ((10_000 - shrinkage) * given + shrinkage * kept.entry(table, i, j))
     one_more_term(
       x,
       y,

@@ -172,6 +172,8 @@ proof fn shares_refute(
   } by {
     variance_is_shared(other, table, kept, rule, weights, weights.size)
     whole_corner_is_variance(other, weights)
+
+    // It's a positive multiple of the two shares' sum.
     prove variance_of(other, weights) < 0
   }
 }
