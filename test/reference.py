@@ -199,6 +199,21 @@ def check_least(table, groups, percent):
     assert not is_possible(shrunk(table, Fraction(percent) - Fraction(1, 100), groups))
 
 
+def first_to_pass(table, groups, places, start, steps=10_001):
+    """The first percentage, in so many steps from `start`, whose rounded table is possible."""
+    failed = None
+    for step in range(steps):
+        percent = min(Fraction(start) + Fraction(step, 100), 100)
+        candidate = rounded(table, percent, groups, places)
+        if candidate != failed and is_possible(candidate):
+            return percent
+        failed = candidate
+
+
+def keeps_something(groups):
+    return any(len(group) > 1 for group in groups)
+
+
 def as_repair(table, names, places):
     lines = [[""] + names] + [[n] + [printed(x, places) for x in r] for n, r in zip(names, table)]
     return "".join(as_row(line) + "\n" for line in lines)
@@ -238,6 +253,8 @@ def check_keeping(units, places, option):
     check_least(table, groups, needed)
     assert Fraction(needed) - Fraction(too_little) == Fraction(1, 100)
     assert (used == needed) == is_possible(rounded(table, needed, groups, asked))
+    if keeps_something(groups):
+        assert Fraction(used) == first_to_pass(table, groups, asked, needed)
     repair = rounded(table, used, groups, asked)
     assert is_possible(repair) and Fraction(used) >= Fraction(needed)
     assert output == (
@@ -305,10 +322,41 @@ def check_repair_only(units, places, option):
             + f"place{'' if asked == 1 else 's'}, this table passes exactly as printed:\n\n"
         )
 
+    if keeps_something(groups):
+        assert Fraction(used) == first_to_pass(table, groups, asked, 0)
     repair = rounded(table, used, groups, asked)
     assert is_possible(repair)
     assert (done.stdout, done.stderr) == (as_repair(repair, names, asked), report)
     return "shrunk" if used != "0" else "itself" if repair == table else "rounded"
+
+
+def check_shares(size, places):
+    """Keeps three shares of a whole, with no --places, and returns the kind of answer."""
+    half = 10**places // 2
+    lower = [[random.randint(-half, half) for _ in range(i)] for i in range(size)]
+    lower[1:3] = [-half], [-half, -half]
+    for row in lower[3:]:
+        row[2] = -row[0] - row[1]
+    units = symmetric(size, lambda i, j: 2 * half if i == j else lower[i][j])
+    table, groups = [[Fraction(x, 10**places) for x in row] for row in units], [range(3)]
+    text, names = laid_out(units, places)
+    code, output = run(text, "--keep", as_row(names[:3]))
+    assert code == (0 if is_possible(table) else 1)
+    if code == 0:
+        return "possible"
+
+    needed = re.search(r"toward 0 by (\S+)%", output)[1]
+    check_least(table, groups, needed)
+    usual = default_places(units, places)
+    near = first_to_pass(table, groups, usual, needed, steps=100)
+    needs = max(len(printed(x, 0).partition(".")[2]) for row in table for x in row)
+    used, at = (near, usual) if near else (Fraction(needed), needs + 4)
+    assert output.endswith(
+        f"Shrunk by {printed(used, 2)}% and rounded toward 0 at {at} places, "
+        + "this table passes exactly as printed:\n\n"
+        + as_repair(rounded(table, used, groups, at), names, at)
+    )
+    return "usual places" if near else "more places"
 
 
 def real_table(size, dimensions, nonzero, coordinate, places):
@@ -374,3 +422,6 @@ for _ in range(40):
         answers.update(check_repair_only(*sample, option) for option in [None, "--keep", "--doubt"])
 
 assert len(answers) == 5 and min(answers.values()) >= 3, answers
+
+answers = Counter(check_shares(size, places) for size in range(6, 13) for places in [2, 3, 4, 17])
+assert answers["usual places"] >= 3 and answers["more places"] >= 3, answers

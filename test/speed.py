@@ -4,7 +4,7 @@ import random
 
 from timing import by_hand, suspects_in, timed
 
-ONE = 10**17
+ONE = 10**17  # The tables with a related group count units of their 17th place.
 
 
 def check_suspects(size, count, correlation):
@@ -23,8 +23,8 @@ def check_suspects(size, count, correlation):
 
 def check_places(size, parts, weight, correlation, option):
     """A variable is the sum of `parts` others times `weight`, and all of them are kept."""
-    units = [[random.randint(-(10**15), 10**15) * 4 for _ in range(i)] for i in range(size)]
-    square = [[units[max(i, j)][min(i, j)] if i != j else 0 for j in range(size)] for i in range(size)]
+    lower = [[random.randint(-ONE // 25, ONE // 25) for _ in range(i + 1)] for i in range(size)]
+    square = [[lower[max(i, j)][min(i, j)] for j in range(size)] for i in range(size)]
     doubted, total, *members = random.sample(range(size), parts + 2)
     for i in range(size):
         square[i][doubted] = square[doubted][i] = 4 * square[i][doubted]

@@ -30,7 +30,7 @@ def suspects_in(output):
 
 
 def by_hand(rows):
-    """The suspects that --doubt finds among the variables in the evidence, and the time it takes."""
+    """The suspects that --doubt finds among the evidence's variables, and the time it takes."""
     report, seconds = timed(rows)
     found = []
     for name in re.findall(r"\d  (x\d+)\n", report):
