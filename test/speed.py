@@ -43,6 +43,22 @@ def check_places(size, parts, weight, correlation, option):
         assert "Shrunk by" in output, output
 
 
+def check_least_shrinkage(size):
+    """The last variable is partly explained by how far a kept total is from its parts' sum."""
+    rows = [[random.randint(-ONE // 25, ONE // 25) for _ in range(i)] for i in range(size)]
+    weight = 70710678118654750
+    rows[1:3], rows[-1] = [[0], [weight, weight]], [4 * x for x in rows[-1]]
+    for row in rows[3:]:
+        row[2] = (row[0] + row[1]) * weight // ONE
+
+    def timed_with(gap, limit=None):
+        last = rows[-1][:2] + [rows[-1][2] + gap] + rows[-1][3:]
+        written = [[f"{x}e-17" for x in row] for row in rows[:-1] + [last]]
+        return timed(written, "--doubt", f"x{size}", "--places", "21", limit=limit)[1]
+
+    timed_with(ONE // 10**8, limit=3 * timed_with(0))
+
+
 random.seed(1)
 for count, correlation in [(2, 1.5), (3, -0.9), (3, -0.6), (4, -0.45), (5, -0.3)]:
     check_suspects(180, count, correlation)
@@ -51,3 +67,4 @@ for option in ["--doubt", "--keep"]:
     check_places(150, 2, 70710678118654750, 0, option)  # A total, which is nearly singular.
     check_places(150, 2, -ONE, -ONE // 2, option)  # Shares of a whole, which are singular.
 check_places(150, 20, 22360679774997890, 0, "--doubt")
+check_least_shrinkage(150)
