@@ -29,14 +29,13 @@ data Axis { group: Size, terms: List<Term> }
 
 // An axis for each variable. The largest group comes first, and its factor never changes.
 pub type Axes { all: List<Axis>, first_group: Factor }
+  claim @first_group.size() <= @all.size
 
 pub spec fn Axes.are_for(self, table: Table) -> Bool {
-  @first_group.size() <= @all.size and every axis in @all { axis.is_in(table) }
+  every axis in @all { axis.is_in(table) }
 }
 
-spec fn Axis.is_in(self, table: Table) -> Bool {
-  every term in @terms { term.variable < table.size() }
-}
+fn Axis.is_in(self, table: Table) -> Bool { @terms.all(term => term.variable < table.size()) }
 
 // `places` are the repair's, whose rounding errors the remainders have to be fine enough to show.
 pub fn Axes.new(table: Table, kept: Kept, places: Size) -> Axes {
@@ -56,15 +55,19 @@ pub fn Axes.new(table: Table, kept: Kept, places: Size) -> Axes {
   Axes { all, first_group }
 }
 
+pub fn Axes.look_possible(self, table: Table, rounding: Rounding) -> Bool {
+  proved require @are_for(table)
+
+  @factor(table, rounding).is_complete()
+}
+
 // Weights whose variance is probably negative, if the rounded table looks impossible.
 pub fn Axes.weights_against(self, table: Table, rounding: Rounding) -> List<Integer>? {
   proved require @are_for(table)
   claim if result is some(weights) { weights.size == table.size() }
 
-  factor =
-    @first_group.extended(@all.size, (i, j) => correlation(@all[i], @all[j], table, rounding))
   var weights = List.filled(table.size(), Integer.from_int(0))
-  for i, amount in try factor.weights_against() {
+  for i, amount in try @factor(table, rounding).weights_against() {
     for term in @all[i].terms {
       weights[term.variable] = weights[term.variable].add(term.weight.mul(amount))
     }
@@ -73,7 +76,16 @@ pub fn Axes.weights_against(self, table: Table, rounding: Rounding) -> List<Inte
   weights
 }
 
+fn Axes.factor(self, table: Table, rounding: Rounding) -> Factor {
+  proved require @are_for(table)
+  claim result.size() <= @all.size
+
+  @first_group.extended(@all.size, (i, j) => correlation(@all[i], @all[j], table, rounding))
+}
+
 fn correlation(axis: Axis, earlier: Axis, table: Table, rounding: Rounding) -> F64 {
+  require axis.is_in(table), earlier.is_in(table)
+
   is_kept = axis.group == earlier.group
   if is_kept and axis.terms.size > 1 { return 0.0 }
   unit = if is_kept { rounding.old_unit } else { rounding.new_unit }

@@ -11,7 +11,7 @@ const tolerance = 1e-11
 // Whole-number weights keep about as many digits as the floats had.
 const weight_scale = 1e16
 
-pub fn looks_possible(table: Table) -> Bool { factor_of(table).breakdown is none }
+pub fn looks_possible(table: Table) -> Bool { factor_of(table).is_complete() }
 
 // Weights whose variance is probably negative, if the table looks impossible.
 pub fn weights_against(table: Table) -> List<Integer>? {
@@ -29,7 +29,7 @@ pub fn has_margin(table: Table, members: [Size], margin: F64) -> Bool {
     members.size,
     (i, j) => as_float(table.at(members[i], members[j]), unit) * (1.0 + margin),
   )
-  factor.breakdown is none
+  factor.is_complete()
 }
 
 fn factor_of(table: Table) -> Factor {
@@ -51,6 +51,8 @@ pub type Factor { rows: List<List<F64>>, breakdown: List<F64>? }
 pub spec fn Factor.size(self) -> Int { @rows.size + Int(@breakdown is not none) }
 
 pub fn Factor.empty() -> Factor { Factor { rows: [], breakdown: none } }
+
+pub fn Factor.is_complete(self) -> Bool { @breakdown is none }
 
 // The factor of `size` variables, which begin with those that this one has rows for.
 pub fn Factor.extended(self, size: Size, correlation: fn(Size, Size) -> F64) -> Factor {

@@ -1,12 +1,14 @@
 // Finds how far the correlations that aren't kept have to shrink toward 0 for a table to be
 // possible.
 import big { Integer }
+import ./axes { Axes }
 import ./correlations { Table, is_semidefinite, variance_of }
 import ./decimals { Number }
 import ./elimination
 import ./estimates
 import ./evidence
 import ./keeping { Kept }
+import ./roundings { Rounding }
 
 part proofs/shrinking
 
@@ -83,7 +85,13 @@ pub fn least_needed(table: Table, kept: Kept) -> Shrinkage {
   proof places_fit_in_memory(table)
 
   // The guess is nearly always right, and then just one elimination is needed.
-  guess = search(0, 1, shrinkage => estimates.looks_possible(shrunk(table, kept, shrinkage)))
+  places = table.places + total_places
+  axes = Axes.new(table, kept, places)
+  guess = search(
+    0,
+    1,
+    shrinkage => axes.look_possible(table, Rounding.new(table.places, shrinkage, places)),
+  )
   needed = search(0, guess, shrinkage => passes(table, kept, shrinkage))
   proof boundary_is_least(table, kept, needed)
   needed
