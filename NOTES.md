@@ -74,5 +74,6 @@
   comma, lines that end in a lone CR, and R's `[1,]` and `[,1]` labels.
 - If several blank rows could be a variable, the first is named. A table that's refused for any
   other reason gets that reason instead.
-- A lone 1 with no other separator has its blank rows' cells counted by tabs. Blank rows above it are
-  skipped, so a tab-separated export in which only the last variable isn't constant is read as one.
+- Below a lone 1 with no other separator, blank cells are counted by tabs. Blank rows above it are
+  skipped, so a tab-separated export with no names, in which every variable but the last is
+  constant, is read as a table of one variable.

@@ -114,6 +114,10 @@ triangle, dividing each step by the pivot before it (src/elimination.stet). Sixt
 worked on at once, on all cores (src/triangles.stet, src/blocks.stet). Floating point only guesses
 the shrinkage, and every answer is confirmed in integers.
 
+When something is kept, each shrinkage is tried in turn until one survives rounding. Floating point
+guesses weights against it (src/axes.stet), and those are checked exactly (src/witnesses.stet), so
+few need an elimination.
+
 Time grows with the fifth power of the variables, and the square of the places. A few longer numbers
 cost little, since their variables are rescaled first (src/scales.stet). But if they're spread over
 more than about one variable in six, the table takes as long as if all its numbers were that long.
@@ -124,6 +128,11 @@ On four cores with AVX-512:
 | 200 | 4 | 0.1 s | 0.5 s |
 | 500 | 2 | 1.5 s | 13 s |
 | 1,000 | 2 | 31 s, in 320 MB | not timed (700 variables take 64 s) |
+
+With one variable in doubt, fewer places take about as long as the default. If most correlations
+aren't kept, and rounding costs many points of shrinkage, the search can take several times as long
+as the rest of the run. For 300 variables at full precision, the worst that was seen is 60 s against
+18 s.
 
 Only a variable in the evidence can be a suspect, so `--suspects` eliminates the table without each
 of those in turn, which is quicker than `--doubt` on each. If the evidence has every variable, then
@@ -150,6 +159,12 @@ Here a table is *possible* if no whole-number weights give it a negative varianc
 - **The repair.** It passes if you feed it back. It has your names, and each kept correlation's
   exact value. The others are shrunk and rounded toward 0 just as its "Shrunk by" line says. None is
   stronger than yours, or of the opposite sign.
+- **No needless shrinking, when something is kept.** No smaller shrinkage would pass at the repair's
+  places, counting from the "To pass" figure, or from 0 for a possible table.
+- **The repair's places.** They're the ones that you gave, if any. Otherwise they're the table's,
+  and at least 4. But if something is kept, and no repair passes there with less than 1 point more
+  than the "To pass" figure, it has that figure, at 4 more places than the table's. So with
+  something kept, places that you didn't give cost you less than 1 point.
 - **No repair.** You're told that none can pass only with weights for variables whose correlations
   with each other are all kept. No possible table has those correlations, whatever its others are.
 - **The suspects.** A variable is listed just if doubting it alone gets a repair, and then once, with
@@ -165,9 +180,9 @@ Here a table is *possible* if no whole-number weights give it a negative varianc
   apart from the limits below.
 
 **Where the proofs stop**
-- Nothing proves that a repair stays close to your table. To survive rounding, it may shrink by more
-  than the least, so read its "Shrunk by" line. If some kept variables are exact or nearly exact
-  combinations of each other, that can be as much as 100% where 1% would do (see REVIEWS.md).
+- If you give `--places`, or keep nothing, nothing proves that a repair stays close to your table.
+  To survive rounding, it may shrink beyond the "To pass" figure, so read its "Shrunk by" line.
+  If some kept variables are combinations of each other, too few places can cost as much as 100%.
 - Nothing proves that what's written to standard error arrives. If it's lost, you aren't told, and
   with `--repair-only` that includes the warning that a possible table was shrunk.
 - They rest on these definitions, which are for a reader to judge: `is_semidefinite`
@@ -190,15 +205,18 @@ Here a table is *possible* if no whole-number weights give it a negative varianc
 **Only tested**
 - The rank that's reported for a singular table, and the wording after "Possible:".
 - That the weights are short and in lowest terms.
-- That an impossible table's repair shrinks by more than the least only if rounding would undo it.
-- That your options are read and used as you gave them, including the file and the repair's places,
-  and that the default places are right.
+- That with nothing kept, an impossible table's repair shrinks by more than the least only if
+  rounding would undo it.
+- That your options are read as you gave them, that the file is the one you named, and that the
+  table's places are the fewest that hold its numbers.
+- How long `--suspects` and `--places` take. test/speed.py compares them with other runs. The
+  scripts in slow/ do so for larger tables. Run those by hand, with the program's path in PROGRAM.
 - Which options and lists of names are refused, the reason that's given for any refusal, and that it
   leaves standard output empty.
 - That an impossible group is the first on the command line, and gets the same evidence as its own
   table would. That the suspects' percentages line up.
-- The guesses in floating point, and which variables are rescaled. A wrong choice only costs time, or
-  more shrinkage in a repair.
+- The guesses in floating point, and which variables are rescaled. A wrong choice only costs time,
+  or more shrinkage in a repair that keeps nothing.
 
 The tests also check the definitions from outside. They compare verdicts with determinants, and
 test/reference.py gives the built program random layouts, spellings and lists of names, and checks

@@ -4,7 +4,6 @@ import os
 import random
 import sys
 
-sys.dont_write_bytecode = True
 sys.path.append(os.path.join(os.path.dirname(__file__), "..", "test"))
 from timing import by_hand, suspects_in, timed
 

@@ -1,5 +1,5 @@
 // Quick guesses in floating point, which tell the searches where to look. Nothing here decides
-// anything: a wrong guess only costs time, or a little more shrinkage in a repair.
+// anything: a wrong guess only costs time, or more shrinkage in a repair that keeps nothing.
 import big { Integer }
 import math
 import ./correlations { Table }
