@@ -131,8 +131,8 @@ On four cores with AVX-512:
 
 With one variable in doubt, fewer places take about as long as the default. If most correlations
 aren't kept, and rounding costs many points of shrinkage, the search can take several times as long
-as the rest of the run. For 300 variables at full precision, the worst that was seen is 60 s against
-18 s.
+as the rest of the run. For 300 variables at full precision, the worst table that was tried took 44
+to 60 s at `--places 9`, against 18 s at the default.
 
 Only a variable in the evidence can be a suspect, so `--suspects` eliminates the table without each
 of those in turn, which is quicker than `--doubt` on each. If the evidence has every variable, then

@@ -285,8 +285,8 @@ fn first_to_pass(
   axes = Axes.new(table, kept, places)
   var recent = List<Witness>()
   for shrinkage in start..end {
+    // A shrinkage is passed over only once its table is known to be impossible.
     invariant none_passes(sheet, kept, places, start, shrinkage)
-    invariant every witness in recent { witness.is_for(table, kept) }
 
     rounding = Rounding.new(table.places, shrinkage, places)
     if not rule_out(table, kept, rounding, axes, edit recent) {

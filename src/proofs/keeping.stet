@@ -287,6 +287,7 @@ pub proof fn kept_weights_allow_no_repair(kept: Kept, table: Table, weights: [In
     weights[i].value() * covariance_of(table, weights, i)
       == weights[i].value() * kept.covariance(table, weights, i)
   } by {
+    // A variable with a weight has only kept correlations with the others that have one.
     if weights[i].value() != 0 { covariances_match(kept, table, table, weights, weights, i) }
   }
 
