@@ -1,13 +1,5 @@
 # Notes
 
-## Open questions about the spec
-- **Does rule 13 count shrinkages below the "To pass" figure?** Here it doesn't, since the ticket
-  says to count from that figure. Rounding toward 0 weakens correlations too, so at few places a
-  smaller shrinkage can happen to pass. A repair never states less than the "To pass" line does.
-- **Can a blank line get a table refused if its separator is the space?** Here it can't, since
-  between spaces there are no blank cells to count, and a stray line of spaces is common. So an
-  export with no names that's separated by spaces can still lose a constant last variable.
-
 ## Rules that must always hold
 1. My numbers are read exactly as I wrote them, or I'm told why they can't be.
 2. An impossible table is never accepted, however narrowly it fails.
@@ -29,51 +21,47 @@
     of shrinkage.
 
 ## Other rules
-- The correlations that aren't kept all move toward 0 by the same percentage. The nearest possible
-  table isn't looked for.
-- A correlation beyond 1 or -1 makes a table impossible, and gets weights like any other.
-- `--keep` keeps the correlations within each of its groups, and none between them. `--doubt` keeps
-  those that involve none of its variables, so one between two doubted variables shrinks, once.
-- With either, the line about shrinkage counts the kept pairs, even if there are none.
-- A kept correlation is printed at the repair's places, or with as many more as it needs.
-- If a group is impossible by itself, the evidence is what its own table would get, at the places
-  that its own numbers need. Its variables keep their order and names, even x1, x2 and so on. It's the
-  first such group on the command line, and there's no repair.
-- A suspect is a variable that `--doubt` could name alone and get a repair, even at 100%. They're
-  listed by their least shrinkage, with ties in the table's order. `--places` has no effect on that.
-- NAMES is one row of CSV, whatever the table's separator, with quotes and spaces as in a table.
-  These are refused, even for a possible table: a name that's blank, unknown or given twice, a list
-  that isn't one row, a `--keep` of one name, and two different ones of the three options. A comma
-  at the end of NAMES is a blank name.
-- With `--repair-only`, a possible table that needs no shrinking gets just its usual verdict on
-  standard error, even if it was rounded.
-- With `--repair-only`, a report that can't be written to standard error isn't lost output. The
-  table is still printed, and the exit code is the verdict.
-- `--help` checks no table, and prints to standard output even beside `--repair-only`.
-- The evidence leaves out variables whose weight is 0. Its weights have no common factor, and the
-  first is positive. They're usually short, but needn't be the shortest or the fewest.
-- A possible table that's singular is reported with its rank.
-- A repair shrinks further than the stated minimum if rounding would undo it. With nothing kept, it
-  needn't use the least shrinkage that would survive rounding. With 4 more places than the table
-  needs, nothing is rounded.
-- `--places` has no limit. A huge one runs until it's stopped or memory runs out.
-- Zeros at the end of a number don't count toward the places that a table needs.
+Reading a table
+- Input is UTF-8. Spaces around an unquoted cell or just inside its quotes are ignored.
+- The separator is the last comma, semicolon or tab in the last line that isn't inside quotes, or
+  spaces if there's none. So between spaces, a last name with a comma in it has to be quoted, and
+  `a,b` above a lone 1 is one name.
+- Between spaces there are no blank cells. Even a quoted one is skipped, and the rest move left. But
+  below a lone 1 with no other separator, a blank row's cells are counted by its tabs.
+- Of the blank rows that could be a variable, the first is named, unless the table is refused for
+  some other reason too.
 - Names have to be different, not blank, and free of control characters. Names down the side have
   to match those along the top, in order.
-- To be sure that names that are numbers are read, put them along the top and down the side, with a
-  blank corner. Under any other corner they're refused, since they could be correlations.
-- A lone variable that's named both along the top and down the side needs a blank corner too, or it
-  could be two variables with a word such as `nan` for their correlation.
-- The separator is the last comma, semicolon or tab in the last line that isn't inside quotes, or
-  spaces if there's none. So between spaces, a last name with a comma in it has to be quoted.
-- Between spaces there are no blank cells. Even a quoted one is skipped, and the rest move left.
-- Input is UTF-8. Spaces around an unquoted cell or just inside its quotes are ignored, and a
-  decimal comma is refused.
-- Noise in a last digit is refused, as in a diagonal of 0.9999999999999999 or halves that differ.
-- These layouts are refused: a space outside a cell's quotes, as in `"a", "b"`, a tab after each
-  comma, lines that end in a lone CR, and R's `[1,]` and `[,1]` labels.
-- If several blank rows could be a variable, the first is named. A table that's refused for any
-  other reason gets that reason instead.
-- Below a lone 1 with no other separator, blank cells are counted by tabs. Blank rows above it are
-  skipped, so a tab-separated export with no names, in which every variable but the last is
-  constant, is read as a table of one variable.
+- Names that could be correlations are only sure to be read along the top and down the side, with a
+  blank corner. Under any other corner, names that are numbers are refused. So is a lone variable
+  that's named twice with no blank corner, since its name could be a word such as `nan`.
+- These are refused: a decimal comma, a space outside a cell's quotes, as in `"a", "b"`, a tab after
+  each comma, lines that end in a lone CR, and R's `[1,]` and `[,1]` labels.
+
+Lists of names
+- NAMES is separated by commas whatever the table's separator, and its quotes and spaces are read
+  as in a table.
+- These are refused, even for a possible table: a name that's blank, unknown or given twice, a list
+  that isn't one row, and a `--keep` of one name. A comma at the end of NAMES is a blank name.
+
+The report
+- A correlation beyond 1 or -1 makes a table impossible, and gets weights like any other.
+- The evidence leaves out variables whose weight is 0. Its weights have no common factor, and the
+  first is positive. They needn't be the shortest or the fewest.
+- With `--keep` or `--doubt`, the "To pass" line counts the kept pairs, even if there are none.
+- Of the groups that are impossible by themselves, the first on the command line is shown. It gets
+  the evidence that its own table would, at the places that its own numbers need. Its variables keep
+  their order and names, even x1, x2 and so on.
+- A variable is a suspect even if its correlations would have to shrink by 100%. Ties are in the
+  table's order, and `--places` has no effect on the list.
+- With `--repair-only`, a possible table that's rounded but not shrunk gets just its usual verdict
+  on standard error.
+
+Repairs
+- The correlations that aren't kept all move toward 0 by the same percentage, even one between two
+  doubted variables. The nearest possible table isn't looked for.
+- A repair never states less than the "To pass" figure, even where less would happen to pass once
+  it's rounded.
+- A kept correlation is printed at the repair's places, or with as many more as it needs.
+- Zeros at the end of a number don't count toward the places that a table needs.
+- `--places` has no limit. A huge one runs until it's stopped or memory runs out.

@@ -105,8 +105,11 @@ itself, at 4 more places than the table needs. Places that you give are obeyed, 
   blank ones. Other blank rows and trailing separators are skipped, as is padding around a table
   with names.
 
-**A triangle that's cut short at the end of a row is read as a smaller table,** unless it has names
-along the top. Give it those if it could arrive incomplete.
+**Put names along the top if a variable could go missing.** Without them, a triangle that's cut
+short at the end of a row is read as a smaller table. An export with no names can also lose a
+constant variable without warning. That happens if it's separated by spaces, or if it's separated
+by tabs and its blank rows are above a lone 1. Names along the top prevent these losses, except in
+a triangle that's cut down to its first row, where `a,b` above the 1 is read as one name.
 
 ## How it works
 The decimals become integers, and Bareiss's elimination removes one variable at a time from one
