@@ -1,6 +1,12 @@
 #!/bin/sh
-# Tests the output and exit codes of the built program, $PROGRAM. It runs in an empty folder.
+# Tests the output and exit codes of the built program, $PROGRAM.
 set -eu
+
+# It works in a folder of its own, so that a run by hand leaves no files behind.
+PROGRAM=$(realpath "$PROGRAM")
+scratch=$(mktemp -d)
+trap 'rm -rf "$scratch"' EXIT
+cd "$scratch"
 
 # Runs a command, saves what it prints in the files out and err, and checks its exit code.
 expect_exit() {
