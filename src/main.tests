@@ -4,9 +4,26 @@ import server/scenarios { CommandResult, run_command, start_command, write_file 
 const markets = ",stocks,bonds,gold\nstocks,1\nbonds,0.9,1\ngold,0.8,-0.7,1\n"
 const possible = "Possible: real data can have these correlations.\n"
 
+// a, b and c are impossible together, and so are d and e.
+const two_faults = "a,1\nb,0.9,1\nc,0.8,-0.7,1\nd,0.1,0.1,0.1,1\ne,0.1,0.1,0.1,1.2,1\n"
+
 fn with_tool(scene: fn()) {
   scenarios.run(main, autostart: false, files: [("markets.csv", markets)], scene)
 }
+
+// `report` is all that follows the heading, from the first weight on.
+fn rejection(report: Str) -> CommandResult {
+  heading = "Impossible: no real data has these correlations.\n\n"
+    + "Standardize these variables, multiply each by its weight, and add them up:\n"
+
+  CommandResult { exit_code: 1, stdout: heading + report }
+}
+
+fn refusal(message: Str) -> CommandResult {
+  CommandResult { exit_code: 2, stderr: "corrcheck: {message}\n" }
+}
+
+// ## The verdict
 
 test "accepts a possible table, and says if it's singular" with scenarios {
   with_tool(() => {
@@ -21,9 +38,6 @@ test "accepts a possible table, and says if it's singular" with scenarios {
 
 test "rejects an impossible table, with evidence and a repair" with scenarios {
   expected = """
-    Impossible: no real data has these correlations.
-
-    Standardize these variables, multiply each by its weight, and add them up:
        1  stocks
       -1  bonds
       -1  gold
@@ -39,9 +53,7 @@ test "rejects an impossible table, with evidence and a repair" with scenarios {
 
     """
 
-  with_tool(() => {
-    expect run_command("markets.csv") == CommandResult { exit_code: 1, stdout: expected }
-  })
+  with_tool(() => { expect run_command("markets.csv") == rejection(expected) })
 }
 
 test "a correlation beyond 1 is impossible, and other variables are left out" with scenarios {
@@ -54,19 +66,23 @@ test "a correlation beyond 1 is impossible, and other variables are left out" wi
   })
 }
 
-test "a repair is accepted when it's fed back" with scenarios {
+test "a possible table gets its usual answer, whatever is asked" with scenarios {
+  input = each("1\n.2,1\n.1,.3,1\n", "1\n.3,1\n-.3,-1,1\n")
   with_tool(() => {
-    places = each(0, 1, 2, 30)
-    output = run_command("markets.csv --places {places}").stdout
-    (_, some(repair)) = output.cut_text("as printed:\n\n") else panic("there's no repair")
-    expect repair.contains(if places == 0 { "stocks,1," } else { "stocks,1.{"0".repeat(places)}," })
-    expect run_command("", input: repair) == CommandResult { stdout: possible }
+    expect run_command(each("--keep x1,x2", "--doubt x3", "--suspects"), input)
+      == run_command("", input)
   })
 }
 
-fn refusal(message: Str) -> CommandResult {
-  CommandResult { exit_code: 2, stderr: "corrcheck: {message}\n" }
+test "lost output isn't taken for a verdict" with scenarios {
+  with_tool(() => {
+    process = start_command("markets.csv")
+    process.close_output()
+    expect process.wait_for_exit(1m) == 3
+  })
 }
+
+// ## Reading the table
 
 test "input that can't be read gets no verdict" with scenarios {
   with_tool(() => {
@@ -86,20 +102,57 @@ test "numpy's table for a constant and one other variable gets no verdict" with 
   })
 }
 
-test "lost output isn't taken for a verdict" with scenarios {
+test "an export whose last variable was constant isn't read as a smaller table" with scenarios {
   with_tool(() => {
-    process = start_command("markets.csv")
-    process.close_output()
-    expect process.wait_for_exit(1m) == 3
+    result = run_command(each("--repair-only", ""), input: "1.0,0.5,\n0.5,1.0,\n,,\n")
+    expect result.exit_code == 2 and result.stdout == ""
+    expect result.stderr.contains("line 3: ") and result.stderr.contains("blank")
   })
 }
+
+test "a narrower blank row is padding, and so is any below a table with names" with scenarios {
+  (input, expected) = each(
+    ("1.0,0.5,\n0.5,1.0,\n,\n\n", ",x1,x2\nx1,1.0000,0.5000\nx2,0.5000,1.0000\n"),
+    (",a,b,\na,1.0,0.5,\nb,0.5,1.0,\n,,,\n", ",a,b\na,1.0000,0.5000\nb,0.5000,1.0000\n"),
+  )
+
+  with_tool(() => {
+    expect run_command("--repair-only", input)
+      == CommandResult { stdout: expected, stderr: possible }
+  })
+}
+
+// ## The command line
+
+test "the help names the options" with scenarios {
+  with_tool(() => {
+    expect run_command("--help").stdout
+      .contains(each("--keep NAMES", "--doubt NAMES", "--suspects", "--repair-only"))
+  })
+}
+
+test "the help gives just one lower limit for --places" with scenarios {
+  with_tool(() => { expect run_command("--help").stdout.count("at least") == 1 })
+}
+
+test "different options together are refused" with scenarios {
+  with_tool(() => {
+    options = each(
+      "--keep stocks,bonds --doubt gold",
+      "--suspects --keep stocks,bonds",
+      "--doubt gold --suspects",
+    )
+    result = run_command("markets.csv {options}")
+    expect result.exit_code == 2 and result.stdout == ""
+    expect result.stderr.contains("can't be used together")
+  })
+}
+
+// ## --keep and --doubt
 
 test "--keep shrinks only the other correlations" with scenarios {
   input = "stocks,1\nbonds,0.9,1\ngold,0.8,-0.7,1\n"
   expected = """
-    Impossible: no real data has these correlations.
-
-    Standardize these variables, multiply each by its weight, and add them up:
        1  stocks
       -1  bonds
       -1  gold
@@ -116,17 +169,13 @@ test "--keep shrinks only the other correlations" with scenarios {
     """
 
   with_tool(() => {
-    expect run_command("--keep bonds,stocks", input)
-      == CommandResult { exit_code: 1, stdout: expected }
+    expect run_command("--keep bonds,stocks", input) == rejection(expected)
   })
 }
 
 test "separate groups are kept, and never rounded" with scenarios {
   input = "US,1\nEurope,0.875,1\n\"Gilts, 10y\",0.6,-0.3,1\nBunds,-0.2,0.5,0.8,1\n"
   expected = """
-    Impossible: no real data has these correlations.
-
-    Standardize these variables, multiply each by its weight, and add them up:
        1  Europe
        1  Gilts, 10y
       -1  Bunds
@@ -145,16 +194,13 @@ test "separate groups are kept, and never rounded" with scenarios {
 
   with_tool(() => {
     expect run_command("--places 2 --keep US,Europe --keep 'Bunds,\"Gilts, 10y\"'", input)
-      == CommandResult { exit_code: 1, stdout: expected }
+      == rejection(expected)
   })
 }
 
 test "--doubt may have to drop a variable's correlations" with scenarios {
   input = "1\n1,1\n0.3,0.3,1\n0.5,0.4,-0.2,1\n"
   expected = """
-    Impossible: no real data has these correlations.
-
-    Standardize these variables, multiply each by its weight, and add them up:
        6  x1
       -6  x2
       -1  x4
@@ -172,38 +218,7 @@ test "--doubt may have to drop a variable's correlations" with scenarios {
     """
 
   with_tool(() => {
-    expect run_command("--doubt x4", input) == CommandResult { exit_code: 1, stdout: expected }
-  })
-}
-
-test "a group that's impossible by itself gets its own evidence, and no repair" with scenarios {
-  input = "a,1\nb,0.9,1\nc,0.8,-0.7,1\nd,0.1,0.1,0.1,1\ne,0.1,0.1,0.1,1.2,1\n"
-  expected = """
-    Impossible: no real data has these correlations.
-
-    Standardize these variables, multiply each by its weight, and add them up:
-       1  a
-      -1  b
-      -1  c
-    The sum's variance would be exactly -1.8, which is below zero.
-
-    These correlations are all kept, so no repair can pass.
-
-    """
-
-  with_tool(() => {
-    expect run_command("--keep c,a,b", input) == CommandResult { exit_code: 1, stdout: expected }
-  })
-}
-
-test "the first impossible group on the command line is shown, at its own places" with scenarios {
-  input = "1\n1.5,1\n0,0.12345,1\n0,0,-1.25,1\n"
-  with_tool(() => {
-    expect run_command("--keep x2,x1 --keep x3,x4", input).stdout
-      .contains("up:\n   1  x1\n  -1  x2\nThe sum's variance would be exactly -1.0,")
-
-    expect run_command(each("--keep x4,x3 --keep x1,x2", "--doubt x2"), input).stdout
-      .contains("up:\n  1  x3\n  1  x4\nThe sum's variance would be exactly -0.50,")
+    expect run_command("--doubt x4", input) == rejection(expected)
   })
 }
 
@@ -217,11 +232,30 @@ test "doubting so much that nothing is kept gives the plain repair" with scenari
   })
 }
 
-test "a possible table gets its usual answer, whatever is asked" with scenarios {
-  input = each("1\n.2,1\n.1,.3,1\n", "1\n.3,1\n-.3,-1,1\n")
+test "a group that's impossible by itself gets its own evidence, and no repair" with scenarios {
+  expected = """
+       1  a
+      -1  b
+      -1  c
+    The sum's variance would be exactly -1.8, which is below zero.
+
+    These correlations are all kept, so no repair can pass.
+
+    """
+
   with_tool(() => {
-    expect run_command(each("--keep x1,x2", "--doubt x3", "--suspects"), input)
-      == run_command("", input)
+    expect run_command("--keep c,a,b", input: two_faults) == rejection(expected)
+  })
+}
+
+test "the first impossible group on the command line is shown, at its own places" with scenarios {
+  input = "1\n1.5,1\n0,0.12345,1\n0,0,-1.25,1\n"
+  with_tool(() => {
+    expect run_command("--keep x2,x1 --keep x3,x4", input).stdout
+      .contains("up:\n   1  x1\n  -1  x2\nThe sum's variance would be exactly -1.0,")
+
+    expect run_command(each("--keep x4,x3 --keep x1,x2", "--doubt x2"), input).stdout
+      .contains("up:\n  1  x3\n  1  x4\nThe sum's variance would be exactly -0.50,")
   })
 }
 
@@ -237,36 +271,168 @@ test "names that are at fault are refused, even for a possible table" with scena
   })
 }
 
-test "different options together are refused" with scenarios {
+// ## --places, and what rounding costs
+
+test "a repair is accepted when it's fed back" with scenarios {
   with_tool(() => {
-    options = each(
-      "--keep stocks,bonds --doubt gold",
-      "--suspects --keep stocks,bonds",
-      "--doubt gold --suspects",
-    )
-    result = run_command("markets.csv {options}")
-    expect result.exit_code == 2 and result.stdout == ""
-    expect result.stderr.contains("can't be used together")
+    places = each(0, 1, 2, 30)
+    output = run_command("markets.csv --places {places}").stdout
+    (_, some(repair)) = output.cut_text("as printed:\n\n") else panic("there's no repair")
+    expect repair.contains(if places == 0 { "stocks,1," } else { "stocks,1.{"0".repeat(places)}," })
+    expect run_command("", input: repair) == CommandResult { stdout: possible }
   })
 }
 
-test "the help names the options" with scenarios {
+test "beside a kept total, a possible table is shrunk no more than rounding needs" with scenarios {
+  input = "1\n0.6346,1\n0.8902,0.9170,1\n0.5690,0.5962,0.6451,1\n"
   with_tool(() => {
-    expect run_command("--help").stdout
-      .contains(each("--keep NAMES", "--doubt NAMES", "--suspects", "--repair-only"))
+    result = run_command("--repair-only --places 2 --keep x1,x2,x3", input)
+    expect result.exit_code == 0 and result.stderr.contains("Shrunk by 1.04% ")
+    expect result.stdout
+      == ",x1,x2,x3,x4\nx1,1.00,0.6346,0.8902,0.56\nx2,0.6346,1.00,0.917,0.58\n"
+        + "x3,0.8902,0.917,1.00,0.63\nx4,0.56,0.58,0.63,1.00\n"
   })
 }
 
-test "the help gives just one lower limit for --places" with scenarios {
-  with_tool(() => { expect run_command("--help").stdout.count("at least") == 1 })
+test "beside a kept total, an impossible table is shrunk no more than rounding needs"
+    with scenarios {
+  input = "1\n0.2090,1\n0.7179,0.8308,1\n0.3445,0.3932,0.4810,1\n"
+  expected = """
+        567  x1
+        710  x2
+      -1000  x3
+          7  x4
+    The sum's variance would be exactly -13.2910, which is below zero.
+
+    To pass with 3 of 6 correlations kept, the rest have to shrink toward 0 by 19.85%. 19.84% isn't enough.
+    Shrunk by 21.16% and rounded toward 0 at 2 places, this table passes exactly as printed:
+
+    ,x1,x2,x3,x4
+    x1,1.00,0.209,0.7179,0.27
+    x2,0.209,1.00,0.8308,0.30
+    x3,0.7179,0.8308,1.00,0.37
+    x4,0.27,0.30,0.37,1.00
+
+    """
+
+  with_tool(() => {
+    expect run_command("--places 2 --doubt x4", input) == rejection(expected)
+  })
 }
+
+// The first three variables are shares of a whole, so each later row's first three add up to 0.
+const shares = """
+  1
+  -0.5,1
+  -0.5,-0.5,1
+  0.1414,-0.0781,-0.0633,1
+  0.1342,-0.0856,-0.0486,0,1
+  -0.1968,0.0303,0.1665,0.4,-0.6,1
+  0.0059,-0.2435,0.2376,0.3,0.1,-0.2,1
+  0.1462,0.155,-0.3012,0.6,0.5,0.4,0.1,1
+
+  """
+
+test "places that are given are obeyed, whatever they cost" with scenarios {
+  expected = """
+    ,x1,x2,x3,x4,x5,x6,x7,x8
+    x1,1.0000,-0.5000,-0.5000,0.1283,0.1218,-0.1786,0.0053,0.1327
+    x2,-0.5000,1.0000,-0.5000,-0.0709,-0.0777,0.0275,-0.2210,0.1407
+    x3,-0.5000,-0.5000,1.0000,-0.0574,-0.0441,0.1511,0.2157,-0.2734
+    x4,0.1283,-0.0709,-0.0574,1.0000,0.0000,0.3632,0.2724,0.5448
+    x5,0.1218,-0.0777,-0.0441,0.0000,1.0000,-0.5448,0.0908,0.4540
+    x6,-0.1786,0.0275,0.1511,0.3632,-0.5448,1.0000,-0.1816,0.3632
+    x7,0.0053,-0.2210,0.2157,0.2724,0.0908,-0.1816,1.0000,0.0908
+    x8,0.1327,0.1407,-0.2734,0.5448,0.4540,0.3632,0.0908,1.0000
+
+    """
+
+  with_tool(() => {
+    result = run_command("--repair-only --places 4 --keep x1,x2,x3", input: shares)
+    expect result.exit_code == 1 and result.stdout == expected
+    expect result.stderr.contains("Shrunk by 9.20% ")
+  })
+}
+
+test "a repair gets more places where the default ones would cost a point of shrinkage"
+    with scenarios {
+  expected = """
+       3  x5
+       3  x6
+       1  x7
+      -3  x8
+    The sum's variance would be exactly -0.2000, which is below zero.
+
+    To pass with 3 of 28 correlations kept, the rest have to shrink toward 0 by 7.85%. 7.84% isn't enough.
+    Shrunk by 7.85% and rounded toward 0 at 8 places, this table passes exactly as printed:
+
+    ,x1,x2,x3,x4,x5,x6,x7,x8
+    x1,1.00000000,-0.50000000,-0.50000000,0.13030010,0.12366530,-0.18135120,0.00543685,0.13472330
+    x2,-0.50000000,1.00000000,-0.50000000,-0.07196915,-0.07888040,0.02792145,-0.22438525,0.14283250
+    x3,-0.50000000,-0.50000000,1.00000000,-0.05833095,-0.04478490,0.15342975,0.21894840,-0.27755580
+    x4,0.13030010,-0.07196915,-0.05833095,1.00000000,0.00000000,0.36860000,0.27645000,0.55290000
+    x5,0.12366530,-0.07888040,-0.04478490,0.00000000,1.00000000,-0.55290000,0.09215000,0.46075000
+    x6,-0.18135120,0.02792145,0.15342975,0.36860000,-0.55290000,1.00000000,-0.18430000,0.36860000
+    x7,0.00543685,-0.22438525,0.21894840,0.27645000,0.09215000,-0.18430000,1.00000000,0.09215000
+    x8,0.13472330,0.14283250,-0.27755580,0.55290000,0.46075000,0.36860000,0.09215000,1.00000000
+
+    """
+
+  with_tool(() => {
+    expect run_command("--keep x1,x2,x3", input: shares) == rejection(expected)
+  })
+}
+
+test "a repair keeps the default places where they cost less than a point" with scenarios {
+  input = "1\n-0.5,1\n-0.5,-0.5,1\n0.17,0.1338,-0.3038,1\n-0.2883,-0.2174,0.5057,0.7,1\n"
+  expected = """
+       1  x3
+       1  x4
+      -1  x5
+    The sum's variance would be exactly -0.0190, which is below zero.
+
+    To pass with 3 of 10 correlations kept, the rest have to shrink toward 0 by 2.47%. 2.46% isn't enough.
+    Shrunk by 2.52% and rounded toward 0 at 4 places, this table passes exactly as printed:
+
+    ,x1,x2,x3,x4,x5
+    x1,1.0000,-0.5000,-0.5000,0.1657,-0.2810
+    x2,-0.5000,1.0000,-0.5000,0.1304,-0.2119
+    x3,-0.5000,-0.5000,1.0000,-0.2961,0.4929
+    x4,0.1657,0.1304,-0.2961,1.0000,0.6823
+    x5,-0.2810,-0.2119,0.4929,0.6823,1.0000
+
+    """
+
+  with_tool(() => {
+    expect run_command("--keep x1,x2,x3", input) == rejection(expected)
+  })
+}
+
+test "the default places are given up at a cost of 1 point, and not at 0.99" with scenarios {
+  group = "1\n-0.5,1\n-0.5,-0.5,1\n"
+  costly = group
+    + "0.3452,0.0053,-0.3505,1\n0.1067,0.0587,-0.1654,0.5,1\n"
+    + "-0.146,-0.3185,0.4645,-0.2,-0.4,1\n-0.206,-0.3957,0.6017,0.3,0.2,-0.4,1\n"
+  cheaper = group
+    + "-0.2009,0.342,-0.1411,1\n0.0909,0.4157,-0.5066,0,1\n"
+    + "-0.0053,0.2337,-0.2284,-0.3,-0.4,1\n0.4708,0.4287,-0.8995,0,-0.3,0.3,1\n"
+
+  (input, options, expected) = each(
+    (costly, "--places 4", "7.58% isn't enough.\nShrunk by 8.59% and rounded toward 0 at 4 "),
+    (costly, "", "7.58% isn't enough.\nShrunk by 7.59% and rounded toward 0 at 8 "),
+    (cheaper, "", "18.70% isn't enough.\nShrunk by 19.70% and rounded toward 0 at 4 "),
+  )
+
+  with_tool(() => {
+    expect run_command("--keep x1,x2,x3 {options}", input).stdout.contains(expected)
+  })
+}
+
+// ## --suspects
 
 test "--suspects lists the variables to doubt, least shrinkage first" with scenarios {
   input = "oil,1\ngas,0.7,1\ncoal,0.3,0.2,1\npower,0.7,-0.2,0.2,1\nsteel,0.3,0.2,0.4,0.2,1\n"
   expected = """
-    Impossible: no real data has these correlations.
-
-    Standardize these variables, multiply each by its weight, and add them up:
        1  oil
       -1  gas
       -1  power
@@ -280,16 +446,12 @@ test "--suspects lists the variables to doubt, least shrinkage first" with scena
     """
 
   with_tool(() => {
-    expect run_command("--suspects", input) == CommandResult { exit_code: 1, stdout: expected }
+    expect run_command("--suspects", input) == rejection(expected)
   })
 }
 
 test "--suspects says when no one variable would do" with scenarios {
-  input = "a,1\nb,0.9,1\nc,0.8,-0.7,1\nd,0.1,0.1,0.1,1\ne,0.1,0.1,0.1,1.2,1\n"
   expected = """
-    Impossible: no real data has these correlations.
-
-    Standardize these variables, multiply each by its weight, and add them up:
        1  d
       -1  e
     The sum's variance would be exactly -0.4, which is below zero.
@@ -299,7 +461,7 @@ test "--suspects says when no one variable would do" with scenarios {
     """
 
   with_tool(() => {
-    expect run_command("--suspects", input) == CommandResult { exit_code: 1, stdout: expected }
+    expect run_command("--suspects", input: two_faults) == rejection(expected)
   })
 }
 
@@ -311,6 +473,8 @@ test "suspects are aligned on the widest percentage, and --places has no effect"
     ).stdout.ends_with("shrink by:\n    0.50%  x3\n    0.51%  x2\n  100.00%  x1\n")
   })
 }
+
+// ## --repair-only
 
 test "--repair-only prints the repair, and the rest of the report on standard error"
     with scenarios {
@@ -411,181 +575,5 @@ test "--repair-only says if its table was lost" with scenarios {
     process.close_output()
     expect process.wait_for_exit(1m) == 3
     expect process.stderr().contains("corrcheck: the output is incomplete")
-  })
-}
-
-test "beside a kept total, a possible table is shrunk no more than rounding needs" with scenarios {
-  input = "1\n0.6346,1\n0.8902,0.9170,1\n0.5690,0.5962,0.6451,1\n"
-  with_tool(() => {
-    result = run_command("--repair-only --places 2 --keep x1,x2,x3", input)
-    expect result.exit_code == 0 and result.stderr.contains("Shrunk by 1.04% ")
-    expect result.stdout
-      == ",x1,x2,x3,x4\nx1,1.00,0.6346,0.8902,0.56\nx2,0.6346,1.00,0.917,0.58\n"
-        + "x3,0.8902,0.917,1.00,0.63\nx4,0.56,0.58,0.63,1.00\n"
-  })
-}
-
-test "beside a kept total, an impossible table is shrunk no more than rounding needs"
-    with scenarios {
-  input = "1\n0.2090,1\n0.7179,0.8308,1\n0.3445,0.3932,0.4810,1\n"
-  expected = """
-    Impossible: no real data has these correlations.
-
-    Standardize these variables, multiply each by its weight, and add them up:
-        567  x1
-        710  x2
-      -1000  x3
-          7  x4
-    The sum's variance would be exactly -13.2910, which is below zero.
-
-    To pass with 3 of 6 correlations kept, the rest have to shrink toward 0 by 19.85%. 19.84% isn't enough.
-    Shrunk by 21.16% and rounded toward 0 at 2 places, this table passes exactly as printed:
-
-    ,x1,x2,x3,x4
-    x1,1.00,0.209,0.7179,0.27
-    x2,0.209,1.00,0.8308,0.30
-    x3,0.7179,0.8308,1.00,0.37
-    x4,0.27,0.30,0.37,1.00
-
-    """
-
-  with_tool(() => {
-    expect run_command("--places 2 --doubt x4", input)
-      == CommandResult { exit_code: 1, stdout: expected }
-  })
-}
-
-// The first three variables are shares of a whole, so each later row's first three add up to 0.
-const shares = """
-  1
-  -0.5,1
-  -0.5,-0.5,1
-  0.1414,-0.0781,-0.0633,1
-  0.1342,-0.0856,-0.0486,0,1
-  -0.1968,0.0303,0.1665,0.4,-0.6,1
-  0.0059,-0.2435,0.2376,0.3,0.1,-0.2,1
-  0.1462,0.155,-0.3012,0.6,0.5,0.4,0.1,1
-
-  """
-
-test "a repair gets more places where the default ones would cost a point of shrinkage"
-    with scenarios {
-  expected = """
-    Impossible: no real data has these correlations.
-
-    Standardize these variables, multiply each by its weight, and add them up:
-       3  x5
-       3  x6
-       1  x7
-      -3  x8
-    The sum's variance would be exactly -0.2000, which is below zero.
-
-    To pass with 3 of 28 correlations kept, the rest have to shrink toward 0 by 7.85%. 7.84% isn't enough.
-    Shrunk by 7.85% and rounded toward 0 at 8 places, this table passes exactly as printed:
-
-    ,x1,x2,x3,x4,x5,x6,x7,x8
-    x1,1.00000000,-0.50000000,-0.50000000,0.13030010,0.12366530,-0.18135120,0.00543685,0.13472330
-    x2,-0.50000000,1.00000000,-0.50000000,-0.07196915,-0.07888040,0.02792145,-0.22438525,0.14283250
-    x3,-0.50000000,-0.50000000,1.00000000,-0.05833095,-0.04478490,0.15342975,0.21894840,-0.27755580
-    x4,0.13030010,-0.07196915,-0.05833095,1.00000000,0.00000000,0.36860000,0.27645000,0.55290000
-    x5,0.12366530,-0.07888040,-0.04478490,0.00000000,1.00000000,-0.55290000,0.09215000,0.46075000
-    x6,-0.18135120,0.02792145,0.15342975,0.36860000,-0.55290000,1.00000000,-0.18430000,0.36860000
-    x7,0.00543685,-0.22438525,0.21894840,0.27645000,0.09215000,-0.18430000,1.00000000,0.09215000
-    x8,0.13472330,0.14283250,-0.27755580,0.55290000,0.46075000,0.36860000,0.09215000,1.00000000
-
-    """
-
-  with_tool(() => {
-    expect run_command("--keep x1,x2,x3", input: shares)
-      == CommandResult { exit_code: 1, stdout: expected }
-  })
-}
-
-test "places that are given are obeyed, whatever they cost" with scenarios {
-  expected = """
-    ,x1,x2,x3,x4,x5,x6,x7,x8
-    x1,1.0000,-0.5000,-0.5000,0.1283,0.1218,-0.1786,0.0053,0.1327
-    x2,-0.5000,1.0000,-0.5000,-0.0709,-0.0777,0.0275,-0.2210,0.1407
-    x3,-0.5000,-0.5000,1.0000,-0.0574,-0.0441,0.1511,0.2157,-0.2734
-    x4,0.1283,-0.0709,-0.0574,1.0000,0.0000,0.3632,0.2724,0.5448
-    x5,0.1218,-0.0777,-0.0441,0.0000,1.0000,-0.5448,0.0908,0.4540
-    x6,-0.1786,0.0275,0.1511,0.3632,-0.5448,1.0000,-0.1816,0.3632
-    x7,0.0053,-0.2210,0.2157,0.2724,0.0908,-0.1816,1.0000,0.0908
-    x8,0.1327,0.1407,-0.2734,0.5448,0.4540,0.3632,0.0908,1.0000
-
-    """
-
-  with_tool(() => {
-    result = run_command("--repair-only --places 4 --keep x1,x2,x3", input: shares)
-    expect result.exit_code == 1 and result.stdout == expected
-    expect result.stderr.contains("Shrunk by 9.20% ")
-  })
-}
-
-test "a repair keeps the default places where they cost less than a point" with scenarios {
-  input = "1\n-0.5,1\n-0.5,-0.5,1\n0.17,0.1338,-0.3038,1\n-0.2883,-0.2174,0.5057,0.7,1\n"
-  expected = """
-    Impossible: no real data has these correlations.
-
-    Standardize these variables, multiply each by its weight, and add them up:
-       1  x3
-       1  x4
-      -1  x5
-    The sum's variance would be exactly -0.0190, which is below zero.
-
-    To pass with 3 of 10 correlations kept, the rest have to shrink toward 0 by 2.47%. 2.46% isn't enough.
-    Shrunk by 2.52% and rounded toward 0 at 4 places, this table passes exactly as printed:
-
-    ,x1,x2,x3,x4,x5
-    x1,1.0000,-0.5000,-0.5000,0.1657,-0.2810
-    x2,-0.5000,1.0000,-0.5000,0.1304,-0.2119
-    x3,-0.5000,-0.5000,1.0000,-0.2961,0.4929
-    x4,0.1657,0.1304,-0.2961,1.0000,0.6823
-    x5,-0.2810,-0.2119,0.4929,0.6823,1.0000
-
-    """
-
-  with_tool(() => {
-    expect run_command("--keep x1,x2,x3", input) == CommandResult { exit_code: 1, stdout: expected }
-  })
-}
-
-test "the default places are given up at a cost of 1 point, and not at 0.99" with scenarios {
-  group = "1\n-0.5,1\n-0.5,-0.5,1\n"
-  costly = group
-    + "0.3452,0.0053,-0.3505,1\n0.1067,0.0587,-0.1654,0.5,1\n"
-    + "-0.146,-0.3185,0.4645,-0.2,-0.4,1\n-0.206,-0.3957,0.6017,0.3,0.2,-0.4,1\n"
-  cheaper = group
-    + "-0.2009,0.342,-0.1411,1\n0.0909,0.4157,-0.5066,0,1\n"
-    + "-0.0053,0.2337,-0.2284,-0.3,-0.4,1\n0.4708,0.4287,-0.8995,0,-0.3,0.3,1\n"
-
-  (input, options, expected) = each(
-    (costly, "--places 4", "7.58% isn't enough.\nShrunk by 8.59% and rounded toward 0 at 4 "),
-    (costly, "", "7.58% isn't enough.\nShrunk by 7.59% and rounded toward 0 at 8 "),
-    (cheaper, "", "18.70% isn't enough.\nShrunk by 19.70% and rounded toward 0 at 4 "),
-  )
-
-  with_tool(() => {
-    expect run_command("--keep x1,x2,x3 {options}", input).stdout.contains(expected)
-  })
-}
-
-test "an export whose last variable was constant isn't read as a smaller table" with scenarios {
-  with_tool(() => {
-    result = run_command(each("--repair-only", ""), input: "1.0,0.5,\n0.5,1.0,\n,,\n")
-    expect result.exit_code == 2 and result.stdout == ""
-    expect result.stderr.contains("line 3: ") and result.stderr.contains("blank")
-  })
-}
-
-test "a narrower blank row is padding, and so is any below a table with names" with scenarios {
-  (input, expected) = each(
-    ("1.0,0.5,\n0.5,1.0,\n,\n\n", ",x1,x2\nx1,1.0000,0.5000\nx2,0.5000,1.0000\n"),
-    (",a,b,\na,1.0,0.5,\nb,0.5,1.0,\n,,,\n", ",a,b\na,1.0000,0.5000\nb,0.5000,1.0000\n"),
-  )
-
-  with_tool(() => {
-    expect run_command("--repair-only", input)
-      == CommandResult { stdout: expected, stderr: possible }
   })
 }
