@@ -4,6 +4,9 @@ import server/scenarios { CommandResult, run_command, start_command, write_file 
 const markets = ",stocks,bonds,gold\nstocks,1\nbonds,0.9,1\ngold,0.8,-0.7,1\n"
 const possible = "Possible: real data can have these correlations.\n"
 
+const rank_2_of_3 = "The table is singular, with rank 2 of 3, "
+  + "so some variables are exact combinations of others.\n"
+
 // a, b and c are impossible together, and so are d and e.
 const two_faults = "a,1\nb,0.9,1\nc,0.8,-0.7,1\nd,0.1,0.1,0.1,1\ne,0.1,0.1,0.1,1.2,1\n"
 
@@ -28,11 +31,8 @@ fn refusal(message: Str) -> CommandResult {
 test "accepts a possible table, and says if it's singular" with scenarios {
   with_tool(() => {
     expect run_command(each("", "-"), input: "1 .5\n.5 1\n") == CommandResult { stdout: possible }
-    expect run_command("", input: "1\n.3,1\n-.3,-1,1\n") == CommandResult {
-      stdout: possible
-        + "The table is singular, with rank 2 of 3, "
-        + "so some variables are exact combinations of others.\n",
-    }
+    expect run_command("", input: "1\n.3,1\n-.3,-1,1\n")
+      == CommandResult { stdout: possible + rank_2_of_3 }
   })
 }
 
@@ -84,6 +84,14 @@ test "lost output isn't taken for a verdict" with scenarios {
 
 // ## Reading the table
 
+test "reads a spreadsheet's upper triangle from a file" with scenarios {
+  text = "\u{feff};cash;bonds;stocks\r\ncash;1;-.5;-5e-1\r\nbonds;;1.0;-0.50\r\nstocks;;;1\r\n"
+  with_tool(() => {
+    write_file("shares.csv", text)
+    expect run_command("shares.csv") == CommandResult { stdout: possible + rank_2_of_3 }
+  })
+}
+
 test "input that can't be read gets no verdict" with scenarios {
   with_tool(() => {
     write_file("latin1.csv", [u8(0xe9), ',', '1'])
@@ -119,6 +127,20 @@ test "a narrower blank row is padding, and so is any below a table with names" w
   with_tool(() => {
     expect run_command("--repair-only", input)
       == CommandResult { stdout: expected, stderr: possible }
+  })
+}
+
+test "below a lone 1, a blank row's tabs count its cells" with scenarios {
+  with_tool(() => {
+    expect run_command("", input: "1.0\t\n\t\n")
+      == refusal("line 2: the table has 1 variable, but this row of 2 blank cells could be another")
+  })
+}
+
+test "between spaces, a blank row has no cells" with scenarios {
+  with_tool(() => {
+    expect run_command("--repair-only", input: "1.0 0.5 \n0.5 1.0 \n      \n")
+      == CommandResult { stdout: ",x1,x2\nx1,1.0000,0.5000\nx2,0.5000,1.0000\n", stderr: possible }
   })
 }
 
@@ -283,6 +305,50 @@ test "a repair is accepted when it's fed back" with scenarios {
   })
 }
 
+test "with nothing kept, a repair shrinks further if rounding would undo it" with scenarios {
+  expected = """
+       1  x1
+       1  x2
+      -2  x3
+    The sum's variance would be exactly -0.06, which is below zero.
+
+    To pass, every correlation has to shrink toward 0 by 1.46%. 1.45% isn't enough.
+    Shrunk by 3.23% and rounded toward 0 at 1 place, this table passes exactly as printed:
+
+    ,x1,x2,x3
+    x1,1.0,0.6,0.8
+    x2,0.6,1.0,0.8
+    x3,0.8,0.8,1.0
+
+    """
+
+  with_tool(() => {
+    expect run_command("--places 1", input: "1\n0.69,1\n0.93,0.93,1\n") == rejection(expected)
+  })
+}
+
+test "a repair never states less than the figure to pass, though less would do" with scenarios {
+  expected = """
+       1  stocks
+      -1  bonds
+      -1  gold
+    The sum's variance would be exactly -1.8, which is below zero.
+
+    To pass with 1 of 3 correlations kept, the rest have to shrink toward 0 by 70.19%. 70.18% isn't enough.
+    Shrunk by 70.19% and rounded toward 0 at 1 place, this table passes exactly as printed:
+
+    ,stocks,bonds,gold
+    stocks,1.0,0.9,0.2
+    bonds,0.9,1.0,-0.2
+    gold,0.2,-0.2,1.0
+
+    """
+
+  with_tool(() => {
+    expect run_command("markets.csv --keep stocks,bonds --places 1") == rejection(expected)
+  })
+}
+
 test "beside a kept total, a possible table is shrunk no more than rounding needs" with scenarios {
   input = "1\n0.6346,1\n0.8902,0.9170,1\n0.5690,0.5962,0.6451,1\n"
   with_tool(() => {
@@ -425,6 +491,30 @@ test "the default places are given up at a cost of 1 point, and not at 0.99" wit
 
   with_tool(() => {
     expect run_command("--keep x1,x2,x3 {options}", input).stdout.contains(expected)
+  })
+}
+
+test "within a point of 100%, the default places stay, even if only 100% passes" with scenarios {
+  input = "1\n-0.5,1\n-0.5,-0.5,1\n244.36,25.3,-269.66,1\n-247.38,-421.65,669.03,0,1\n"
+  expected = """
+       1  x3
+      -1  x5
+    The sum's variance would be exactly -1336.06, which is below zero.
+
+    To pass with 3 of 10 correlations kept, the rest have to shrink toward 0 by 99.87%. 99.86% isn't enough.
+    Shrunk by 100.00% and rounded toward 0 at 4 places, this table passes exactly as printed:
+
+    ,x1,x2,x3,x4,x5
+    x1,1.0000,-0.5000,-0.5000,0.0000,0.0000
+    x2,-0.5000,1.0000,-0.5000,0.0000,0.0000
+    x3,-0.5000,-0.5000,1.0000,0.0000,0.0000
+    x4,0.0000,0.0000,0.0000,1.0000,0.0000
+    x5,0.0000,0.0000,0.0000,0.0000,1.0000
+
+    """
+
+  with_tool(() => {
+    expect run_command("--keep x1,x2,x3", input) == rejection(expected)
   })
 }
 
