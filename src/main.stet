@@ -16,6 +16,7 @@ import ./report
 import ./requests { Request }
 import ./sheets { Sheet }
 import ./shrinking
+import ./suggestions
 import ./suspects
 import ./triangles
 
@@ -126,7 +127,7 @@ fn check(sheet: Sheet, request: Request, places: Size?, output: Output) -> Outco
   // A possible table's repair is never shrunk without saying so.
   claim if succeeds and result is :possible and output is :repair_only {
     last report.possible returned verdict
-      and last repairs.restate(_, kept, _) returned repair
+      and last suggestions.restate(_, kept, _) returned repair
       and (if request is :keep(asked) {
         kept == asked
       } else {
@@ -149,7 +150,7 @@ fn check(sheet: Sheet, request: Request, places: Size?, output: Output) -> Outco
       and last shrinking.least_needed returned needed
       and needed > 0
       and shrinking.is_least_for(sheet.table, Kept.nothing(sheet.table.size()), needed)
-      and last repairs.suggest returned repair
+      and last suggestions.suggest returned repair
       and repair.is_best_for(sheet, Kept.nothing(sheet.table.size()), needed, places)
       and output.has_printed(
         report.impossible(sheet.names, found)
@@ -169,7 +170,7 @@ fn check(sheet: Sheet, request: Request, places: Size?, output: Output) -> Outco
       and last shrinking.least_needed returned needed
       and needed > 0
       and shrinking.is_least_for(sheet.table, kept, needed)
-      and last repairs.suggest returned repair
+      and last suggestions.suggest returned repair
       and repair.is_best_for(sheet, kept, needed, places)
       and output.has_printed(
         report.impossible(sheet.names, found)
@@ -231,7 +232,7 @@ fn restate(sheet: Sheet, request: Request, places: Size?, output: Output) {
   proved require if request is :keep(kept) { kept.size() == sheet.table.size() }
 
   kept = if request is :keep(asked) { asked } else { Kept.nothing(sheet.table.size()) }
-  repair = repairs.restate(sheet, kept, places)
+  repair = suggestions.restate(sheet, kept, places)
   if repair.shrinkage > 0 {
     output.tell(report.spoiled_by_rounding + report.repair_heading(repair))
   }
@@ -252,7 +253,7 @@ fn repair_all(sheet: Sheet, weights: [Integer], places: Size?, output: Output) {
   proof keeping.diagonal_allows_repair(kept, sheet.table)
   needed = shrinking.least_needed(sheet.table, kept)
   output.tell(report.shrinkage(needed))
-  print_repair(repairs.suggest(sheet, kept, needed, places), output)
+  print_repair(suggestions.suggest(sheet, kept, needed, places), output)
 }
 
 fn repair_rest(sheet: Sheet, weights: [Integer], kept: Kept, places: Size?, output: Output) {
@@ -267,7 +268,7 @@ fn repair_rest(sheet: Sheet, weights: [Integer], kept: Kept, places: Size?, outp
   _ = print_evidence(sheet.names, sheet.table, weights, output)
   needed = shrinking.least_needed(sheet.table, kept)
   output.tell(report.shrinkage_of_rest(kept, needed))
-  print_repair(repairs.suggest(sheet, kept, needed, places), output)
+  print_repair(suggestions.suggest(sheet, kept, needed, places), output)
 }
 
 fn list_suspects(sheet: Sheet, weights: [Integer], output: Output) {

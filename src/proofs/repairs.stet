@@ -1,6 +1,6 @@
 part of repairs
 
-proof fn text_has_rounded_table(repair: Repair, sheet: Sheet, kept: Kept, printed: Printout) {
+pub proof fn text_has_rounded_table(repair: Repair, sheet: Sheet, kept: Kept, printed: Printout) {
   spec n = sheet.names.size
 
   require printed.names == sheet.names, kept.size() == n, grid_of(repair.csv).shows(printed)
@@ -32,7 +32,7 @@ proof fn text_has_rounded_table(repair: Repair, sheet: Sheet, kept: Kept, printe
 }
 
 // Shrinking by 100% leaves a text that reads as a table with just the kept correlations.
-proof fn full_shrinkage_passes(repair: Repair, sheet: Sheet, kept: Kept, read_back: Table) {
+pub proof fn full_shrinkage_passes(repair: Repair, sheet: Sheet, kept: Kept, read_back: Table) {
   spec grid = grid_of(repair.csv)
   spec table = sheet.table
 
@@ -65,7 +65,7 @@ proof fn full_shrinkage_passes(repair: Repair, sheet: Sheet, kept: Kept, read_ba
 }
 
 // If nothing is shrunk or rounded, the text reads as the same possible table.
-proof fn unrounded_table_passes(repair: Repair, sheet: Sheet, kept: Kept, read_back: Table) {
+pub proof fn unrounded_table_passes(repair: Repair, sheet: Sheet, kept: Kept, read_back: Table) {
   spec grid = grid_of(repair.csv)
   spec table = sheet.table
 
@@ -148,7 +148,7 @@ proof fn text_reads_as_rounded(
   }
 }
 
-proof fn one_more_fails(sheet: Sheet, kept: Kept, places: Size, start: Int, shrinkage: Int) {
+pub proof fn one_more_fails(sheet: Sheet, kept: Kept, places: Size, start: Int, shrinkage: Int) {
   spec rule = rule_for(sheet.table.places, shrinkage, places)
 
   require none_passes(sheet, kept, places, start, shrinkage)
@@ -174,7 +174,7 @@ proof fn one_more_fails(sheet: Sheet, kept: Kept, places: Size, start: Int, shri
 }
 
 // If one repair's text is impossible, so is any other's with the same shrinkage and places.
-proof fn rejected_text_settles_it(
+pub proof fn rejected_text_settles_it(
   repair: Repair,
   sheet: Sheet,
   kept: Kept,
@@ -191,7 +191,12 @@ proof fn rejected_text_settles_it(
 }
 
 // With four more places than the table's, the text reads as the table that's shrunk exactly.
-proof fn exactly_shrunk_table_passes(repair: Repair, sheet: Sheet, kept: Kept, read_back: Table) {
+pub proof fn exactly_shrunk_table_passes(
+  repair: Repair,
+  sheet: Sheet,
+  kept: Kept,
+  read_back: Table,
+) {
   spec table = sheet.table
 
   require repair.places == table.places + 4

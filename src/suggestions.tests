@@ -1,4 +1,8 @@
+import ./drafts { rounded }
+import ./elimination
+import ./estimates
 import ./samples { has_no_negative_minor, random_kept, random_table, real_table, table_of }
+import ./decimals
 
 fn sheet_of(table: Table) -> Sheet {
   Sheet { names: List.filled_by(table.size(), i => "v{i}"), table }
