@@ -127,7 +127,7 @@ fn check(sheet: Sheet, request: Request, places: Size?, output: Output) -> Outco
   // A possible table's repair is never shrunk without saying so.
   claim if succeeds and result is :possible and output is :repair_only {
     last report.possible returned verdict
-      and last suggestions.restate(_, kept, _) returned repair
+      and last suggestions.suggest(_, kept, _, _) returned repair
       and (if request is :keep(asked) {
         kept == asked
       } else {
@@ -232,7 +232,7 @@ fn restate(sheet: Sheet, request: Request, places: Size?, output: Output) {
   proved require if request is :keep(kept) { kept.size() == sheet.table.size() }
 
   kept = if request is :keep(asked) { asked } else { Kept.nothing(sheet.table.size()) }
-  repair = suggestions.restate(sheet, kept, places)
+  repair = suggestions.suggest(sheet, kept, 0, places)
   if repair.shrinkage > 0 {
     output.tell(report.spoiled_by_rounding + report.repair_heading(repair))
   }

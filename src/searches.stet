@@ -10,60 +10,54 @@ import ./sheets { Sheet }
 import ./shrinking { Shrinkage, total }
 import ./witnesses { Witness }
 
-// Finds a repair in a few tries, but may leap over one that shrinks less.
-pub fn leap_to_repair(sheet: Sheet, kept: Kept, needed: Shrinkage, places: Size) -> Repair {
-  require needed > 0
-  proved require sheet.is_valid(),
-    kept.size() == sheet.table.size(),
-    kept.allows_repair(sheet.table)
-  claim result.is_right_for(sheet, kept, needed, places)
+// The search for a repair that keeps nothing. It takes a few tries, but may leap over one that
+// shrinks less. It gives up when it gets to 100%.
+pub fn leap(sheet: Sheet, places: Size, start: Shrinkage) -> Repair? {
+  require start > 0
+  proved require sheet.is_valid()
+  claim if result is some(repair) {
+    every kept: Kept {
+      if kept.is_nothing(sheet.table.size()) { repair.is_right_for(sheet, kept, start, places) }
+    }
+  }
 
-  var shrinkage = needed, stride = 1
+  var shrinkage = start, stride = 1
   loop {
-    invariant shrinkage >= needed and 1 <= stride <= 2 * total
+    invariant shrinkage >= start and 1 <= stride <= 2 * total
     invariant shrinkage == total or stride <= shrinkage
     decreases total - shrinkage
 
-    shrinkage = next_worth_trying(sheet.table, kept, shrinkage, places)
-    repair = drafts.shrink_and_print(sheet, kept, shrinkage, places)
+    shrinkage = next_worth_trying(sheet.table, shrinkage, places)
+    if shrinkage == total { return none }
+    repair = drafts.shrink_and_print(sheet, Kept.nothing(sheet.table.size()), shrinkage, places)
     if drafts.passes_as_printed(repair.csv) { return repair }
-    proof if shrinkage == total {
-      repairs.full_shrinkage_passes(repair, sheet, kept, sheets.parse(repair.csv).table)
-    }
-
-    if shrinkage == total {
-      panic("a table with just the kept correlations was rejected")
-    }
-
     shrinkage = min(shrinkage + stride, total)
     stride *= 2
   }
 }
 
 // Skips the repairs that plainly fail, since each exact check takes a whole elimination.
-fn next_worth_trying(table: Table, kept: Kept, from: Shrinkage, places: Size) -> Shrinkage {
+fn next_worth_trying(table: Table, from: Shrinkage, places: Size) -> Shrinkage {
   require from > 0
-  proved require kept.size() == table.size(), table.has_unit_diagonal()
+  proved require table.has_unit_diagonal()
   claim result >= from
 
-  shrinking.search(from - 1, from, shrinkage => looks_possible(table, kept, shrinkage, places))
+  shrinking.search(from - 1, from, shrinkage => looks_possible(table, shrinkage, places))
 }
 
-fn looks_possible(table: Table, kept: Kept, shrinkage: Shrinkage, places: Size) -> Bool {
-  proved require kept.size() == table.size(), table.has_unit_diagonal()
+fn looks_possible(table: Table, shrinkage: Shrinkage, places: Size) -> Bool {
+  proved require table.has_unit_diagonal()
 
-  estimates.looks_possible(Table.of(drafts.rounded(table, kept, shrinkage, places)))
+  triangle = drafts.rounded(table, Kept.nothing(table.size()), shrinkage, places)
+  estimates.looks_possible(Table.of(triangle))
 }
 
+// The search for a repair that keeps something. It finds the first that passes, from `start` up to,
+// but not at, `end`.
+//
 // If a kept group is singular, or nearly so, a repair passes only where its rounding happens to fit
 // the relation among the group's variables. Those shrinkages are scattered, so each one is tried.
-pub fn first_to_pass(
-  sheet: Sheet,
-  kept: Kept,
-  places: Size,
-  start: Shrinkage,
-  end: Shrinkage,
-) -> Repair? {
+pub fn step(sheet: Sheet, kept: Kept, places: Size, start: Shrinkage, end: Shrinkage) -> Repair? {
   proved require sheet.is_valid(), kept.size() == sheet.table.size()
   claim if result is some(repair) {
     repair.is_right_for(sheet, kept, start, places) and repair.shrinkage < end

@@ -1,9 +1,9 @@
 // Suggests a possible table to use in place of the given one, by choosing its places and the search
 // that finds its shrinkage.
-import ./correlations { Table, is_semidefinite }
+import ./correlations { is_semidefinite }
 import ./drafts
 import ./keeping { Kept }
-import ./repairs { Repair, none_passes }
+import ./repairs { Repair }
 import ./roundings { rule_for }
 import ./searches
 import ./sheets { Sheet }
@@ -16,83 +16,79 @@ const least_default_places = 4
 // When something is kept, the default places are given up if they'd cost this much more shrinkage.
 const percentage_point = 100
 
-fn default_places(table: Table) -> Size { max(table.places, least_default_places) }
-
-// The repair for an impossible table, given the shrinkage that's needed without rounding.
+// The repair to print. `needed` is the least shrinkage without rounding, which is 0 for a possible
+// table, and `asked` is the places that the user gave.
 pub fn suggest(sheet: Sheet, kept: Kept, needed: Shrinkage, asked: Size?) -> Repair {
-  require needed > 0
-  proved require sheet.is_valid(),
-    kept.size() == sheet.table.size(),
-    kept.allows_repair(sheet.table)
-  proved require shrinking.is_enough_for(sheet.table, kept, needed)
+  proved require sheet.is_valid(), kept.size() == sheet.table.size()
+  proved require if needed == 0 {
+    is_semidefinite(sheet.table)
+  } else {
+    kept.allows_repair(sheet.table) and shrinking.is_enough_for(sheet.table, kept, needed)
+  }
+
   claim result.is_best_for(sheet, kept, needed, asked)
 
   // Places that the user didn't choose cost less than 1 percentage point.
   claim if asked is none and kept.count() > 0 { result.shrinkage < needed + 100 }
 
+  // A possible table is shrunk only if rounding would make it impossible.
+  claim if needed == 0 {
+    (result.shrinkage == 0)
+      == drafts.passes_as_printed(drafts.shrink_and_print(sheet, kept, 0, result.places).csv)
+  }
+
+  // With as many places as it needs, none of its correlations changes.
+  claim if needed == 0 and result.places >= sheet.table.places {
+    result.changes_nothing(sheet.table)
+  }
+
   // There's always a repair, if only the table with just the kept correlations.
   claim never panics except [triangles.numbers_are_too_long, "deep recursion"]
   claim terminates
 
-  places = asked else default_places(sheet.table)
-  too_much = needed + percentage_point
-  if asked is not none or kept.count() == 0 or too_much > total {
-    return repair_at(sheet, kept, needed, places)
+  places = asked else max(sheet.table.places, least_default_places)
+  if needed == 0 and unshrunk(sheet, kept, places) is some(repair) { return repair }
+  proof if needed == 0 { keeping.no_repair_is_missed(kept, sheet.table, sheet.table) }
+
+  start = max(needed, 1)
+  if kept.count() == 0 {
+    proof keeping.count_of_zero_is_nothing(kept)
+    return searches.leap(sheet, places, start) else fully_shrunk(sheet, kept, places)
   }
 
-  searches.first_to_pass(sheet, kept, places, needed, too_much)
-    else unrounded_repair(sheet, kept, needed)
+  // If `too_much` is beyond 100%, even a repair at 100% costs less than a point, so the default
+  // places are never given up.
+  too_much = needed + percentage_point
+  if asked is none and too_much <= total {
+    return searches.step(sheet, kept, places, start, too_much) else unrounded(sheet, kept, needed)
+  }
+
+  searches.step(sheet, kept, places, start, total) else fully_shrunk(sheet, kept, places)
 }
 
-// The repair for a table that's possible already, which is the table itself unless rounding would
-// make it impossible.
-pub fn restate(sheet: Sheet, kept: Kept, asked: Size?) -> Repair {
+// A possible table that's only rounded, if it's still possible. Floating point isn't asked first,
+// since it can't judge a singular table.
+fn unshrunk(sheet: Sheet, kept: Kept, places: Size) -> Repair? {
   proved require sheet.is_valid(), kept.size() == sheet.table.size(), is_semidefinite(sheet.table)
-  claim result.is_best_for(sheet, kept, 0, asked)
-  claim (result.shrinkage == 0)
-    == drafts.passes_as_printed(drafts.shrink_and_print(sheet, kept, 0, result.places).csv)
 
-  // With as many places as the table needs, no correlation changes.
-  claim if result.places >= sheet.table.places { result.changes_nothing(sheet.table) }
-
-  claim never panics except [triangles.numbers_are_too_long, "deep recursion"]
-  claim terminates
-
-  // Floating point isn't asked first, since it can't judge a singular table.
-  places = asked else default_places(sheet.table)
-  unshrunk = drafts.shrink_and_print(sheet, kept, 0, places)
-  survives_rounding = drafts.passes_as_printed(unshrunk.csv)
+  repair = drafts.shrink_and_print(sheet, kept, 0, places)
+  survives_rounding = drafts.passes_as_printed(repair.csv)
   proof if places >= sheet.table.places {
-    repairs.unrounded_table_passes(unshrunk, sheet, kept, sheets.parse(unshrunk.csv).table)
+    repairs.unrounded_table_passes(repair, sheet, kept, sheets.parse(repair.csv).table)
   }
 
-  if survives_rounding { return unshrunk }
+  if survives_rounding { return repair }
   proof {
-    keeping.no_repair_is_missed(kept, sheet.table, sheet.table)
     rule = rule_for(sheet.table.places, 0, places)
-    repairs.rejected_text_settles_it(unshrunk, sheet, kept, rule, sheets.parse(unshrunk.csv).table)
+    repairs.rejected_text_settles_it(repair, sheet, kept, rule, sheets.parse(repair.csv).table)
     repairs.one_more_fails(sheet, kept, places, 0, 0)
   }
 
-  repair_at(sheet, kept, 1, places)
-}
-
-// Starts from the shrinkage that's needed without rounding, and adds more until the text passes.
-fn repair_at(sheet: Sheet, kept: Kept, needed: Shrinkage, places: Size) -> Repair {
-  require needed > 0
-  proved require sheet.is_valid(),
-    kept.size() == sheet.table.size(),
-    kept.allows_repair(sheet.table)
-  claim result.is_right_for(sheet, kept, needed, places)
-  claim if kept.count() > 0 { none_passes(sheet, kept, places, needed, result.shrinkage) }
-
-  if kept.count() == 0 { return searches.leap_to_repair(sheet, kept, needed, places) }
-  searches.first_to_pass(sheet, kept, places, needed, total)
-    else searches.leap_to_repair(sheet, kept, total, places)
+  none
 }
 
 // Shrinks by just what's needed, and has enough places to leave nothing to round.
-fn unrounded_repair(sheet: Sheet, kept: Kept, needed: Shrinkage) -> Repair {
+fn unrounded(sheet: Sheet, kept: Kept, needed: Shrinkage) -> Repair {
   proved require sheet.is_valid(), shrinking.is_enough_for(sheet.table, kept, needed)
   claim result.shrinkage == needed
     and result.is_right_for(sheet, kept, needed, sheet.table.places + 4)
@@ -102,5 +98,22 @@ fn unrounded_repair(sheet: Sheet, kept: Kept, needed: Shrinkage) -> Repair {
   passes = drafts.passes_as_printed(repair.csv)
   proof repairs.exactly_shrunk_table_passes(repair, sheet, kept, sheets.parse(repair.csv).table)
   if not passes { panic("a table that was shrunk by enough was rejected") }
+  repair
+}
+
+// Leaves just the kept correlations, which passes at any places.
+fn fully_shrunk(sheet: Sheet, kept: Kept, places: Size) -> Repair {
+  proved require sheet.is_valid(),
+    kept.size() == sheet.table.size(),
+    kept.allows_repair(sheet.table)
+  claim result.shrinkage == total and result.is_right_for(sheet, kept, total, places)
+
+  repair = drafts.shrink_and_print(sheet, kept, total, places)
+  passes = drafts.passes_as_printed(repair.csv)
+  proof repairs.full_shrinkage_passes(repair, sheet, kept, sheets.parse(repair.csv).table)
+  if not passes {
+    panic("a table with just the kept correlations was rejected")
+  }
+
   repair
 }

@@ -1,3 +1,4 @@
+import ./correlations { Table }
 import ./drafts { rounded }
 import ./elimination
 import ./estimates
@@ -128,7 +129,7 @@ test "beside a kept total, the repair is the first that survives rounding, howev
   (kept, places) = (Kept { group_of: [0, 0, 0, each(0, 1), 2] }, each(1, 2))
   if not has_no_negative_minor(shrinking.shrunk(table, kept, total)) { return }
   (start, repair) = if has_no_negative_minor(table) {
-    (0, restate(sheet_of(table), kept, places))
+    (0, suggest(sheet_of(table), kept, 0, places))
   } else {
     (shrinking.least_needed(table, kept), repair_keeping(table, kept, places))
   }
@@ -154,7 +155,7 @@ test "with no places given, shares of a whole cost less than a point of shrinkag
 }
 
 test "a possible table is only rounded, toward 0" {
-  expect restate(sheet_of(table_of("1; .456 1; -.004 -.319 1")), Kept.nothing(3), 2) == Repair {
+  expect suggest(sheet_of(table_of("1; .456 1; -.004 -.319 1")), Kept.nothing(3), 0, 2) == Repair {
     shrinkage: 0,
     places: 2,
     csv: ",v0,v1,v2\nv0,1.00,0.45,0.00\nv1,0.45,1.00,-0.31\nv2,0.00,-0.31,1.00\n",
@@ -163,7 +164,7 @@ test "a possible table is only rounded, toward 0" {
 
 test "a possible table is shrunk if rounding would make it impossible" {
   expect not has_no_negative_minor(table_of("1; .6 1; .9 .9 1"))
-  repair = restate(sheet_of(table_of("1; .69 1; .91 .91 1")), Kept.nothing(3), 1)
+  repair = suggest(sheet_of(table_of("1; .69 1; .91 .91 1")), Kept.nothing(3), 0, 1)
   expect repair.shrinkage == 110
   expect sheets.parse(repair.csv).table == table_of("1; .6 1; .8 .8 1")
 }
@@ -175,7 +176,7 @@ test "a possible table's repair passes, keeps what it's told to, and shrinks onl
   table = real_table(seed, 1 + size % 5, 4)
   kept = each(Kept.nothing(table.size()), random_kept(seed, table.size()))
   places = each(0..4)
-  repair = restate(sheet_of(table), kept, places)
+  repair = suggest(sheet_of(table), kept, 0, places)
   printed = sheets.parse(repair.csv).table
   expect has_no_negative_minor(printed)
   expect (repair.shrinkage == 0) == has_no_negative_minor(Table.of(rounded(table, kept, 0, places)))

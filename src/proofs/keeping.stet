@@ -357,6 +357,11 @@ proof fn share_is_other_variance(
   prove unit * variance_of(other, inside) == other_unit * kept.share(table, weights, group)
 }
 
+pub proof fn count_of_zero_is_nothing(kept: Kept) {
+  require kept.count_in_rows(kept.size()) == 0
+  claim kept.is_nothing(kept.size())
+}
+
 pub proof fn diagonal_allows_repair(kept: Kept, table: Table) {
   spec n = table.size()
 
