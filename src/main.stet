@@ -95,21 +95,30 @@ fn read_sheet(file: cli.FileOrDash?) -> Sheet {
 
 fn request_in(options: Options, names: [Text]) -> Request {
   claim if options.keep.size > 0 {
-    fails or result is :keep(kept) and requests.keeps_within(kept, options.keep, names)
+    fails or result.has_lists and requests.keeps_within(result.kept, options.keep, names)
   } else if options.doubt.size > 0 {
-    fails or result is :keep(kept) and requests.keeps_all_but(kept, options.doubt, names)
+    fails or result.has_lists and requests.keeps_all_but(result.kept, options.doubt, names)
   } else {
-    succeeds and result == if options.suspects { :suspects } else { :shrink_all }
+    succeeds and not result.has_lists and result.kept.is_nothing(names.size)
   }
 
-  if not options.keep.is_empty() { return :keep(requests.keep(options.keep, names)) }
-  if not options.doubt.is_empty() { return :keep(requests.doubt(options.doubt, names)) }
-  if options.suspects { :suspects } else { :shrink_all }
+  claim if succeeds { result.wants_suspects == options.suspects }
+
+  kept = if not options.keep.is_empty() {
+    requests.keep(options.keep, names)
+  } else if not options.doubt.is_empty() {
+    requests.doubt(options.doubt, names)
+  } else {
+    Kept.nothing(names.size)
+  }
+
+  has_lists = not options.keep.is_empty() or not options.doubt.is_empty()
+  Request { kept, has_lists, wants_suspects: options.suspects }
 }
 
 fn check(sheet: Sheet, request: Request, places: Size?, output: Output) -> Outcome {
-  proved require sheet.is_valid()
-  proved require if request is :keep(kept) { kept.size() == sheet.table.size() }
+  spec kept = request.kept
+  proved require sheet.is_valid(), request.kept.size() == sheet.table.size()
   claim if succeeds {
     result == if is_semidefinite(sheet.table) { :possible } else { :impossible }
   }
@@ -127,12 +136,7 @@ fn check(sheet: Sheet, request: Request, places: Size?, output: Output) -> Outco
   // A possible table's repair is never shrunk without saying so.
   claim if succeeds and result is :possible and output is :repair_only {
     last report.possible returned verdict
-      and last suggestions.suggest(_, kept, _, _) returned repair
-      and (if request is :keep(asked) {
-        kept == asked
-      } else {
-        kept.is_nothing(sheet.table.size())
-      })
+      and last suggestions.suggest returned repair
       and repair.is_best_for(sheet, kept, 0, places)
       and (repair.places < sheet.table.places or repair.changes_nothing(sheet.table))
       and io.printed() == repair.csv
@@ -143,27 +147,11 @@ fn check(sheet: Sheet, request: Request, places: Size?, output: Output) -> Outco
       }
   }
 
-  // A plain rejection prints its evidence, the least shrinkage and a repair, and nothing else.
-  claim if succeeds and result is :impossible and request is :shrink_all {
-    last evidence.simplest returned found
-      and evidence.refutes(found, sheet.table)
-      and last shrinking.least_needed returned needed
-      and needed > 0
-      and shrinking.is_least_for(sheet.table, Kept.nothing(sheet.table.size()), needed)
-      and last suggestions.suggest returned repair
-      and repair.is_best_for(sheet, Kept.nothing(sheet.table.size()), needed, places)
-      and output.has_printed(
-        report.impossible(sheet.names, found)
-          + report.shrinkage(needed)
-          + report.repair_heading(repair),
-        repair.csv,
-      )
-  }
-
-  // So it does if some correlations are kept, so long as they leave room for a repair.
+  // A rejection prints its evidence, the least shrinkage and a repair, and nothing else, so long as
+  // what's kept leaves room for a repair.
   claim if succeeds
       and result is :impossible
-      and request is :keep(kept)
+      and not request.wants_suspects
       and kept.allows_repair(sheet.table) {
     last evidence.simplest returned found
       and evidence.refutes(found, sheet.table)
@@ -174,16 +162,21 @@ fn check(sheet: Sheet, request: Request, places: Size?, output: Output) -> Outco
       and repair.is_best_for(sheet, kept, needed, places)
       and output.has_printed(
         report.impossible(sheet.names, found)
-          + report.shrinkage_of_rest(kept, needed)
+          + report.shrinkage(request, needed)
           + report.repair_heading(repair),
         repair.csv,
       )
   }
 
-  // If they don't, it prints weights that show that from kept correlations alone.
+  // Keeping nothing always does.
+  claim if kept.is_nothing(sheet.table.size()) { kept.allows_repair(sheet.table) } by {
+    keeping.diagonal_allows_repair(kept, sheet.table)
+  }
+
+  // If there's no room, it prints weights that show that from kept correlations alone.
   claim if succeeds
       and result is :impossible
-      and request is :keep(kept)
+      and not request.wants_suspects
       and not kept.allows_repair(sheet.table) {
     last Kept.first_conflict returned some(conflict)
       and conflict.is_among(sheet.table, kept)
@@ -196,7 +189,7 @@ fn check(sheet: Sheet, request: Request, places: Size?, output: Output) -> Outco
   }
 
   // Or it prints its evidence and all the suspects.
-  claim if succeeds and result is :impossible and request is :suspects {
+  claim if succeeds and result is :impossible and request.wants_suspects {
     last evidence.simplest returned found
       and evidence.refutes(found, sheet.table)
       and last suspects.find returned listed
@@ -212,14 +205,14 @@ fn check(sheet: Sheet, request: Request, places: Size?, output: Output) -> Outco
   match elimination.decide(sheet.table) {
     :possible(rank) => {
       output.tell(report.possible(sheet.table.size(), rank))
-      if output is :repair_only { restate(sheet, request, places, output) }
+      if output is :repair_only { repair_possible(sheet, request.kept, places, output) }
       :possible
     }
     :impossible(weights) => {
-      match request {
-        :shrink_all => repair_all(sheet, weights, places, output)
-        :keep(kept) => repair_rest(sheet, weights, kept, places, output)
-        :suspects => list_suspects(sheet, weights, output)
+      if request.wants_suspects {
+        list_suspects(sheet, weights, output)
+      } else {
+        repair_impossible(sheet, weights, request, places, output)
       }
 
       :impossible
@@ -227,11 +220,9 @@ fn check(sheet: Sheet, request: Request, places: Size?, output: Output) -> Outco
   }
 }
 
-fn restate(sheet: Sheet, request: Request, places: Size?, output: Output) {
-  proved require sheet.is_valid(), is_semidefinite(sheet.table)
-  proved require if request is :keep(kept) { kept.size() == sheet.table.size() }
+fn repair_possible(sheet: Sheet, kept: Kept, places: Size?, output: Output) {
+  proved require sheet.is_valid(), is_semidefinite(sheet.table), kept.size() == sheet.table.size()
 
-  kept = if request is :keep(asked) { asked } else { Kept.nothing(sheet.table.size()) }
   repair = suggestions.suggest(sheet, kept, 0, places)
   if repair.shrinkage > 0 {
     output.tell(report.spoiled_by_rounding + report.repair_heading(repair))
@@ -245,20 +236,16 @@ spec fn is_refuted(sheet: Sheet, weights: [Integer]) -> Bool {
 }
 
 // Each part is printed as soon as it's known, since the later ones take longer on a large table.
-fn repair_all(sheet: Sheet, weights: [Integer], places: Size?, output: Output) {
-  proved require is_refuted(sheet, weights)
+fn repair_impossible(
+  sheet: Sheet,
+  weights: [Integer],
+  request: Request,
+  places: Size?,
+  output: Output,
+) {
+  proved require is_refuted(sheet, weights), request.kept.size() == sheet.table.size()
 
-  _ = print_evidence(sheet.names, sheet.table, weights, output)
-  kept = Kept.nothing(sheet.table.size())
-  proof keeping.diagonal_allows_repair(kept, sheet.table)
-  needed = shrinking.least_needed(sheet.table, kept)
-  output.tell(report.shrinkage(needed))
-  print_repair(suggestions.suggest(sheet, kept, needed, places), output)
-}
-
-fn repair_rest(sheet: Sheet, weights: [Integer], kept: Kept, places: Size?, output: Output) {
-  proved require is_refuted(sheet, weights), kept.size() == sheet.table.size()
-
+  kept = request.kept
   if kept.first_conflict(sheet.table) is some(conflict) {
     _ = print_evidence(conflict.names(sheet.names), conflict.table, conflict.weights, output)
     output.tell(report.no_repair)
@@ -267,7 +254,7 @@ fn repair_rest(sheet: Sheet, weights: [Integer], kept: Kept, places: Size?, outp
 
   _ = print_evidence(sheet.names, sheet.table, weights, output)
   needed = shrinking.least_needed(sheet.table, kept)
-  output.tell(report.shrinkage_of_rest(kept, needed))
+  output.tell(report.shrinkage(request, needed))
   print_repair(suggestions.suggest(sheet, kept, needed, places), output)
 }
 

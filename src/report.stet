@@ -3,8 +3,8 @@
 // write their numbers exactly.
 import big { Integer }
 import ./evidence { Evidence }
-import ./keeping { Kept }
 import ./repairs { Repair }
+import ./requests { Request }
 import ./shrinking { Shrinkage, percent }
 import ./suspects { Suspect }
 
@@ -61,36 +61,37 @@ spec fn weight_lines(names: [Text], weights: [Integer], width: Int, count: Int) 
 
 fn widest(weights: [Integer]) -> Size { weights.map(weight => weight.decimal().size).max() else 0 }
 
-pub fn shrinkage(needed: Shrinkage) -> Text {
+pub fn shrinkage(request: Request, needed: Shrinkage) -> Text {
   require needed > 0
   claim result
-    == "\nTo pass, every correlation has to shrink toward 0 by "
+    == what_has_to_shrink(request)
+      + " to shrink toward 0 by "
       + percent(needed)
       + ". "
       + percent(needed - 1)
       + " isn't enough.\n"
 
-  "\nTo pass, every correlation has to shrink toward 0 by {percent(needed)}. "
+  "{what_has_to_shrink(request)} to shrink toward 0 by {percent(needed)}. "
     + "{percent(needed - 1)} isn't enough.\n"
 }
 
-pub fn shrinkage_of_rest(kept: Kept, needed: Shrinkage) -> Text {
-  require needed > 0
+fn what_has_to_shrink(request: Request) -> Text {
+  spec size = request.kept.size()
   claim result
-    == "\nTo pass with "
-      + signed_decimal(kept.count())
-      + " of "
-      + signed_decimal(kept.size() * (kept.size() - 1) / 2)
-      + " correlations kept, the rest have to shrink toward 0 by "
-      + percent(needed)
-      + ". "
-      + percent(needed - 1)
-      + " isn't enough.\n"
+    == if request.has_lists {
+      "\nTo pass with "
+        + signed_decimal(request.kept.count())
+        + " of "
+        + signed_decimal(size * (size - 1) / 2)
+        + " correlations kept, the rest have"
+    } else {
+      "\nTo pass, every correlation has".bytes
+    }
 
+  if not request.has_lists { return "\nTo pass, every correlation has" }
+  kept = request.kept
   pairs = i128(kept.size()) * (kept.size() - 1) / 2
-  "\nTo pass with {kept.count()} of {pairs} correlations kept, "
-    + "the rest have to shrink toward 0 by {percent(needed)}. "
-    + "{percent(needed - 1)} isn't enough.\n"
+  "\nTo pass with {kept.count()} of {pairs} correlations kept, the rest have"
 }
 
 pub const no_repair = "\nThese correlations are all kept, so no repair can pass.\n"

@@ -2,8 +2,9 @@
 import csv
 import ./keeping { Kept }
 
-// What's wanted if the table turns out to be impossible.
-pub type Request = shrink_all | keep(Kept) | suspects
+// What a repair has to keep, and whether the suspects are wanted in its place. With no lists of
+// names, nothing is kept. Lists may keep nothing too, but the report then counts what they kept.
+pub data Request { kept: Kept, has_lists: Bool, wants_suspects: Bool }
 
 // Why the lists of names can't be used.
 pub data BadNames { reason: Text }
