@@ -46,7 +46,7 @@ Options is cli.Cli {
 table Outcome | exit_code: u8 {
   possible    | 0
   impossible  | 1
-  unreadable  | 2
+  refused     | 2  // The table can't be read, or a list of names can't be used.
   output_lost | 3
 }
 
@@ -330,8 +330,8 @@ fn main() -> u8 {
   claim never uses Stdout except [check, cli.read, cli.report]
 
   options = cli.read<Options>("corrcheck") catch e { return cli.report(e) }
-  sheet = read_sheet(options.file) catch e { return stop(:unreadable, "{e}") }
-  request = request_in(options, sheet.names) catch e { return stop(:unreadable, "{e}") }
+  sheet = read_sheet(options.file) catch e { return stop(:refused, "{e}") }
+  request = request_in(options, sheet.names) catch e { return stop(:refused, "{e}") }
   output: Output = if options.repair_only { :repair_only } else { :whole_report }
   outcome = check(sheet, request, options.places, output) catch e {
     return stop(:output_lost, "the output is incomplete: {e}")
