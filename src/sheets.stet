@@ -50,8 +50,14 @@ fn Row.error(self, reason: Text) -> Unreadable { Unreadable { line: @line, reaso
 // A row of only blank cells, and how many it has.
 data Blank { line: Size, width: Int }
 
-// The rows that aren't blank, and the blank ones below the last of them.
-data Split { rows: List<Row>, blanks: List<Blank> }
+// The rows that aren't blank, the blank ones below the last of them, and the cells' separator.
+data Split { rows: List<Row>, blanks: List<Blank>, separator: csv.Separator }
+
+// Where the names are: in a header along the top, in labels down the side, or both. A header may
+// begin with a corner, above the labels.
+data Layout { has_header: Bool, has_corner: Bool, has_labels: Bool }
+
+fn Layout.has_names(self) -> Bool { @has_header or @has_labels }
 
 pub fn parse(text: Str) -> Sheet {
   // The numbers and names are exactly those that were written.
@@ -67,10 +73,9 @@ pub fn parse(text: Str) -> Sheet {
   claim terminates
 
   split = split_rows(text)
-  sheet = sheet_of(split.rows)
-  has_names = decimals.parse(split.rows[0].cells[0]) is none
-  has_blank_cells = find_separator(text) != ' ' or sheet.names.size == 1
-  if has_blank_cells and not has_names { check_blanks(split.blanks, sheet.names.size) }
+  layout = layout_of(split.rows)
+  sheet = sheet_of(split.rows, layout)
+  if not layout.has_names() { check_blanks(split, sheet.names.size) }
   prove every i in 0..sheet.names.size { sheet.names[i].bytes.trim() == sheet.names[i] } by {
     name_is_trimmed(text, i)
   }
@@ -78,20 +83,27 @@ pub fn parse(text: Str) -> Sheet {
   sheet
 }
 
-fn sheet_of(all_rows: [Row]) -> Sheet {
+fn layout_of(rows: [Row]) -> Layout {
+  claim succeeds == (as_grid(rows).size() > 0)
+  claim if succeeds { result.is_of(as_grid(rows)) }
+
+  has_header = rows.first() is some(first) and is_header(first)
+  below = rows[Int(has_header)..]
+  if below.is_empty() { fail Unreadable { line: none, reason: "there's no table" } }
+  has_corner = has_header and rows[0].cells.size == below.size + 1
+  Layout { has_header, has_corner, has_labels: has_corner or is_name(below[0].cells[0]) }
+}
+
+fn sheet_of(all_rows: [Row], layout: Layout) -> Sheet {
   spec grid = as_grid(all_rows)
+  proved require grid.size() > 0, layout.is_of(grid)
   claim if succeeds { grid.holds(result.table) and grid.has_names(result.names) }
   claim if succeeds { result.table.has_unit_diagonal() }
   claim succeeds == grid.is_well_formed()
 
-  has_header = all_rows.first() is some(first) and is_header(first)
+  Layout { has_header, has_corner, has_labels } = layout
   rows = all_rows[Int(has_header)..]
-  if rows.is_empty() { fail Unreadable { line: none, reason: "there's no table" } }
-  prove grid.top() == Int(has_header) and grid.size() == rows.size
-
-  has_corner = has_header and all_rows[0].cells.size == rows.size + 1
-  has_labels = has_corner or is_name(rows[0].cells[0])
-  prove grid.has_corner() == has_corner and grid.left() == Int(has_labels)
+  prove grid.size() == rows.size
   names = if has_header {
     names_in_header(all_rows[0], has_corner, rows.size)
   } else if has_labels {
@@ -187,6 +199,7 @@ fn split_rows(text: Str) -> Split {
   spec body = csv.without_bom(text, true)
   claim succeeds == csv.is_table(body, grids.separator_of(text), system.no_limit)
   claim if succeeds { as_grid(result.rows) == grid_of(text) }
+  claim if succeeds { result.separator == grids.separator_of(text) }
   claim if succeeds {
     widths(result.blanks) == grids.blank_widths(grids.rows_of(text), grids.separator_of(text))
   }
@@ -211,7 +224,7 @@ fn split_rows(text: Str) -> Split {
       fail Unreadable { line: e.line, reason: "{e.kind.message()}" }
     }
 
-    if not has_row { return Split { rows, blanks } }
+    if not has_row { return Split { rows, blanks, separator } }
 
     cells = tidy_cells(reader.row, separator)
     proof one_more_row(rows, reader.row, cells, unread, reader.remaining(), separator)
@@ -235,6 +248,8 @@ fn tidy_cells(row: [Text], separator: csv.Separator) -> List<Text> {
   cells
 }
 
+// How many cells a blank row has. Between spaces that only matters below a lone number, which may
+// really be between tabs (see `check_blanks`), so there it's the tabs that are counted.
 fn width_of(row: [Text], separator: csv.Separator) -> Int {
   claim result == grids.width_of(as_bytes(row), separator)
 
@@ -319,10 +334,15 @@ fn check_not_correlations(rows: [Row], names: [Text], has_corner: Bool) {
 
 // A constant variable is exported as a row and a column of blanks. If it comes last and there are
 // no names, all that shows of it is a blank row that's wider than the rest of the table.
-fn check_blanks(blanks: [Blank], size: Size) {
-  claim fails == any width in widths(blanks) { width > size }
+fn check_blanks(split: Split, size: Size) {
+  claim fails
+    == ((split.separator != ' ' or size == 1)
+      and any width in widths(split.blanks) { width > size })
 
-  blank = blanks.first_where(blank => blank.width > size) else return
+  // Between spaces there are no blank cells. But a lone number only seems to be between spaces,
+  // because the text was trimmed of any tabs after it before its separator was looked for.
+  if split.separator == ' ' and size != 1 { return }
+  blank = split.blanks.first_where(blank => blank.width > size) else return
   variables = size.with_noun("variable", "variables")
   fail Unreadable {
     line: blank.line,

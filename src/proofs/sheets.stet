@@ -5,6 +5,12 @@ spec fn as_bytes(cells: [Text]) -> [List<u8>] { cells.map(cell => cell.bytes) }
 
 spec fn as_grid(rows: [Row]) -> Grid { Grid { rows: rows.map(row => as_bytes(row.cells)) } }
 
+spec fn Layout.is_of(self, grid: Grid) -> Bool {
+  grid.top() == Int(@has_header)
+    and grid.has_corner() == @has_corner
+    and grid.left() == Int(@has_labels)
+}
+
 spec fn widths(blanks: [Blank]) -> [Int] { blanks.map(blank => blank.width) }
 
 proof fn one_more_row(
