@@ -14,14 +14,14 @@ pub data Witness { weights: List<Integer>, kept_share: Integer, other_pairs: F64
 
 pub spec fn Witness.is_for(self, table: Table, kept: Kept) -> Bool {
   @weights.size == table.size() == kept.size()
-    and @kept_share.value() == share_of(table, kept, none, @weights, @weights.size)
+    and @kept_share.value() == share_of(table, kept, :kept, @weights, @weights.size)
 }
 
 pub fn Witness.new(table: Table, kept: Kept, weights: List<Integer>) -> Witness {
   proved require weights.size == table.size(), kept.size() == table.size()
   claim result.is_for(table, kept)
 
-  kept_share = share(table, kept, none, weights)
+  kept_share = share_of_kept(table, kept, weights)
   used = List.filled_by(weights.size, i => Size(i)).filter(i => not weights[i].is_zero())
   other_pairs = used.sum(i => F64(used.count(j => j < i and not kept.has(i, j))))
   Witness { weights, kept_share, other_pairs }
@@ -32,7 +32,7 @@ pub fn Witness.refutes(self, table: Table, kept: Kept, rounding: Rounding) -> Bo
   proved require @is_for(table, kept)
   claim if result { is_impossible(table, kept, rounding.rule()) }
 
-  rest = share(table, kept, rounding, @weights)
+  rest = share_of_rest(table, kept, rounding, @weights)
   variance = @kept_share.mul(rounding.new_unit).add(rest.mul(rounding.old_unit))
   is_negative = variance.compare(Integer.from_int(0)) < 0
   proof if is_negative {
@@ -51,29 +51,51 @@ pub spec fn is_impossible(table: Table, kept: Kept, rule: Rule) -> Bool {
   }
 }
 
-// The kept correlations' share of the weights' variance, or with a rounding, the others' share.
-fn share(table: Table, kept: Kept, rounding: Rounding?, weights: [Integer]) -> Integer {
-  spec rule = rounding?.rule()
+// The kept correlations' share of the weights' variance, in the table's units. The diagonal is
+// kept.
+fn share_of_kept(table: Table, kept: Kept, weights: [Integer]) -> Integer {
   proved require weights.size == table.size(), kept.size() == table.size()
-  claim result.value() == share_of(table, kept, rule, weights, weights.size)
+  claim result.value() == share_of(table, kept, :kept, weights, weights.size)
 
   var total = Integer.from_int(0)
   for i, weight in weights {
-    invariant total.value() == share_of(table, kept, rule, weights, i)
+    invariant total.value() == share_of(table, kept, :kept, weights, i)
 
     if weight.is_zero() { continue }
     var below = Integer.from_int(0)
     for j in 0..i {
-      invariant below.value() == row_share(table, kept, rule, weights, i, j)
+      invariant below.value() == row_share(table, kept, :kept, weights, i, j)
 
-      if kept.has(i, j) != (rounding is none) or weights[j].is_zero() { continue }
-      units = if rounding is some(given) { given.apply(table.at(i, j)) } else { table.at(i, j) }
-      below = below.add(units.mul(weights[j]))
+      if not kept.has(i, j) or weights[j].is_zero() { continue }
+      below = below.add(table.at(i, j).mul(weights[j]))
     }
 
-    var row = below.mul_int(2)
-    if rounding is none { row = row.add(table.at(i, i).mul(weight)) }
-    total = total.add(weight.mul(row))
+    total = total.add(weight.mul(below.mul_int(2).add(table.at(i, i).mul(weight))))
+  }
+
+  total
+}
+
+// The other correlations' share, once they're shrunk and rounded, in the rounding's new units.
+fn share_of_rest(table: Table, kept: Kept, rounding: Rounding, weights: [Integer]) -> Integer {
+  spec rest = Pairs.rest(rounding.rule())
+  proved require weights.size == table.size(), kept.size() == table.size()
+  claim result.value() == share_of(table, kept, rest, weights, weights.size)
+
+  var total = Integer.from_int(0)
+  for i, weight in weights {
+    invariant total.value() == share_of(table, kept, rest, weights, i)
+
+    if weight.is_zero() { continue }
+    var below = Integer.from_int(0)
+    for j in 0..i {
+      invariant below.value() == row_share(table, kept, rest, weights, i, j)
+
+      if kept.has(i, j) or weights[j].is_zero() { continue }
+      below = below.add(rounding.apply(table.at(i, j)).mul(weights[j]))
+    }
+
+    total = total.add(weight.mul(below.mul_int(2)))
   }
 
   total

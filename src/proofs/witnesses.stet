@@ -1,13 +1,15 @@
 // Why a rounded table's variance is the sum of two shares, each added up over just one triangle.
 part of witnesses
 
-// A kept correlation, or with a rule, any other once it's rounded. The rest count as 0.
-spec fn entry_in(table: Table, kept: Kept, rule: Rule?, i: Int, j: Int) -> Int {
+// Which correlations a share is of: the kept ones, or the rest once they're shrunk and rounded.
+spec type Pairs = kept | rest(Rule)
+
+// A correlation if it's one of those, and otherwise 0.
+spec fn entry_in(table: Table, kept: Kept, pairs: Pairs, i: Int, j: Int) -> Int {
   is_kept = kept.group_of.get(i) == kept.group_of.get(j)
-  if rule is some(given) {
-    if is_kept { 0 } else { given.of(table.entry(i, j)) }
-  } else {
-    if is_kept { table.entry(i, j) } else { 0 }
+  match pairs {
+    :kept => if is_kept { table.entry(i, j) } else { 0 }
+    :rest(rule) => if is_kept { 0 } else { rule.of(table.entry(i, j)) }
   }
 }
 
@@ -15,7 +17,7 @@ spec fn entry_in(table: Table, kept: Kept, rule: Rule?, i: Int, j: Int) -> Int {
 spec fn row_share(
   table: Table,
   kept: Kept,
-  rule: Rule?,
+  pairs: Pairs,
   weights: [Integer],
   i: Int,
   count: Int,
@@ -23,18 +25,18 @@ spec fn row_share(
   require count <= weights.size
 
   if count <= 0 { return 0 }
-  row_share(table, kept, rule, weights, i, count - 1)
-    + entry_in(table, kept, rule, i, count - 1) * weights[count - 1].value()
+  row_share(table, kept, pairs, weights, i, count - 1)
+    + entry_in(table, kept, pairs, i, count - 1) * weights[count - 1].value()
 }
 
 // A share of the variance of the sum of the first `count` variables.
-spec fn share_of(table: Table, kept: Kept, rule: Rule?, weights: [Integer], count: Int) -> Int {
+spec fn share_of(table: Table, kept: Kept, pairs: Pairs, weights: [Integer], count: Int) -> Int {
   require count <= weights.size
 
   if count <= 0 { return 0 }
   (i, weight) = (count - 1, weights[count - 1].value())
-  share_of(table, kept, rule, weights, i) + weight * (
-    2 * row_share(table, kept, rule, weights, i, i) + entry_in(table, kept, rule, i, i) * weight
+  share_of(table, kept, pairs, weights, i) + weight * (
+    2 * row_share(table, kept, pairs, weights, i, i) + entry_in(table, kept, pairs, i, i) * weight
   )
 }
 
@@ -76,7 +78,8 @@ proof fn entry_is_shared(other: Table, table: Table, kept: Kept, rule: Rule, i: 
 
   claim old_unit * new_unit * other.entry(i, j)
     == big.power(10, other.places) * (
-      new_unit * entry_in(table, kept, none, i, j) + old_unit * entry_in(table, kept, rule, i, j)
+      new_unit * entry_in(table, kept, :kept, i, j)
+        + old_unit * entry_in(table, kept, :rest(rule), i, j)
     )
 }
 
@@ -98,8 +101,8 @@ proof fn row_is_shared(
 
   claim old_unit * new_unit * covariance_up_to(other, weights, i, count)
     == big.power(10, other.places) * (
-      new_unit * row_share(table, kept, none, weights, i, count)
-        + old_unit * row_share(table, kept, rule, weights, i, count)
+      new_unit * row_share(table, kept, :kept, weights, i, count)
+        + old_unit * row_share(table, kept, :rest(rule), weights, i, count)
     )
 
   if count > 0 {
@@ -126,8 +129,8 @@ proof fn variance_is_shared(
 
   claim old_unit * new_unit * corner(other, weights, count, count)
     == big.power(10, other.places) * (
-      new_unit * share_of(table, kept, none, weights, count)
-        + old_unit * share_of(table, kept, rule, weights, count)
+      new_unit * share_of(table, kept, :kept, weights, count)
+        + old_unit * share_of(table, kept, :rest(rule), weights, count)
     )
 
   if count > 0 {
@@ -163,8 +166,8 @@ proof fn shares_refute(
   rest: Int,
 ) {
   require weights.size == table.size(), rule.new_unit * kept_share + rule.old_unit * rest < 0
-  require kept_share == share_of(table, kept, none, weights, weights.size)
-  require rest == share_of(table, kept, rule, weights, weights.size)
+  require kept_share == share_of(table, kept, :kept, weights, weights.size)
+  require rest == share_of(table, kept, :rest(rule), weights, weights.size)
   claim is_impossible(table, kept, rule)
 
   prove every other: Table {
@@ -196,8 +199,8 @@ pub proof fn one_table_settles_it(given: Table, table: Table, kept: Kept, rule: 
       kept,
       rule,
       weights,
-      share_of(table, kept, none, weights, n),
-      share_of(table, kept, rule, weights, n),
+      share_of(table, kept, :kept, weights, n),
+      share_of(table, kept, :rest(rule), weights, n),
     )
   }
 }
