@@ -1,5 +1,6 @@
-// Guesses weights against a rounded table, even if a kept group is singular or nearly so. As in
-// estimates.stet, nothing here decides anything.
+// Guesses whether a table is possible once it's shrunk and rounded, and weights against it if not.
+// Every search guesses this way, since it needn't make the table, and it works even if a kept group
+// is singular or nearly so. As in estimates.stet, nothing here decides anything.
 //
 // If a variable is almost a combination of the earlier ones in its group, then what's left over can
 // have a variance of 1e-16 or less, which floating point loses. So that remainder is worked out

@@ -11,9 +11,9 @@ const tolerance = 1e-11
 // Whole-number weights keep about as many digits as the floats had.
 const weight_scale = 1e16
 
-pub fn looks_possible(table: Table) -> Bool { factor_of(table).is_complete() }
-
-// Weights whose variance is probably negative, if the table looks impossible.
+// Weights whose variance is probably negative, if the table looks impossible. This is for a table
+// that's been made already, to save eliminating it. To guess at a shrinkage without making its
+// table, as the searches do, use axes.stet.
 pub fn weights_against(table: Table) -> List<Integer>? {
   var weights = try factor_of(table).weights_against()
   weights.grow_to(table.size(), Integer.from_int(0))

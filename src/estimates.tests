@@ -2,7 +2,7 @@ import ./elimination
 import ./samples { random_table, real_table, table_of }
 
 test "a singular table looks possible" (seed: Int) {
-  expect looks_possible(real_table(seed, 30, 8))
+  expect factor_of(real_table(seed, 30, 8)).is_complete()
 }
 
 test "an ordinary impossible table gets weights that work" (seed: Int, size: u8) {
@@ -13,6 +13,6 @@ test "an ordinary impossible table gets weights that work" (seed: Int, size: u8)
 
 test "numbers too large for a float look impossible, but get no weights" {
   table = table_of("1; 0 1; 1e400 -1e400 1")
-  expect not looks_possible(table)
+  expect not factor_of(table).is_complete()
   expect weights_against(table) is none
 }

@@ -2,7 +2,6 @@
 import ./axes { Axes }
 import ./correlations { Table }
 import ./drafts
-import ./estimates
 import ./keeping { Kept }
 import ./repairs { Repair, none_passes }
 import ./roundings { Rounding }
@@ -16,40 +15,29 @@ pub fn leap(sheet: Sheet, places: Size, start: Shrinkage) -> Repair? {
   require start > 0
   proved require sheet.is_valid()
   claim if result is some(repair) {
-    every kept: Kept {
-      if kept.is_nothing(sheet.table.size()) { repair.is_right_for(sheet, kept, start, places) }
+    every nothing: Kept {
+      if nothing.is_nothing(sheet.table.size()) {
+        repair.is_right_for(sheet, nothing, start, places)
+      }
     }
   }
 
+  kept = Kept.nothing(sheet.table.size())
+  axes = Axes.new(sheet.table, kept, places)
   var shrinkage = start, stride = 1
   loop {
     invariant shrinkage >= start and 1 <= stride <= 2 * total
     invariant shrinkage == total or stride <= shrinkage
     decreases total - shrinkage
 
-    shrinkage = next_worth_trying(sheet.table, shrinkage, places)
+    // This skips the repairs that plainly fail, since each exact check takes a whole elimination.
+    shrinkage = shrinking.guess_from(sheet.table, axes, shrinkage, places)
     if shrinkage == total { return none }
-    repair = drafts.shrink_and_print(sheet, Kept.nothing(sheet.table.size()), shrinkage, places)
+    repair = drafts.shrink_and_print(sheet, kept, shrinkage, places)
     if drafts.passes_as_printed(repair.csv) { return repair }
     shrinkage = min(shrinkage + stride, total)
     stride *= 2
   }
-}
-
-// Skips the repairs that plainly fail, since each exact check takes a whole elimination.
-fn next_worth_trying(table: Table, from: Shrinkage, places: Size) -> Shrinkage {
-  require from > 0
-  proved require table.has_unit_diagonal()
-  claim result >= from
-
-  shrinking.search(from - 1, from, shrinkage => looks_possible(table, shrinkage, places))
-}
-
-fn looks_possible(table: Table, shrinkage: Shrinkage, places: Size) -> Bool {
-  proved require table.has_unit_diagonal()
-
-  triangle = drafts.rounded(table, Kept.nothing(table.size()), shrinkage, places)
-  estimates.looks_possible(Table.of(triangle))
 }
 
 // The search for a repair that keeps something. It finds the first that passes, from `start` up to,

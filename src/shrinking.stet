@@ -86,24 +86,27 @@ pub fn least_needed(table: Table, kept: Kept) -> Shrinkage {
 
   // The guess is nearly always right, and then just one elimination is needed.
   places = table.places + total_places
-  axes = Axes.new(table, kept, places)
-  guess = search(
-    0,
-    1,
-    shrinkage => axes.look_possible(table, Rounding.new(table.places, shrinkage, places)),
-  )
+  guess = guess_from(table, Axes.new(table, kept, places), 1, places)
   needed = search(0, guess, shrinkage => passes(table, kept, shrinkage))
   proof boundary_is_least(table, kept, needed)
   needed
 }
 
+// A shrinkage of `start` or more at which the table, rounded at these places, begins to look
+// possible.
+pub fn guess_from(table: Table, axes: Axes, start: Shrinkage, places: Size) -> Shrinkage {
+  require start > 0
+  proved require axes.are_for(table)
+  claim result >= start
+
+  search(start - 1, start, shrinkage => {
+    axes.look_possible(table, Rounding.new(table.places, shrinkage, places))
+  })
+}
+
 // Finds a shrinkage above `too_little` that's enough, where one step less isn't. The two ends of
 // the range aren't tried. It tries the guess and its neighbors, and then bisects.
-pub fn search(
-  too_little: Shrinkage,
-  guess: Shrinkage,
-  is_enough: fn(Shrinkage) -> Bool,
-) -> Shrinkage {
+fn search(too_little: Shrinkage, guess: Shrinkage, is_enough: fn(Shrinkage) -> Bool) -> Shrinkage {
   require too_little < total
 
   var failing = too_little, passing: Shrinkage = total

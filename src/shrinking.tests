@@ -33,7 +33,8 @@ test "by determinants, the shrinkage is enough and one step less isn't" (seed: I
 
 test "a failure too narrow for floats still takes one more step" {
   table = table_of("1; -.625 1; -.625 -.625000000000000000000000001 1")
-  expect estimates.looks_possible(shrunk(table, Kept.nothing(3), 2000))
+  expect estimates.weights_against(shrunk(table, Kept.nothing(3), 2000)) is none
+  expect guess_from(table, Axes.new(table, Kept.nothing(3), 31), 1, 31) == 2000
   expect least_for_all(table) == 2001
 }
 

@@ -1,7 +1,7 @@
+import ./axes { Axes }
 import ./correlations { Table }
 import ./drafts { rounded }
 import ./elimination
-import ./estimates
 import ./samples { has_no_negative_minor, random_kept, random_table, real_table, table_of }
 import ./decimals
 
@@ -57,7 +57,7 @@ test "a printed repair is possible by determinants, and no correlation grows or 
 
 test "a repair that only floats would pass isn't suggested" {
   table = table_of("1; -.625 1; -.625 -.625000000000000000000000001 1")
-  expect estimates.looks_possible(Table.of(rounded(table, Kept.nothing(3), 2000, 30)))
+  expect shrinking.guess_from(table, Axes.new(table, Kept.nothing(3), 30), 2000, 30) == 2000
   expect suggest(Sheet { names: ["a", "b", "c"], table }, Kept.nothing(3), 2000, 30).shrinkage
     == 2001
 }
