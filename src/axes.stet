@@ -22,6 +22,13 @@ const margin = 1e-7
 // An axis's weights count units of one over this.
 const scale = 1_000_000_000_000
 
+// The long factor adds 2^this of its units to the diagonal, so that rounding can't take a pivot of
+// 0 below that. Rounding costs about one unit for each variable, so this covers millions of them.
+const cushion_bits = 24
+
+// The bits after a float's point.
+const float_bits = 52
+
 data Term { variable: Size, weight: Integer }
 
 // A weighted sum of one group's variables, with a variance of about 1. It's either one variable, or
@@ -121,8 +128,9 @@ fn axes_of(table: Table, kept: Kept, members: [Size], places: Size) -> List<Axis
 
   if estimates.has_margin(table, members, margin) { return axes }
 
-  // A variance has twice the places of the errors that it's compared with.
-  unit = power_of_ten(min(places, table.places)).pow(2).shl(128)
+  // The cushion is a variance, so it has twice the digits of the errors that it's compared with.
+  // This unit makes it as small, beside an error in the last place, as a float's own rounding.
+  unit = power_of_ten(min(places, table.places)).pow(2).shl(2 * float_bits + cushion_bits)
   rows = long_factor(table, members, unit) else return axes
   for i, row in rows {
     if row[i].pow(2).mul_int(small_share).compare(unit.pow(2)) < 0
@@ -151,8 +159,7 @@ fn long_factor(table: Table, members: [Size], unit: Integer) -> List<List<Intege
       row.push(try covariance.sub(dot(row, above[..j])).div_rounded(above[j], :down))
     }
 
-    // A little is added to the diagonal, so that rounding can't take a pivot of 0 below that.
-    pivot = square.add(unit.shl(24)).sub(dot(row, row))
+    pivot = square.add(unit.shl(cushion_bits)).sub(dot(row, row))
     if pivot.negative { return none }
     row.push(pivot.magnitude.sqrt().to_integer())
     rows.push(row)
