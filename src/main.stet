@@ -148,11 +148,11 @@ fn check(sheet: Sheet, request: Request, places: Size?, output: Output) -> Outco
   }
 
   // A rejection prints its evidence, the least shrinkage and a repair, and nothing else, so long as
-  // what's kept leaves room for a repair.
+  // what's kept leaves room for a repair. Keeping nothing always does.
   claim if succeeds
       and result is :impossible
       and not request.wants_suspects
-      and kept.allows_repair(sheet.table) {
+      and (kept.is_nothing(sheet.table.size()) or kept.allows_repair(sheet.table)) {
     last evidence.simplest returned found
       and evidence.refutes(found, sheet.table)
       and last shrinking.least_needed returned needed
@@ -166,11 +166,6 @@ fn check(sheet: Sheet, request: Request, places: Size?, output: Output) -> Outco
           + report.repair_heading(repair),
         repair.csv,
       )
-  }
-
-  // Keeping nothing always does.
-  claim if kept.is_nothing(sheet.table.size()) { kept.allows_repair(sheet.table) } by {
-    keeping.diagonal_allows_repair(kept, sheet.table)
   }
 
   // If there's no room, it prints weights that show that from kept correlations alone.
@@ -246,6 +241,7 @@ fn repair_impossible(
   proved require is_refuted(sheet, weights), request.kept.size() == sheet.table.size()
 
   kept = request.kept
+  proof if kept.is_nothing(sheet.table.size()) { keeping.diagonal_allows_repair(kept, sheet.table) }
   if kept.first_conflict(sheet.table) is some(conflict) {
     _ = print_evidence(conflict.names(sheet.names), conflict.table, conflict.weights, output)
     output.tell(report.no_repair)
