@@ -1,3 +1,4 @@
+// Why a repair's text has the rounded table, and which repairs are sure to pass.
 part of repairs
 
 pub proof fn text_has_rounded_table(repair: Repair, sheet: Sheet, kept: Kept, printed: Printout) {
@@ -29,75 +30,6 @@ pub proof fn text_has_rounded_table(repair: Repair, sheet: Sheet, kept: Kept, pr
       ) and is_weaker(printed.exact(i, j), sheet.table.exact(i, j))
     }
   }
-}
-
-// Shrinking by 100% leaves a text that reads as a table with just the kept correlations.
-pub proof fn full_shrinkage_passes(repair: Repair, sheet: Sheet, kept: Kept, read_back: Table) {
-  spec grid = grid_of(repair.csv)
-  spec table = sheet.table
-
-  require repair.shrinkage == total, repair.is_made_from(sheet, kept)
-  require grid.holds(read_back), kept.allows_repair(table)
-
-  claim is_semidefinite(read_back)
-
-  prove written("") is none
-  prove every i in 0..kept.size() {
-    every j in 0..kept.size() {
-      if kept.has(i, j) {
-        decimals.is_same(table.exact(i, j), read_back.exact(i, j))
-      } else {
-        read_back.entry(i, j) == 0
-      }
-    }
-  } by {
-    prove decimals.spells(grid.number(i, j), read_back.exact(i, j))
-    if written(grid.number(i, j)) is some(printed) {
-      if kept.has(i, j) {
-        decimals.same_is_transitive(table.exact(i, j), printed, read_back.exact(i, j))
-      } else {
-        prove printed.units == 0
-      }
-    }
-  }
-
-  keeping.repair_means_possible(kept, table, read_back)
-}
-
-// If nothing is shrunk or rounded, the text reads as the same possible table.
-pub proof fn unrounded_table_passes(repair: Repair, sheet: Sheet, kept: Kept, read_back: Table) {
-  spec grid = grid_of(repair.csv)
-  spec table = sheet.table
-
-  require repair.shrinkage == 0, repair.places >= table.places, repair.is_made_from(sheet, kept)
-  require grid.holds(read_back), is_semidefinite(table)
-
-  claim repair.changes_nothing(table) and is_semidefinite(read_back)
-
-  prove written("") is none
-  prove every i in 0..kept.size() {
-    every j in 0..kept.size() {
-      decimals.spells(grid.number(i, j), table.exact(i, j))
-        and decimals.is_same(table.exact(i, j), read_back.exact(i, j))
-    }
-  } by {
-    if written(grid.number(i, j)) is some(printed) {
-      if not kept.has(i, j) { more_places_round_nothing(printed, table.exact(i, j)) }
-      decimals.same_is_transitive(table.exact(i, j), printed, read_back.exact(i, j))
-    }
-  }
-
-  // With every correlation kept, a table allows a repair just if it's possible.
-  everything = Kept { group_of: kept.group_of.map(_ => 0) }
-  keeping.repair_means_possible(everything, table, table)
-  keeping.repair_means_possible(everything, table, read_back)
-}
-
-proof fn more_places_round_nothing(printed: Exact, given: Exact) {
-  require printed.places >= given.places >= 0, is_shrunk_and_rounded(printed, given, 0)
-  claim decimals.is_same(given, printed)
-
-  big.exponents_add(10, given.places, printed.places - given.places)
 }
 
 // Any repair's text reads as the rounded table.
@@ -190,7 +122,80 @@ pub proof fn rejected_text_settles_it(
   witnesses.one_table_settles_it(read_back, sheet.table, kept, rule)
 }
 
-// With four more places than the table's, the text reads as the table that's shrunk exactly.
+// ## Repairs that are sure to pass
+
+// If there's nothing to round, the text reads as the table that's shrunk exactly.
+proof fn exact_text_passes(repair: Repair, sheet: Sheet, kept: Kept, rule: Rule, read_back: Table) {
+  spec table = sheet.table
+  spec unit = big.power(10, read_back.places)
+
+  require repair.is_made_from(sheet, kept), grid_of(repair.csv).holds(read_back)
+  require rule == rule_for(table.places, repair.shrinkage, repair.places)
+  require shrinking.is_enough_for(table, kept, repair.shrinkage), rounds_nothing(rule, table)
+
+  claim is_semidefinite(read_back)
+
+  text_reads_as_rounded(repair, sheet, kept, rule, read_back)
+  shrinking.enough_at_any_places(
+    read_back,
+    table,
+    kept,
+    repair.shrinkage,
+    rule.old_unit * 10_000,
+    unit,
+  )
+}
+
+spec fn rounds_nothing(rule: Rule, table: Table) -> Bool {
+  every i in 0..table.size() {
+    every j in 0..=i {
+      rule.of(table.entry(i, j)) * rule.old_unit * 10_000
+        == table.entry(i, j) * rule.new_unit * (10_000 - rule.shrinkage)
+    }
+  }
+}
+
+// Shrinking by 100% leaves just the kept correlations.
+pub proof fn full_shrinkage_passes(repair: Repair, sheet: Sheet, kept: Kept, read_back: Table) {
+  spec table = sheet.table
+
+  require repair.shrinkage == total, repair.is_made_from(sheet, kept)
+  require grid_of(repair.csv).holds(read_back), kept.allows_repair(table)
+
+  claim is_semidefinite(read_back)
+
+  exact_text_passes(repair, sheet, kept, rule_for(table.places, total, repair.places), read_back)
+}
+
+// With no shrinkage, and at least the table's places, the text has the same possible table.
+pub proof fn unrounded_table_passes(repair: Repair, sheet: Sheet, kept: Kept, read_back: Table) {
+  spec grid = grid_of(repair.csv)
+  spec table = sheet.table
+
+  require repair.shrinkage == 0, repair.places >= table.places, repair.is_made_from(sheet, kept)
+  require grid.holds(read_back), is_semidefinite(table)
+
+  claim repair.changes_nothing(table) and is_semidefinite(read_back)
+
+  big.exponents_add(10, table.places, repair.places - table.places)
+  exact_text_passes(repair, sheet, kept, rule_for(table.places, 0, repair.places), read_back)
+  prove every i in 0..kept.size() {
+    every j in 0..kept.size() { decimals.spells(grid.number(i, j), table.exact(i, j)) }
+  } by {
+    if written(grid.number(i, j)) is some(printed) and not kept.has(i, j) {
+      more_places_round_nothing(printed, table.exact(i, j))
+    }
+  }
+}
+
+proof fn more_places_round_nothing(printed: Exact, given: Exact) {
+  require printed.places >= given.places >= 0, is_shrunk_and_rounded(printed, given, 0)
+  claim decimals.is_same(given, printed)
+
+  big.exponents_add(10, given.places, printed.places - given.places)
+}
+
+// With four more places than the table's, any shrinkage that's enough will pass.
 pub proof fn exactly_shrunk_table_passes(
   repair: Repair,
   sheet: Sheet,
@@ -206,7 +211,6 @@ pub proof fn exactly_shrunk_table_passes(
   claim is_semidefinite(read_back)
 
   rule = rule_for(table.places, repair.shrinkage, repair.places)
-  text_reads_as_rounded(repair, sheet, kept, rule, read_back)
   big.exponents_add(10, table.places, 4)
   prove every i in 0..table.size() {
     every j in 0..=i {
@@ -214,6 +218,5 @@ pub proof fn exactly_shrunk_table_passes(
     }
   }
 
-  unit = big.power(10, read_back.places)
-  shrinking.enough_at_any_places(read_back, table, kept, repair.shrinkage, rule.new_unit, unit)
+  exact_text_passes(repair, sheet, kept, rule, read_back)
 }
