@@ -9,19 +9,21 @@ pub proof fn enough_means_possible(smaller: Table, table: Table, kept: Kept, shr
   enough_at_any_places(smaller, table, kept, shrinkage, 1, 1)
 }
 
-// Whether x times each entry of `smaller` is y times the table's, once that's shrunk.
+// Whether each entry of `smaller` is the table's once that's shrunk, when each is multiplied by its
+// own table's scale. The scales make up for the two tables' different places.
 pub spec fn is_shrunk_at(
   smaller: Table,
   table: Table,
   kept: Kept,
   shrinkage: Int,
-  x: Int,
-  y: Int,
+  smaller_scale: Int,
+  table_scale: Int,
 ) -> Bool {
   smaller.size() == table.size() == kept.size() and every i in 0..table.size() {
     every j in 0..=i {
-      x * smaller.entry(i, j)
-        == y * table.entry(i, j) * (if kept.has(i, j) { 10_000 } else { 10_000 - shrinkage })
+      smaller_scale * smaller.entry(i, j)
+        == table_scale * table.entry(i, j)
+          * (if kept.has(i, j) { 10_000 } else { 10_000 - shrinkage })
     }
   }
 }
@@ -31,10 +33,12 @@ pub proof fn enough_at_any_places(
   table: Table,
   kept: Kept,
   shrinkage: Int,
-  x: Int,
-  y: Int,
+  smaller_scale: Int,
+  table_scale: Int,
 ) {
-  require is_shrunk_at(smaller, table, kept, shrinkage, x, y), x > 0, y > 0
+  require is_shrunk_at(smaller, table, kept, shrinkage, smaller_scale, table_scale),
+    smaller_scale > 0,
+    table_scale > 0
   claim is_semidefinite(smaller) == is_enough_for(table, kept, shrinkage)
 
   prove every weights: List<Integer> {
@@ -42,7 +46,9 @@ pub proof fn enough_at_any_places(
       (variance_of(smaller, weights) >= 0) == (blended(table, kept, weights, shrinkage) >= 0)
     }
   } by {
-    variance_is_blended(smaller, table, kept, shrinkage, x, y, weights, weights.size)
+    variance_is_blended(
+      smaller, table, kept, shrinkage, smaller_scale, table_scale, weights, weights.size,
+    )
   }
 }
 
@@ -51,17 +57,17 @@ proof fn variance_is_blended(
   table: Table,
   kept: Kept,
   shrinkage: Int,
-  x: Int,
-  y: Int,
+  smaller_scale: Int,
+  table_scale: Int,
   weights: [Integer],
   count: Int,
 ) {
-  require is_shrunk_at(smaller, table, kept, shrinkage, x, y),
+  require is_shrunk_at(smaller, table, kept, shrinkage, smaller_scale, table_scale),
     weights.size == table.size(),
     0 <= count <= weights.size
-  claim x * range_list(0, count)
+  claim smaller_scale * range_list(0, count)
       .sum(i => weights[i].value() * correlations.covariance_of(smaller, weights, i))
-    == y * (
+    == table_scale * (
       (10_000 - shrinkage) * range_list(0, count)
           .sum(i => weights[i].value() * correlations.covariance_of(table, weights, i))
         + shrinkage * range_list(0, count)
@@ -69,8 +75,27 @@ proof fn variance_is_blended(
     )
 
   if count > 0 {
-    variance_is_blended(smaller, table, kept, shrinkage, x, y, weights, count - 1)
-    covariance_is_blended(smaller, table, kept, shrinkage, x, y, weights, count - 1, weights.size)
+    variance_is_blended(
+      smaller,
+      table,
+      kept,
+      shrinkage,
+      smaller_scale,
+      table_scale,
+      weights,
+      count - 1,
+    )
+    covariance_is_blended(
+      smaller,
+      table,
+      kept,
+      shrinkage,
+      smaller_scale,
+      table_scale,
+      weights,
+      count - 1,
+      weights.size,
+    )
   }
 }
 
@@ -79,17 +104,18 @@ proof fn covariance_is_blended(
   table: Table,
   kept: Kept,
   shrinkage: Int,
-  x: Int,
-  y: Int,
+  smaller_scale: Int,
+  table_scale: Int,
   weights: [Integer],
   i: Int,
   count: Int,
 ) {
-  require is_shrunk_at(smaller, table, kept, shrinkage, x, y), weights.size == table.size()
+  require is_shrunk_at(smaller, table, kept, shrinkage, smaller_scale, table_scale),
+    weights.size == table.size()
   require 0 <= i < weights.size, 0 <= count <= weights.size
-  claim x * range_list(0, count)
+  claim smaller_scale * range_list(0, count)
       .sum(j => smaller.rows[max(i, j)][min(i, j)].value() * weights[j].value())
-    == y * (
+    == table_scale * (
       (10_000 - shrinkage) * range_list(0, count)
           .sum(j => table.rows[max(i, j)][min(i, j)].value() * weights[j].value())
         + shrinkage * range_list(0, count).sum(j => kept.entry(table, i, j) * weights[j].value())
@@ -97,13 +123,16 @@ proof fn covariance_is_blended(
 
   if count > 0 {
     j = count - 1
-    covariance_is_blended(smaller, table, kept, shrinkage, x, y, weights, i, j)
+    covariance_is_blended(
+      smaller, table, kept, shrinkage, smaller_scale, table_scale, weights, i, j,
+    )
     (given, weight) = (table.rows[max(i, j)][min(i, j)].value(), weights[j].value())
     entry = smaller.rows[max(i, j)][min(i, j)].value()
-    prove x * entry == y * given * (if kept.has(i, j) { 10_000 } else { 10_000 - shrinkage })
+    prove smaller_scale * entry
+      == table_scale * given * (if kept.has(i, j) { 10_000 } else { 10_000 - shrinkage })
     one_more_term(
-      x,
-      y,
+      smaller_scale,
+      table_scale,
       shrinkage,
       weight,
       range_list(0, j).sum(k => smaller.rows[max(i, k)][min(i, k)].value() * weights[k].value()),
@@ -117,8 +146,8 @@ proof fn covariance_is_blended(
 }
 
 proof fn one_more_term(
-  x: Int,
-  y: Int,
+  smaller_scale: Int,
+  table_scale: Int,
   shrinkage: Int,
   weight: Int,
   sum: Int,
@@ -128,10 +157,11 @@ proof fn one_more_term(
   kept_sum: Int,
   kept: Int,
 ) {
-  require x * sum == y * ((10_000 - shrinkage) * given_sum + shrinkage * kept_sum)
-  require x * term == y * ((10_000 - shrinkage) * given + shrinkage * kept)
-  claim x * (sum + term * weight)
-    == y * (
+  require smaller_scale * sum
+    == table_scale * ((10_000 - shrinkage) * given_sum + shrinkage * kept_sum)
+  require smaller_scale * term == table_scale * ((10_000 - shrinkage) * given + shrinkage * kept)
+  claim smaller_scale * (sum + term * weight)
+    == table_scale * (
       (10_000 - shrinkage) * (given_sum + given * weight) + shrinkage * (kept_sum + kept * weight)
     )
 }
