@@ -1,5 +1,5 @@
 import ./elimination
-import ./samples { table_by, table_of, table_with_shares, table_with_total }
+import ./samples { rounded_table, table_of, table_with_shares, table_with_total }
 import ./shrinking
 import ./witnesses { Witness }
 
@@ -10,18 +10,10 @@ fn expect_right_guesses(table: Table, kept: Kept, places: Size) {
   start = if elimination.is_possible(table) { 1 } else { shrinking.least_needed(table, kept) }
   for shrinkage in start..shrinking.total by 251 {
     rounding = Rounding.new(table.places, shrinkage, places)
-    rounded = table_by(table.size(), table.places + places, (i, j) => {
-      if kept.has(i, j) {
-        table.at(i, j).mul(rounding.new_unit)
-      } else {
-        rounding.apply(table.at(i, j)).mul(rounding.old_unit)
-      }
-    })
-
     if axes.weights_against(table, rounding) is some(weights) {
       expect Witness.new(table, kept, weights).refutes(table, kept, rounding)
     } else {
-      expect elimination.is_possible(rounded)
+      expect elimination.is_possible(rounded_table(table, kept, shrinkage, places))
     }
   }
 }

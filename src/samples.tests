@@ -5,6 +5,8 @@ import random
 import ./correlations { Table }
 import ./decimals
 import ./keeping { Kept }
+import ./roundings { Rounding }
+import ./shrinking { Shrinkage }
 
 pub type BadSample = not_a_number | not_a_triangle
 
@@ -87,6 +89,19 @@ pub fn table_with_shares(seed: Int, size: Size, places: Size) -> Table {
   })
 
   table_by(size, places, (i, j) => Integer.from_int(rows[i][j]))
+}
+
+// The table once it's shrunk and rounded at `places`. It's held at those places plus its own, so
+// that the kept correlations fit too.
+pub fn rounded_table(table: Table, kept: Kept, shrinkage: Shrinkage, places: Size) -> Table {
+  rounding = Rounding.new(table.places, shrinkage, places)
+  table_by(table.size(), table.places + places, (i, j) => {
+    if kept.has(i, j) {
+      table.at(i, j).mul(decimals.power_of_ten(places))
+    } else {
+      rounding.apply(table.at(i, j)).mul(decimals.power_of_ten(table.places))
+    }
+  })
 }
 
 // A model of what's possible, for small tables: no set of variables has a negative determinant.

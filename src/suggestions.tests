@@ -1,9 +1,10 @@
+import big { Integer }
 import ./axes { Axes }
 import ./correlations { Table }
+import ./decimals
 import ./drafts { rounded }
 import ./elimination
 import ./samples { has_no_negative_minor, random_kept, random_table, real_table, table_of }
-import ./decimals
 
 fn sheet_of(table: Table) -> Sheet {
   Sheet { names: List.filled_by(table.size(), i => "v{i}"), table }
@@ -15,6 +16,24 @@ fn repair_keeping(table: Table, kept: Kept, places: Size) -> Repair {
 
 fn repair_of(table: Table, places: Size) -> Repair {
   repair_keeping(table, Kept.nothing(table.size()), places)
+}
+
+// One correlation as it was given and as it's printed, in the same units.
+data Change { before: Integer, after: Integer, is_kept: Bool }
+
+fn changes(table: Table, printed: Table, kept: Kept) -> List<Change> {
+  var all = List<Change>()
+  for i in 0..table.size() {
+    for j in 0..i {
+      all.push(Change {
+        before: table.at(i, j).mul(decimals.power_of_ten(printed.places)),
+        after: printed.at(i, j).mul(decimals.power_of_ten(table.places)),
+        is_kept: kept.has(i, j),
+      })
+    }
+  }
+
+  all
 }
 
 test "a repair may be singular" {
@@ -45,13 +64,9 @@ test "a printed repair is possible by determinants, and no correlation grows or 
   if has_no_negative_minor(table) { return }
   printed = sheets.parse(repair_of(table, places % 6).csv).table
   expect has_no_negative_minor(printed)
-  for i in 0..table.size() {
-    for j in 0..i {
-      before = table.at(i, j).mul(decimals.power_of_ten(printed.places))
-      after = printed.at(i, j).mul(decimals.power_of_ten(table.places))
-      expect after.is_zero() or after.sign() == before.sign()
-      expect after.magnitude.compare(before.magnitude) <= 0
-    }
+  for change in changes(table, printed, Kept.nothing(table.size())) {
+    expect change.after.is_zero() or change.after.sign() == change.before.sign()
+    expect change.after.magnitude.compare(change.before.magnitude) <= 0
   }
 }
 
@@ -88,12 +103,8 @@ test "a repair keeps what it's told to, passes, and shrinks further only for rou
   repair = repair_keeping(table, kept, places % 6)
   printed = sheets.parse(repair.csv).table
   expect has_no_negative_minor(printed)
-  for i in 0..table.size() {
-    for j in 0..i {
-      before = table.at(i, j).mul(decimals.power_of_ten(printed.places))
-      after = printed.at(i, j).mul(decimals.power_of_ten(table.places))
-      expect not kept.has(i, j) or after == before
-    }
+  for change in changes(table, printed, kept) {
+    expect not change.is_kept or change.after == change.before
   }
 
   needed = shrinking.least_needed(table, kept)
@@ -180,11 +191,7 @@ test "a possible table's repair passes, keeps what it's told to, and shrinks onl
   printed = sheets.parse(repair.csv).table
   expect has_no_negative_minor(printed)
   expect (repair.shrinkage == 0) == has_no_negative_minor(Table.of(rounded(table, kept, 0, places)))
-  for i in 0..table.size() {
-    for j in 0..i {
-      before = table.at(i, j).mul(decimals.power_of_ten(printed.places))
-      after = printed.at(i, j).mul(decimals.power_of_ten(table.places))
-      expect after == before or not kept.has(i, j) and places < table.places
-    }
+  for change in changes(table, printed, kept) {
+    expect change.after == change.before or not change.is_kept and places < table.places
   }
 }

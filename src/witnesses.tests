@@ -1,5 +1,5 @@
 import random
-import ./samples { random_kept, random_table, table_by }
+import ./samples { random_kept, random_table, rounded_table }
 
 test "a witness refutes a rounded table just if its variance there is negative" (
   seed: Int,
@@ -10,16 +10,8 @@ test "a witness refutes a rounded table just if its variance there is negative" 
   weights = List.filled_by(6, _ => Integer.from_int(rng.between(-2, 2)))
   places = each(0, 1, 3)
   rounding = Rounding.new(2, Int(shrinkage) * 20, places)
-  rounded = table_by(6, 2 + places, (i, j) => {
-    if kept.has(i, j) {
-      table.at(i, j).mul_int(10.pow(places))
-    } else {
-      rounding.apply(table.at(i, j)).mul_int(100)
-    }
-  })
-
   expect Witness.new(table, kept, weights).refutes(table, kept, rounding)
-    == rounded.variance(weights).units.negative
+    == rounded_table(table, kept, rounding.shrinkage, places).variance(weights).units.negative
 }
 
 test "a variance of exactly 0 refutes nothing" {
