@@ -19,6 +19,14 @@ REJECTION = re.compile(
 )
 
 
+class Sample:
+    """A square of whole numbers that count units of a last place, and the same as fractions."""
+
+    def __init__(self, units, places):
+        self.units, self.places = units, places
+        self.table = [[Fraction(x, 10**places) for x in row] for row in units]
+
+
 def run_process(text, *arguments):
     return subprocess.run(
         [os.environ["PROGRAM"], *arguments], input=text, capture_output=True, text=True
@@ -31,10 +39,11 @@ def run(text, *arguments):
     return done.returncode, done.stdout
 
 
-def symmetric(size, below):
-    """A square of whole numbers, each of which is a count of the table's last place."""
+def symmetric(size, places, below):
+    """The sample whose entries on and below the diagonal are these counts of its last place."""
     lower = [[below(i, j) for j in range(i + 1)] for i in range(size)]
-    return [[lower[max(i, j)][min(i, j)] for j in range(size)] for i in range(size)]
+    units = [[lower[max(i, j)][min(i, j)] for j in range(size)] for i in range(size)]
+    return Sample(units, places)
 
 
 def spelled(units, places):
@@ -50,17 +59,17 @@ def spelled(units, places):
     return sign + digits[:point] + fraction + suffix
 
 
-def laid_out(units, places):
+def laid_out(sample):
     """The table in a random layout, and the names that its variables should get."""
-    size = len(units)
+    size = len(sample.units)
     separator = random.choice(",;\t ")
     shape = random.choice(["square", "lower"] + (["upper"] if separator != " " else []))
     rows = [
         [
-            "" if j < i and shape == "upper" else spelled(x, places)
+            "" if j < i and shape == "upper" else spelled(x, sample.places)
             for j, x in enumerate(row[: i + 1] if shape == "lower" else row)
         ]
-        for i, row in enumerate(units)
+        for i, row in enumerate(sample.units)
     ]
 
     has_top, has_side = random.choice([False, True]), random.choice([False, True])
@@ -106,16 +115,17 @@ def is_kept(i, j, groups):
     return i == j or any(i in group and j in group for group in groups)
 
 
-def default_places(units, places):
+def default_places(sample):
     """As many as the table needs, and at least 4."""
+    units, places = sample.units, sample.places
     while places > 4 and all(x % 10 == 0 for row in units for x in row):
         units, places = [[x // 10 for x in row] for row in units], places - 1
     return max(places, 4)
 
 
-def check_rejection(units, places, *arguments):
+def check_rejection(sample, *arguments):
     """Checks all that needs no elimination, and returns the output's parts and the repair."""
-    text, names = laid_out(units, places)
+    text, names = laid_out(sample)
     code, output = run(text, *arguments)
     assert code == 1, output
     parts = REJECTION.fullmatch(output)
@@ -124,37 +134,38 @@ def check_rejection(units, places, *arguments):
     weights = {names.index(name): int(weight) for weight, name in lines}
     assert len(weights) == len(lines) and 0 not in weights.values()
     assert math.gcd(*weights.values()) == 1 and weights[min(weights)] > 0
-    variance = sum(v * w * units[i][j] for i, v in weights.items() for j, w in weights.items())
-    assert Fraction(variance, 10**places) == Fraction(parts["variance"]) < 0
+    table = sample.table
+    variance = sum(v * w * table[i][j] for i, v in weights.items() for j, w in weights.items())
+    assert variance == Fraction(parts["variance"]) < 0
     assert Fraction(parts["enough"]) - Fraction(parts["too_little"]) == Fraction(1, 100)
 
     header, *rows = csv.reader(io.StringIO(parts["repair"]))
     assert header == [""] + names and [row[0] for row in rows] == names
     repair = [[Fraction(cell) for cell in row[1:]] for row in rows]
-    asked = int(arguments[1]) if arguments else default_places(units, places)
+    asked = int(arguments[1]) if arguments else default_places(sample)
     assert int(parts["places"]) == asked
     unit = 10 ** int(parts["places"])
-    exact = shrunk([[Fraction(x, 10**places) for x in row] for row in units], parts["used"])
+    exact = shrunk(table, parts["used"])
     assert repair == [[Fraction(int(x * unit), unit) for x in row] for row in exact]
     assert run(parts["repair"])[0] == 0
     return parts, repair
 
 
-def check_acceptance(units, places, rank):
-    code, output = run(laid_out(units, places)[0])
+def check_acceptance(sample, rank):
+    code, output = run(laid_out(sample)[0])
     assert code == 0, output
-    if rank < len(units):
-        assert f"rank {rank} of {len(units)}," in output
+    if rank < len(sample.table):
+        assert f"rank {rank} of {len(sample.table)}," in output
     else:
         assert "rank" not in output
 
 
-def check_fully(units, places, *arguments):
-    table = [[Fraction(x, 10**places) for x in row] for row in units]
+def check_fully(sample, *arguments):
+    table = sample.table
     rank = rank_if_possible(table)
     if rank is not None:
-        return check_acceptance(units, places, rank)
-    parts, repair = check_rejection(units, places, *arguments)
+        return check_acceptance(sample, rank)
+    parts, repair = check_rejection(sample, *arguments)
     assert rank_if_possible(shrunk(table, parts["enough"])) is not None
     assert rank_if_possible(shrunk(table, parts["too_little"])) is None
     assert rank_if_possible(repair) is not None
@@ -229,10 +240,10 @@ def random_lists(names, option):
     return arguments, lists if option == "--keep" else [order]
 
 
-def check_keeping(units, places, option):
+def check_keeping(sample, option):
     """Checks all that's printed for random lists of names, and returns the kind of answer."""
-    table, size = [[Fraction(x, 10**places) for x in row] for row in units], len(units)
-    text, names = laid_out(units, places)
+    table, size = sample.table, len(sample.table)
+    text, names = laid_out(sample)
     arguments, groups = random_lists(names, option)
     asked = random.randint(0, 6)
     code, output = run(text, "--places", str(asked), *arguments)
@@ -268,10 +279,10 @@ def check_keeping(units, places, option):
     return "repair" if used == needed else "further"
 
 
-def check_suspects(units, places):
+def check_suspects(sample):
     """Checks all that's printed, and returns the kind of answer."""
-    table, size = [[Fraction(x, 10**places) for x in row] for row in units], len(units)
-    text, names = laid_out(units, places)
+    table, size = sample.table, len(sample.table)
+    text, names = laid_out(sample)
     code, output = run(text, "--suspects")
     if is_possible(table):
         assert (code, output) == run(text)
@@ -294,14 +305,14 @@ def check_suspects(units, places):
     return "suspects" if found else "no suspects"
 
 
-def check_repair_only(units, places, option):
+def check_repair_only(sample, option):
     """Checks both streams against a run without the option, and returns the kind of answer."""
-    table = [[Fraction(x, 10**places) for x in row] for row in units]
-    text, names = laid_out(units, places)
+    table = sample.table
+    text, names = laid_out(sample)
     arguments, groups = random_lists(names, option) if option else ([], [])
     asked = random.choice([0, 1, 1, 2, 3, None])
     if asked is None:
-        asked = default_places(units, places)
+        asked = default_places(sample)
     else:
         arguments += ["--places", str(asked)]
 
@@ -337,9 +348,9 @@ def check_shares(size, places):
     lower[1:3] = [-half], [-half, -half]
     for row in lower[3:]:
         row[2] = -row[0] - row[1]
-    units = symmetric(size, lambda i, j: 2 * half if i == j else lower[i][j])
-    table, groups = [[Fraction(x, 10**places) for x in row] for row in units], [range(3)]
-    text, names = laid_out(units, places)
+    sample = symmetric(size, places, lambda i, j: 2 * half if i == j else lower[i][j])
+    table, groups = sample.table, [range(3)]
+    text, names = laid_out(sample)
     code, output = run(text, "--keep", as_row(names[:3]))
     assert code == (0 if is_possible(table) else 1)
     if code == 0:
@@ -347,7 +358,7 @@ def check_shares(size, places):
 
     needed = re.search(r"toward 0 by (\S+)%", output)[1]
     check_least(table, groups, needed)
-    usual = default_places(units, places)
+    usual = default_places(sample)
     near = first_to_pass(table, groups, usual, needed, steps=100)
     needs = max(len(printed(x, 0).partition(".")[2]) for row in table for x in row)
     used, at = (near, usual) if near else (Fraction(needed), needs + 4)
@@ -370,58 +381,79 @@ def real_table(size, dimensions, nonzero, coordinate, places):
     def dot(i, j):
         return sum(x * vectors[j].get(axis, 0) for axis, x in vectors[i].items())
 
-    return symmetric(size, dot)
+    return symmetric(size, places, dot)
 
 
-def nudged(units, extra_places):
+def noisy_table(most_variables, least_strength):
+    """Random correlations. Tables stop being possible at a strength of about 1."""
+    size, places = random.randint(2, most_variables), random.choice([1, 2, 5, 17])
+    unit = 10**places
+    reach = int(unit * random.uniform(least_strength, 2) / size**0.5)
+    return symmetric(size, places, lambda i, j: unit if i == j else random.randint(-reach, reach))
+
+
+def small_singular_table():
+    return real_table(random.randint(3, 8), random.randint(4, 5), 4, 5, 2)
+
+
+def nudged(sample, extra_places):
     """Changes one correlation by 1 in a new last place."""
-    units = [[x * 10**extra_places for x in row] for row in units]
+    units = [[x * 10**extra_places for x in row] for row in sample.units]
     i, j = random.sample(range(len(units)), 2)
     units[i][j] = units[j][i] = units[i][j] + random.choice([-1, 1])
-    return units
+    return Sample(units, sample.places + extra_places)
+
+
+def expect_each_kind(answers, kinds):
+    """Each kind of answer was checked several times."""
+    assert len(answers) == kinds and min(answers.values()) >= 3, answers
+
+
+def test_plain_runs():
+    for _ in range(60):
+        noise = noisy_table(20, 0.5)
+        check_fully(noise, "--places", str(random.randint(0, 6)))
+
+        singular = real_table(len(noise.table), random.randint(4, 12), 4, 5, 2)
+        check_fully(singular)
+        check_fully(nudged(singular, random.choice([0, 3, 25])))
+
+
+def test_large_table():
+    """It's too large to eliminate in fractions, but it's singular, so a nudge breaks it."""
+    large = real_table(300, 250, 100, 1, 2)
+    check_acceptance(large, rank=250)
+    check_rejection(nudged(large, 0))
+
+
+def test_keeping_and_suspects():
+    answers = Counter()
+    for _ in range(40):
+        noise, singular = noisy_table(8, 1), small_singular_table()
+        for sample in [noise, nudged(singular, random.choice([0, 3, 25]))]:
+            answers.update(check_keeping(sample, option) for option in ["--keep", "--doubt"])
+            answers.update([check_suspects(sample)])
+    expect_each_kind(answers, 6)
+
+
+def test_repair_only():
+    answers, options = Counter(), [None, "--keep", "--doubt"]
+    for _ in range(40):
+        for sample in [noisy_table(8, 0.5), small_singular_table()]:
+            answers.update(check_repair_only(sample, option) for option in options)
+    expect_each_kind(answers, 5)
+
+
+def test_default_places():
+    answers = Counter()
+    for size in range(6, 13):
+        answers.update(check_shares(size, places) for places in [2, 3, 4, 17])
+    assert answers["usual places"] >= 3 and answers["more places"] >= 3, answers
 
 
 random.seed(1)
-for _ in range(60):
-    size, places = random.randint(2, 20), random.choice([1, 2, 5, 17])
-    reach = int(10**places * random.uniform(0.5, 2) / size**0.5)
-    noise = symmetric(size, lambda i, j: 10**places if i == j else random.randint(-reach, reach))
-    check_fully(noise, places, "--places", str(random.randint(0, 6)))
-
-    singular = real_table(size, random.randint(4, 12), 4, 5, 2)
-    check_fully(singular, 2)
-    extra_places = random.choice([0, 3, 25])
-    check_fully(nudged(singular, extra_places), 2 + extra_places)
-
-# This one is too large for fractions, but it's singular by construction, so a nudge breaks it.
-large = real_table(300, 250, 100, 1, 2)
-check_acceptance(large, 2, rank=250)
-check_rejection(nudged(large, 0), 2)
-
-answers = Counter()
-for _ in range(40):
-    size, places = random.randint(2, 8), random.choice([1, 2, 5, 17])
-    reach = int(10**places * random.uniform(1, 2) / size**0.5)
-    noise = symmetric(size, lambda i, j: 10**places if i == j else random.randint(-reach, reach))
-    singular = real_table(random.randint(3, 8), random.randint(4, 5), 4, 5, 2)
-    extra_places = random.choice([0, 3, 25])
-    for sample in [(noise, places), (nudged(singular, extra_places), 2 + extra_places)]:
-        answers.update(check_keeping(*sample, option) for option in ["--keep", "--doubt"])
-        answers.update([check_suspects(*sample)])
-
-# Each kind of answer was checked several times.
-assert len(answers) == 6 and min(answers.values()) >= 3, answers
-
-answers = Counter()
-for _ in range(40):
-    size, places = random.randint(2, 8), random.choice([1, 2, 5, 17])
-    reach = int(10**places * random.uniform(0.5, 2) / size**0.5)
-    noise = symmetric(size, lambda i, j: 10**places if i == j else random.randint(-reach, reach))
-    singular = real_table(random.randint(3, 8), random.randint(4, 5), 4, 5, 2)
-    for sample in [(noise, places), (singular, 2)]:
-        answers.update(check_repair_only(*sample, option) for option in [None, "--keep", "--doubt"])
-
-assert len(answers) == 5 and min(answers.values()) >= 3, answers
-
-answers = Counter(check_shares(size, places) for size in range(6, 13) for places in [2, 3, 4, 17])
-assert answers["usual places"] >= 3 and answers["more places"] >= 3, answers
+test_plain_runs()
+test_large_table()
+test_keeping_and_suspects()
+test_repair_only()
+test_default_places()
