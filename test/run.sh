@@ -44,26 +44,3 @@ expect_text err 'no such file or folder'
 
 expect_exit 0 "$PROGRAM" --help
 expect_text out usage
-
-# Without its one tiny correlation, this table takes a tenth of a second.
-python3 -c '
-import random
-random.seed(1)
-rows = [[f"{random.randint(-300, 300)}e-4" for _ in range(i)] + ["1"] for i in range(200)]
-rows[5][2] = "1e-300"
-for row in rows: print(*row)
-' > tiny.csv
-expect_exit 0 timeout 30 "$PROGRAM" tiny.csv
-
-# Its default places are 300, but the zeros that pad the rest cost nothing when it's checked again.
-expect_exit 0 timeout 30 "$PROGRAM" --repair-only tiny.csv
-[ "$(wc -l < out)" -eq 201 ] || { echo "expected 201 lines, but got $(wc -l < out)"; exit 1; }
-
-# In this table every variable is a suspect, so each one needs a search for its shrinkage.
-python3 -c '
-import random
-random.seed(1)
-for i in range(100): print(*[f"{random.randint(-131, -72)}e-4" for _ in range(i)], 1)
-' > suspects.csv
-expect_exit 1 timeout 50 "$PROGRAM" --suspects suspects.csv
-[ "$(grep -c % out)" = 100 ] || { echo "expected 100 suspects, but got: $(cat out)"; exit 1; }

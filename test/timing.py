@@ -1,12 +1,12 @@
-"""Runs the built program for the scripts that compare one run's time with another's."""
+"""Runs the built program for every check of its speed, here and in slow/."""
 import os
 import re
 import resource
 import subprocess
 
 
-def timed(rows, *arguments, limit=None):
-    """What's printed for the impossible table with these rows below its diagonal, and the time.
+def timed(rows, *arguments, limit=None, exit_code=1):
+    """What's printed for the table with these rows below its diagonal, and the time.
 
     That's the processor's time on all cores, which other scripts don't disturb. A run that reaches
     `limit` seconds of it is stopped.
@@ -21,7 +21,7 @@ def timed(rows, *arguments, limit=None):
     done = subprocess.run(command, input=text, capture_output=True, text=True, preexec_fn=set_limit)
     seconds = sum(resource.getrusage(resource.RUSAGE_CHILDREN)[:2]) - before
     assert limit is None or seconds <= limit, f"{arguments}: took over {limit:.1f} s"
-    assert done.returncode == 1, (arguments, done.returncode, done.stderr)
+    assert done.returncode == exit_code, (arguments, done.returncode, done.stderr)
     return done.stdout, seconds
 
 
