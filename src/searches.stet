@@ -14,11 +14,11 @@ import ./witnesses { Witness }
 pub fn leap(sheet: Sheet, places: Size, start: Shrinkage) -> Repair? {
   require start > 0
   proved require sheet.is_valid()
+
+  // The repair is right however the groups of one variable each are numbered.
   claim if result is some(repair) {
-    every nothing: Kept {
-      if nothing.is_nothing(sheet.table.size()) {
-        repair.is_right_for(sheet, nothing, start, places)
-      }
+    every asked: Kept {
+      if asked.is_nothing(sheet.table.size()) { repair.is_right_for(sheet, asked, start, places) }
     }
   }
 

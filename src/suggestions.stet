@@ -56,8 +56,8 @@ pub fn suggest(sheet: Sheet, kept: Kept, needed: Shrinkage, asked: Size?) -> Rep
     return searches.leap(sheet, places, start) else fully_shrunk(sheet, kept, places)
   }
 
-  // If `too_much` is beyond 100%, even a repair at 100% costs less than a point, so the default
-  // places are never given up.
+  // Default places are given up if nothing passes short of `too_much`. But if that's beyond 100%,
+  // even the repair at 100% costs less than a point, so they stay.
   too_much = needed + percentage_point
   if asked is none and too_much <= total {
     return searches.step(sheet, kept, places, start, too_much) else unrounded(sheet, kept, needed)

@@ -84,6 +84,7 @@ fn share_of_rest(table: Table, kept: Kept, rounding: Rounding, weights: [Integer
 
   var total = Integer.from_int(0)
   for i, weight in weights {
+    // The total is the share of the variables before this one.
     invariant total.value() == share_of(table, kept, rest, weights, i)
 
     if weight.is_zero() { continue }
