@@ -136,7 +136,7 @@ fn check(sheet: Sheet, request: Request, places: Size?, output: Output) -> Outco
   // A possible table's repair is never shrunk without saying so.
   claim if succeeds and result is :possible and output is :repair_only {
     last report.possible returned verdict
-      and last suggestions.suggest returned repair
+      and last suggestions.suggest(_, kept, 0, _) returned repair
       and repair.is_best_for(sheet, kept, 0, places)
       and (repair.places < sheet.table.places or repair.changes_nothing(sheet.table))
       and io.printed() == repair.csv
